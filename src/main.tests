@@ -1,0 +1,46 @@
+// Tests of the whole server, on a simulated network, disk and clock. Each feature's own scenes are
+// beside its routes.
+import server/access_test { Customer }
+import server/request_search
+import server/scenarios { TestClient, anonymous, as_user, day, wait }
+import server/two_worlds
+import ./scenes { sign_up, with_server }
+
+fn log_in(name: Str) -> TestClient {
+  as_user(name)
+    .with_login(anonymous().post("/login", "name={name}&password={name}+password", :form))
+}
+
+fn set_up_party(name: Str) -> Customer {
+  (parents, spare) = (sign_up(name), log_in(name))
+  Customer { people: [parents], leavers: [(spare, spare.new_request("POST", "/logout", ""))] }
+}
+
+test "each route keeps parties apart" with scenarios {
+  set_time_limit(5m)
+  access_test.run(with_server, set_up_party)
+}
+
+test "no sequence of requests breaks a rule" (seed: request_search.Seed) with scenarios {
+  request_search.run(with_server, seed, set_up_party)
+}
+
+test "nobody else can tell whom Ann invited" with scenarios {
+  two_worlds.run(with_server, worlds => {
+    (ann, bo) = (set_up_party("ann").people[0], set_up_party("bo").people[0])
+    _ = worlds.secretly(
+      owner: ann,
+      outsiders: [bo, anonymous()],
+      () => ann.post("/households", `{"name":"Hwang"}`),
+    )
+  })
+}
+
+test "an old session needs the password to delete the account" with scenarios {
+  with_server(() => {
+    ann = sign_up("ann")
+    wait(day)
+    expect ann.delete("/me").status() == 403
+    expect ann.call("DELETE", "/me", `{"password":"ann password"}`).status() == 204
+  })
+}

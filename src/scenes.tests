@@ -1,0 +1,16 @@
+// Steps that the tests of the routes share.
+import json
+import server/scenarios { TestClient, anonymous, as_user }
+import ./main
+
+pub fn with_server(scene: fn()) { scenarios.run(main.main, scene) }
+
+pub fn sign_up(name: Str) -> TestClient {
+  as_user(name).with_login(anonymous().post("/join", "name={name}&password={name}+password", :form))
+}
+
+// Returns the new household's id.
+pub fn add_household(parents: TestClient, name: Str, count: Int = 8) -> Text {
+  parents.post("/households", json.object().put("name", name).put("count", count).finish())
+    .text_at("id")
+}

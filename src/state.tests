@@ -1,0 +1,43 @@
+// These tests break each rule in `State.rules` on purpose. The routes never do, so nothing else
+// would notice if a rule were weakened or removed.
+
+// Whether the rules let `user_id` make this edit to a State that has Ann's party.
+fn is_allowed(user_id: Str, make_edit: fn(edit State)) -> Bool {
+  var before = State {}
+  add_party(edit before, "ann")
+  var after = copy before, tx = saved_state.fake_tx(user_id, Moment.epoch())
+  make_edit(edit after)
+  saved_state.run_rules(before, after, edit tx)
+  tx.broken_rule is none
+}
+
+// Gives the party one row in each table.
+fn add_party(edit state: State, party: Str) { add_household(edit state, party, 0) }
+
+const kim = Household { name: "Kim", count: 2, own_pictures: 1 }
+
+fn add_household(edit state: State, party: Str, number: Int) {
+  state.households.put((party, "{number}"), Private(party, kim))
+}
+
+test "only its parents change a party's households" {
+  expect is_allowed("ann", state => state.households.remove(("ann", "0")))
+  expect not is_allowed("bo", state => state.households.remove(("ann", "0")))
+  expect not is_allowed("bo", state => add_household(edit state, "ann", 1))
+}
+
+test "a row belongs to the party in its key" {
+  expect not is_allowed("bo", state => state.households.insert(("bo", "1"), Private("ann", kim)))
+}
+
+test "a party has at most 200 households" {
+  expect is_allowed("ann", state => for i in 1..200 { add_household(edit state, "ann", i) })
+  expect not is_allowed("ann", state => for i in 1..201 { add_household(edit state, "ann", i) })
+}
+
+test "a closed account's party is deleted, and no other is" {
+  var state = State {}, tx = saved_state.fake_tx("ann", Moment.epoch())
+  for party in ["ann", "bo"] { add_party(edit state, party) }
+  state.remove_member(edit tx, "ann")
+  expect state.households.all().keys() == [("bo", "0")]
+}
