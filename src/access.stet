@@ -1,16 +1,34 @@
 // Who may see what. Handlers look inside rows only through these functions.
+import error
 import server/http
 import server/private_rows { Private, Reader }
 import ./state { Household, State }
 
-// Who is asking. The field is private, so that handlers can't read a row themselves.
-pub check Viewer { reader: Reader }
+// The options of the routes that guests may use too. Any other route gives a guest's key 401.
+pub const open_to_guests = http.Options { caller_kinds: ["_", "team_key"] }
 
-pub fn viewer_for(caller: http.SignedIn<Text>) -> Viewer {
-  claim result.reader.owner == caller.id
+// Who is asking: the parents, or a guest from `household`. The fields are private, so that handlers
+// can't test a role or read a row themselves.
+pub check Viewer { reader: Reader, household: Text? }
 
-  Viewer { reader: private_rows.read_as(caller.id) }
+pub fn viewer_for(state: State, caller: http.SignedIn<Text>) -> Viewer {
+  claim if succeeds {
+    match state.guests.row(caller.id) {
+      some(guest) => result.reader.owner == guest.party and result.household == guest.household
+      none => result.reader.owner == caller.id
+    }
+  }
+
+  if state.guests.get(caller.id) is some(guest) {
+    return Viewer { reader: private_rows.read_as(guest.party), household: guest.household }
+  }
+
+  // A key can be revoked after its request has signed in.
+  if caller.id.starts_with("key:") { fail error.new(401, code: "key_revoked") }
+  Viewer { reader: private_rows.read_as(caller.id), household: none }
 }
+
+pub fn Viewer.is_guest(self) -> Bool { @household is not none }
 
 pub fn Viewer.party(self) -> Str { @reader.owner }
 
@@ -24,7 +42,15 @@ fn Viewer.open<T>(self, stored: Private<T>) -> read T {
   stored.read(@reader) else panic("a row under a party's key belongs to that party")
 }
 
-// The party's households and their ids, oldest first.
+// A guest may ask only about their own household. Any other gets 404, as if it didn't exist.
+pub fn household(state: State, viewer: Viewer, id: Str) -> Household {
+  claim if viewer.household is some(own) and own != id { fails }
+
+  if viewer.household is some(own) and own != id { fail error.not_found() }
+  viewer.open(error.found(state.households.get(viewer.key(id))))
+}
+
+// The party's households and their ids, oldest first. Guests need them to say who is in a photo.
 pub fn households(state: State, viewer: Viewer) -> List<(Text, Household)> {
   state.households.all().under(viewer.party()).map(row => (row.key().1, viewer.open(row.value())))
 }

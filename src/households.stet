@@ -1,14 +1,19 @@
 // The routes for the households that came to the party.
 import error
 import json { Json }
+import server/api_keys
+import server/auth
 import server/http { Created, Reply, Request, Response, SignedIn }
 import server/verbs { Verbs }
-import ./access
-import ./state { database, Count, Household, Name }
+import ./access { Viewer }
+import ./state { database, Count, Guest, Household, Name }
 
 pub fn add_routes(edit router: http.Router<Text>) {
-  router.read("GET /households", list)
+  router.with(access.open_to_guests, group => group.read("GET /households", list))
   router.write("POST /households", create)
+  router.write("PUT /households/:id", update)
+  router.write("DELETE /households/:id", delete)
+  router.write("POST /households/:id/key", issue_key)
 }
 
 data HouseholdForm is Json { name: Name, count: Count = 8, own_pictures: Count? = none }
@@ -22,27 +27,63 @@ fn HouseholdForm.household(self) -> Household {
   Household { name: @name, count: @count, own_pictures }
 }
 
-data HouseholdView is Json { id: Text, name: Text, count: Int, own_pictures: Int }
+// Guests are shown only the id and the name, so that none can compare their share with another's.
+data HouseholdView is Json { id: Text, name: Text, count: Int? = none, own_pictures: Int? = none }
 data HouseholdList is Json { households: List<HouseholdView> }
 
-fn view(id: Str, household: Household) -> HouseholdView {
+fn view(viewer: Viewer, id: Str, household: Household) -> HouseholdView {
   Household { name, count, own_pictures } = household
+  if viewer.is_guest() { return HouseholdView { id, name } }
   HouseholdView { id, name, count, own_pictures }
 }
 
 fn list(caller: SignedIn<Text>, request: Request) -> HouseholdList {
   database.read(request, state => {
-    households = access.households(state, access.viewer_for(caller))
-    HouseholdList { households: households.map(((id, household)) => view(id, household)) }
+    viewer = access.viewer_for(state, caller)
+    households = access.households(state, viewer)
+    HouseholdList { households: households.map(((id, household)) => view(viewer, id, household)) }
   })
 }
 
 fn create(caller: SignedIn<Text>, request: Request, form: HouseholdForm) -> Response {
   household = form.household()
   database.write(request, caller, (state, tx) => {
-    viewer = access.viewer_for(caller)
+    viewer = access.viewer_for(state, caller)
     id = tx.new_id()
     state.households.insert(viewer.key(id), viewer.own(household))
-    Created(view(id, household)).respond()
+    Created(view(viewer, id, household)).respond()
+  })
+}
+
+fn update(caller: SignedIn<Text>, request: Request, id: Str, form: HouseholdForm) -> Response {
+  household = form.household()
+  database.write(request, caller, (state, _) => {
+    viewer = access.viewer_for(state, caller)
+    _ = access.household(state, viewer, id)
+    state.households.put(viewer.key(id), viewer.own(household))
+    http.json_of(200, view(viewer, id, household))
+  })
+}
+
+fn delete(caller: SignedIn<Text>, request: Request, id: Str) -> Response {
+  database.write(request, caller, (state, tx) => {
+    viewer = access.viewer_for(state, caller)
+    _ = access.household(state, viewer, id)
+    state.revoke_key(edit tx, viewer.party(), id)
+    state.households.remove(viewer.key(id))
+    http.empty(204)
+  })
+}
+
+// Gives a household the key that its people sign in with, in place of any that it had.
+fn issue_key(caller: SignedIn<Text>, request: Request, id: Str) -> Response {
+  database.write(request, caller, (state, tx) => {
+    viewer = access.viewer_for(state, caller)
+    _ = access.household(state, viewer, id)
+    state.revoke_key(edit tx, viewer.party(), id)
+    token = auth.new_token()
+    key = api_keys.add(edit tx, caller, "guests", token, rights: :team(id))
+    state.guests.insert("key:{key.id}", Guest { party: viewer.party(), household: id })
+    http.json(201, json.object().put("household", id).finish()).with_token("key", token)
   })
 }

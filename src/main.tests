@@ -4,7 +4,7 @@ import server/access_test { Customer }
 import server/request_search
 import server/scenarios { TestClient, anonymous, as_user, day, wait }
 import server/two_worlds
-import ./scenes { sign_up, with_server }
+import ./scenes { add_household, invite, sign_up, with_server }
 
 fn log_in(name: Str) -> TestClient {
   as_user(name)
@@ -13,7 +13,16 @@ fn log_in(name: Str) -> TestClient {
 
 fn set_up_party(name: Str) -> Customer {
   (parents, spare) = (sign_up(name), log_in(name))
-  Customer { people: [parents], leavers: [(spare, spare.new_request("POST", "/logout", ""))] }
+  (kim, lee) = (add_household(parents, "{name} Kim"), add_household(parents, "{name} Lee"))
+  (guest, leaver) = (invite(parents, kim, "{name}-kim"), invite(parents, lee, "{name}-lee"))
+  Customer {
+    people: [parents, guest],
+    refused: [(guest, "POST PUT DELETE /* except /join /login")],
+    leavers: [
+      (spare, spare.new_request("POST", "/logout", "")),
+      (leaver, parents.new_request("DELETE", "/households/{lee}", "")),
+    ],
+  }
 }
 
 test "each route keeps parties apart" with scenarios {

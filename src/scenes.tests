@@ -14,3 +14,9 @@ pub fn add_household(parents: TestClient, name: Str, count: Int = 8) -> Text {
   parents.post("/households", json.object().put("name", name).put("count", count).finish())
     .text_at("id")
 }
+
+// Issues the household's key, and returns a guest who uses it.
+pub fn invite(parents: TestClient, household: Str, name: Str = "guest") -> TestClient {
+  key = parents.post("/households/{household}/key", "").text_at("key")
+  as_user(name).with_header("authorization", "Bearer {key}")
+}

@@ -12,7 +12,10 @@ fn is_allowed(user_id: Str, make_edit: fn(edit State)) -> Bool {
 }
 
 // Gives the party one row in each table.
-fn add_party(edit state: State, party: Str) { add_household(edit state, party, 0) }
+fn add_party(edit state: State, party: Str) {
+  add_household(edit state, party, 0)
+  state.guests.put("key:{party}", Guest { party, household: "0" })
+}
 
 const kim = Household { name: "Kim", count: 2, own_pictures: 1 }
 
@@ -24,6 +27,13 @@ test "only its parents change a party's households" {
   expect is_allowed("ann", state => state.households.remove(("ann", "0")))
   expect not is_allowed("bo", state => state.households.remove(("ann", "0")))
   expect not is_allowed("bo", state => add_household(edit state, "ann", 1))
+}
+
+test "only its parents issue and revoke a party's keys" {
+  guest = Guest { party: "ann", household: "1" }
+  user = each("ann", "bo", "key:ann")
+  expect is_allowed(user, state => state.guests.insert("key:new", guest)) == (user == "ann")
+  expect is_allowed(user, state => state.guests.remove("key:ann")) == (user == "ann")
 }
 
 test "a row belongs to the party in its key" {
@@ -40,4 +50,5 @@ test "a closed account's party is deleted, and no other is" {
   for party in ["ann", "bo"] { add_party(edit state, party) }
   state.remove_member(edit tx, "ann")
   expect state.households.all().keys() == [("bo", "0")]
+  expect state.guests.all().keys() == ["key:bo"]
 }
