@@ -2,7 +2,7 @@
 import error
 import server/http
 import server/private_rows { Private, Reader }
-import ./state { Household, State }
+import ./state { Household, Photo, State }
 
 // The options of the routes that guests may use too. Any other route gives a guest's key 401.
 pub const open_to_guests = http.Options { caller_kinds: ["_", "team_key"] }
@@ -32,6 +32,9 @@ pub fn Viewer.is_guest(self) -> Bool { @household is not none }
 
 pub fn Viewer.party(self) -> Str { @reader.owner }
 
+// Whose vote a rating is. The people of a household share one.
+pub fn Viewer.sender(self) -> Str { @household else @party() }
+
 // The key of one of the party's rows.
 pub fn Viewer.key(self, id: Str) -> (Text, Text) { (@party(), id) }
 
@@ -53,4 +56,8 @@ pub fn household(state: State, viewer: Viewer, id: Str) -> Household {
 // The party's households and their ids, oldest first. Guests need them to say who is in a photo.
 pub fn households(state: State, viewer: Viewer) -> List<(Text, Household)> {
   state.households.all().under(viewer.party()).map(row => (row.key().1, viewer.open(row.value())))
+}
+
+pub fn photo(state: State, viewer: Viewer, id: Str) -> Photo? {
+  viewer.open(try state.photos.get(viewer.key(id)))
 }

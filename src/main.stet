@@ -5,6 +5,7 @@
 import cores
 import settings
 import system
+import server/attachments
 import server/auth
 import server/config
 import server/http
@@ -14,14 +15,18 @@ import server/saved_state
 import ./access
 import ./accounts
 import ./households
+import ./photos
 import ./state { database }
 
 // A party's rows can be read only through a Viewer, whose maker claims whom it lets in.
 claim never uses private_rows.read_as except [access.viewer_for]
 
+const max_party_bytes = 20 << 30
+
 fn add_routes(edit router: http.Router<Text>) {
   accounts.add_routes(edit router)
   households.add_routes(edit router)
+  photos.add_routes(edit router)
   router.health("/healthz", () => true)
 }
 
@@ -42,7 +47,8 @@ pub fn main() {
 
   // Check the settings first, since opening the data may upgrade it, and that can't be undone.
   http_config.validate(host)
-  with saved_state.Store = database.open() {
+  files = attachments.Options { max_bytes_per_owner: max_party_bytes }
+  with saved_state.Store = database.open(saved_state.Options { files }) {
     // Up to four cores serve requests. They share what's provided above, and each has its own
     // copy of anything that's created inside this call (`stet doc SERVICE.cores`).
     cores.each(config.core_count(port), _ => {

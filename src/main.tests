@@ -4,7 +4,7 @@ import server/access_test { Customer }
 import server/request_search
 import server/scenarios { TestClient, anonymous, as_user, day, wait }
 import server/two_worlds
-import ./scenes { add_household, invite, sign_up, with_server }
+import ./scenes { add_household, invite, sign_up, upload, with_server }
 
 fn log_in(name: Str) -> TestClient {
   as_user(name)
@@ -15,9 +15,11 @@ fn set_up_party(name: Str) -> Customer {
   (parents, spare) = (sign_up(name), log_in(name))
   (kim, lee) = (add_household(parents, "{name} Kim"), add_household(parents, "{name} Lee"))
   (guest, leaver) = (invite(parents, kim, "{name}-kim"), invite(parents, lee, "{name}-lee"))
+  photo = upload(guest, "{name}'s cake", households: [kim]).text_at("id")
+  _ = leaver.get("/photos/{photo}")
   Customer {
     people: [parents, guest],
-    refused: [(guest, "POST PUT DELETE /* except /join /login")],
+    refused: [(guest, "POST PUT DELETE /* except /join /login /photos")],
     leavers: [
       (spare, spare.new_request("POST", "/logout", "")),
       (leaver, parents.new_request("DELETE", "/households/{lee}", "")),
@@ -43,6 +45,20 @@ test "nobody else can tell whom Ann invited" with scenarios {
       () => ann.post("/households", `{"name":"Hwang"}`),
     )
   })
+}
+
+// A new id holds the time, and Ann's downloads take a few milliseconds in only one of
+// the worlds. So the routes that make one are left to the test above.
+test "nobody else can tell which files Ann has" with scenarios {
+  two_worlds.run(
+    with_server,
+    worlds => {
+      (ann, bo) = (sign_up("ann"), sign_up("bo"))
+      _ = worlds.secretly(owner: ann, outsiders: [bo, anonymous()], () => upload(ann, "cake"))
+      _ = upload(bo, "cake")
+    },
+    except: ["POST /households", "POST /join"],
+  )
 }
 
 test "an old session needs the password to delete the account" with scenarios {

@@ -1,6 +1,6 @@
 // Steps that the tests of the routes share.
 import json
-import server/scenarios { TestClient, anonymous, as_user }
+import server/scenarios { Reply, TestClient, anonymous, as_user }
 import ./main
 
 pub fn with_server(scene: fn()) { scenarios.run(main.main, scene) }
@@ -19,4 +19,22 @@ pub fn add_household(parents: TestClient, name: Str, count: Int = 8) -> Text {
 pub fn invite(parents: TestClient, household: Str, name: Str = "guest") -> TestClient {
   key = parents.post("/households/{household}/key", "").text_at("key")
   as_user(name).with_header("authorization", "Bearer {key}")
+}
+
+// The time this many seconds into the party.
+pub fn party_time(seconds: Int) -> Moment { Moment.from_seconds(1_800_000_000 + seconds) }
+
+pub fn upload(
+  client: TestClient,
+  file: Str,
+  seconds: Int = 0,
+  stars: Int = 3,
+  households: [Text] = [],
+) -> Reply {
+  pictured = households.map(id => "&household={id}").join("")
+  client.call_with_bytes(
+    "POST",
+    "/photos?taken_at={party_time(seconds)}&rating={stars}{pictured}",
+    file,
+  )
 }

@@ -3,11 +3,14 @@
 // An account is one party, so a party's id is its parents' member id. That id begins the key of
 // each of the party's rows, and is the row's owner.
 import server/api_keys
+import server/attachments
 import server/private_rows { Private }
 import server/saved_state { Tx }
 import server/store
+import ./details { Details }
 
 pub const max_households = 200
+pub const max_photos = 5_000
 
 pub type Name = Text
   where not it.is_blank() and it.char_count() <= 100, "must be 1 to 100 characters, and not blank"
@@ -18,6 +21,18 @@ pub type Count = Int where 1 <= it <= 200
 // `count` is the most pictures that its selection may have, and `own_pictures` is how many of them
 // should show the household.
 pub data Household { name: Name, count: Count, own_pictures: Count } where own_pictures <= count
+
+// What a file's sender said it is. Nothing looks inside a file.
+pub table Format | media_type: Str            | extension: Str {
+  jpeg           | "image/jpeg"               | ".jpg"
+  heic           | "image/heic"               | ".heic"
+  png            | "image/png"                | ".png"
+  webp           | "image/webp"               | ".webp"
+  gif            | "image/gif"                | ".gif"
+  other          | "application/octet-stream" | ""
+}
+
+pub data Photo { file: attachments.File, format: Format, details: Details }
 
 pub type PartyTable<T: Copy + Owned> = store.Table<(Text, Text), Private<T>>
 
@@ -33,6 +48,8 @@ pub GuestIndexes is store.Indexes<Text, Guest> {
 
 pub type State {
   pub households: PartyTable<Household> = store.Table(),
+  // By the SHA-256 of the file, so identical copies share a row.
+  pub photos: PartyTable<Photo> = store.Table(),
   // By the caller's id that the key signs in with.
   pub guests: store.Table<Text, Guest, store.InMemory, GuestIndexes> = store.Table(),
 }
@@ -50,7 +67,9 @@ pub fn State.revoke_key(edit self, edit tx: Tx, party: Str, household: Str) {
 
 // Deletes the party of an account that was closed. The library calls it as that member.
 pub fn State.remove_member(edit self, edit tx: Tx, party: Str) {
-  State { households: _, guests: _ } = self  // A new table won't compile until it's listed here.
+  // A new table won't compile until it's listed here.
+  State { households: _, photos: _, guests: _ } = self
+  _ = @photos.remove_range(:under(party))
   for ((_, household), _) in @households.remove_range(:under(party)) {
     @revoke_key(edit tx, party, household)
   }
@@ -68,14 +87,32 @@ fn changed_within<T: Copy + Owned + Equal>(
 
 pub State is saved_state.Stored {
   keeps_members = true
+  keeps_files = true
 
   fn rules(before: State, after: State, edit tx: Tx) {
-    State { households, guests } = after  // A new table won't compile until it's listed here.
+    // A new table won't compile until it's listed here.
+    State { households, photos, guests } = after
 
     by_parents = changed_within(tx.user_id, before.households, households)
       and guests.all_old_rows(before.guests, guest => guest.party == tx.user_id)
-      and guests.all_new_values(before.guests, guest => guest.party, party => party == tx.user_id)
+      and guests.all_new_values(before.guests, guest => guest.party, owner => owner == tx.user_id)
     tx.guard_rule("only its parents arrange a party", by_parents)
+
+    party = before.guests.get(tx.user_id)?.party else tx.user_id
+    by_members = changed_within(party, before.photos, photos)
+    tx.guard_rule("only its parents and guests change a party's photos", by_members)
+
+    kept = photos.all_changes(
+      before.photos,
+      ((owner, _), _, photo) => photo is not none or owner == tx.user_id,
+    )
+    tx.guard_rule("only the parents remove a photo", kept)
+
+    tx.guard_rule(
+      "a party's photos are limited",
+      photos.count_under(party) <= max_photos,
+      message: "This party has too many photos.",
+    )
 
     tx.guard_rule(
       "a party's households are limited",

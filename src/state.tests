@@ -14,6 +14,7 @@ fn is_allowed(user_id: Str, make_edit: fn(edit State)) -> Bool {
 // Gives the party one row in each table.
 fn add_party(edit state: State, party: Str) {
   add_household(edit state, party, 0)
+  add_photo(edit state, party, 0)
   state.guests.put("key:{party}", Guest { party, household: "0" })
 }
 
@@ -21,6 +22,23 @@ const kim = Household { name: "Kim", count: 2, own_pictures: 1 }
 
 fn add_household(edit state: State, party: Str, number: Int) {
   state.households.put((party, "{number}"), Private(party, kim))
+}
+
+fn add_photo(edit state: State, party: Str, number: Int) {
+  report = details.Report { sender: party, taken_at: Moment.epoch(), stars: 3, households: [] }
+  photo = Photo { file: attachments.fake_file(), format: :jpeg, details: Details(report) }
+  state.photos.put((party, "{number}"), Private(party, photo))
+}
+
+test "a party's guests may add photos, and only its parents remove them" {
+  user = each("ann", "bo", "key:ann", "")
+  expect is_allowed(user, state => add_photo(edit state, "ann", 1)) == user.ends_with("ann")
+  expect is_allowed(user, state => state.photos.remove(("ann", "0"))) == (user == "ann")
+}
+
+test "a party has at most 5,000 photos" {
+  expect is_allowed("key:ann", state => for i in 1..5_000 { add_photo(edit state, "ann", i) })
+  expect not is_allowed("key:ann", state => for i in 1..5_001 { add_photo(edit state, "ann", i) })
 }
 
 test "only its parents change a party's households" {
@@ -50,5 +68,6 @@ test "a closed account's party is deleted, and no other is" {
   for party in ["ann", "bo"] { add_party(edit state, party) }
   state.remove_member(edit tx, "ann")
   expect state.households.all().keys() == [("bo", "0")]
+  expect state.photos.all().keys() == [("bo", "0")]
   expect state.guests.all().keys() == ["key:bo"]
 }
