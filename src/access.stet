@@ -61,3 +61,16 @@ pub fn households(state: State, viewer: Viewer) -> List<(Text, Household)> {
 pub fn photo(state: State, viewer: Viewer, id: Str) -> Photo? {
   viewer.open(try state.photos.get(viewer.key(id)))
 }
+
+pub fn is_hidden(state: State, viewer: Viewer, id: Str) -> Bool { state.hidden.has(viewer.key(id)) }
+
+// A photo whose file the viewer may have. To a guest, a hidden one doesn't exist.
+pub fn photo_to_send(state: State, viewer: Viewer, id: Str) -> Photo {
+  claim if viewer.household is not none
+      and state.hidden.row((viewer.reader.owner, id)) is not none {
+    fails
+  }
+
+  if viewer.is_guest() and is_hidden(state, viewer, id) { fail error.not_found() }
+  error.found(photo(state, viewer, id))
+}

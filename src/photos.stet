@@ -7,7 +7,7 @@ import server/rules
 import server/verbs { Verbs }
 import ./access { Viewer }
 import ./details { Details, Report, Stars }
-import ./state { database, Format, Photo, State }
+import ./state { database, Format, Hidden, Photo, State }
 
 const max_photo_bytes = 50 << 20
 
@@ -18,11 +18,15 @@ pub fn add_routes(edit router: http.Router<Text>) {
       uploads.write_stream("POST /photos", upload)
     })
   })
+
+  router.write("DELETE /photos/:id", delete)
+  router.write("PUT /photos/:id/hidden", hide)
+  router.write("DELETE /photos/:id/hidden", show_again)
 }
 
 data UploadQuery is http.Query { taken_at: Moment, rating: Stars, household: List<Text> = [] }
 data UploadHeaders is http.Header { content_type: Text = "" }
-data Receipt is Json { id: Text, is_copy: Bool }
+data Receipt is Json { id: Text, is_copy: Bool, is_hidden: Bool }
 
 fn upload(
   caller: SignedIn<Text>,
@@ -78,24 +82,29 @@ fn add_to_pool(
   format: Format,
   report: Report,
 ) -> Receipt {
+  claim state.photos.row(viewer.key(file.sha256)) is not none
+  claim state.photos.differs_only_at(old state.photos, viewer.key(file.sha256))
+  claim identical(state.hidden, old state.hidden)  // No upload brings a hidden photo back.
+
   id = file.sha256
+  is_hidden = access.is_hidden(state, viewer, id)
   var photo = access.photo(state, viewer, id) else {
     state.photos.insert(
       viewer.key(id),
       viewer.own(Photo { file, format, details: Details(report) }),
     )
-    return Receipt { id, is_copy: false }
+    return Receipt { id, is_copy: false, is_hidden }
   }
 
   photo.details.merge(report)
   if photo.format is :other { photo.format = format }
   state.photos.put(viewer.key(id), viewer.own(photo))
-  Receipt { id, is_copy: true }
+  Receipt { id, is_copy: true, is_hidden }
 }
 
 fn download(caller: SignedIn<Text>, edit out: http.Stream, request: Request, id: Str) {
   photo = database.read(request, state => {
-    error.found(access.photo(state, access.viewer_for(state, caller), id))
+    access.photo_to_send(state, access.viewer_for(state, caller), id)
   })
 
   name = "{id}{photo.format.extension}"
@@ -107,4 +116,33 @@ fn download(caller: SignedIn<Text>, edit out: http.Stream, request: Request, id:
     name,
     edit out,
   )
+}
+
+fn delete(caller: SignedIn<Text>, request: Request, id: Str) -> Response {
+  database.write(request, caller, (state, _) => {
+    viewer = access.viewer_for(state, caller)
+    _ = error.found(access.photo(state, viewer, id))
+    state.photos.remove(viewer.key(id))
+    http.empty(204)
+  })
+}
+
+fn hide(caller: SignedIn<Text>, request: Request, id: Str) -> Response {
+  database.write(request, caller, (state, tx) => {
+    viewer = access.viewer_for(state, caller)
+    _ = error.found(access.photo(state, viewer, id))
+    tx.allow_when_full()  // Guests who have filled the disk mustn't keep a photo from being hidden.
+    state.hidden.put(viewer.key(id), viewer.own(Hidden {}))
+    http.empty(204)
+  })
+}
+
+// This works on a deleted photo too, since its file is still hidden.
+fn show_again(caller: SignedIn<Text>, request: Request, id: Str) -> Response {
+  database.write(request, caller, (state, _) => {
+    key = access.viewer_for(state, caller).key(id)
+    if not state.hidden.has(key) and not state.photos.has(key) { fail error.not_found() }
+    state.hidden.remove(key)
+    http.empty(204)
+  })
 }

@@ -64,3 +64,54 @@ test "whatever fails, an acknowledged photo is kept" {
     }
   })
 }
+
+test "a hidden file stays hidden when it's sent again, even after it was deleted" {
+  is_deleted = each(false, true)
+  with_server(() => {
+    parents = sign_up("ann")
+    guest = invite(parents, add_household(parents, "Kim"))
+    id = scenes.upload(guest, "tears").text_at("id")
+    expect parents.put("/photos/{id}/hidden", "").status() == 204
+    if is_deleted { expect parents.delete("/photos/{id}").status() == 204 }
+    kill()
+    start([])
+
+    for sender in [guest, parents] {
+      expect scenes.upload(sender, "tears", seconds: 60).json_at("is_hidden") == "true"
+    }
+
+    expect guest.delete("/photos/{id}/hidden").status() == 401
+    expect guest.get("/photos/{id}").status() == 404
+    expect parents.get("/photos/{id}").body == "tears"
+
+    expect parents.delete("/photos/{id}/hidden").status() == 204
+    expect guest.get("/photos/{id}").body == "tears"
+  })
+}
+
+test "a copy that arrives while its photo is being hidden is hidden too" {
+  with_server(() => {
+    parents = sign_up("ann")
+    guest = invite(parents, add_household(parents, "Kim"))
+    id = scenes.upload(parents, "tears").text_at("id")
+    statuses = simulate(only: [], () => tasks.map_index(2, i => {
+      if i == 0 {
+        scenes.upload(guest, "tears").status()
+      } else {
+        parents.put("/photos/{id}/hidden", "").status()
+      }
+    }))
+
+    expect statuses == [200, 204]
+    expect guest.get("/photos/{id}").status() == 404
+  })
+}
+
+test "hiding a file at one party doesn't hide it at another" {
+  with_server(() => {
+    parents = sign_up("ann")
+    id = scenes.upload(parents, "tears").text_at("id")
+    expect parents.put("/photos/{id}/hidden", "").status() == 204
+    expect scenes.upload(sign_up("bo"), "tears").json_at("is_hidden") == "false"
+  })
+}

@@ -11,6 +11,7 @@ import ./details { Details }
 
 pub const max_households = 200
 pub const max_photos = 5_000
+pub const max_hidden = 20_000
 
 pub type Name = Text
   where not it.is_blank() and it.char_count() <= 100, "must be 1 to 100 characters, and not blank"
@@ -34,6 +35,8 @@ pub table Format | media_type: Str            | extension: Str {
 
 pub data Photo { file: attachments.File, format: Format, details: Details }
 
+pub data Hidden {}
+
 pub type PartyTable<T: Copy + Owned> = store.Table<(Text, Text), Private<T>>
 
 // The household that a guest key was issued to.
@@ -50,6 +53,8 @@ pub type State {
   pub households: PartyTable<Household> = store.Table(),
   // By the SHA-256 of the file, so identical copies share a row.
   pub photos: PartyTable<Photo> = store.Table(),
+  // Also by SHA-256. It's apart from the photos so that a file stays hidden after it's deleted.
+  pub hidden: PartyTable<Hidden> = store.Table(),
   // By the caller's id that the key signs in with.
   pub guests: store.Table<Text, Guest, store.InMemory, GuestIndexes> = store.Table(),
 }
@@ -68,8 +73,9 @@ pub fn State.revoke_key(edit self, edit tx: Tx, party: Str, household: Str) {
 // Deletes the party of an account that was closed. The library calls it as that member.
 pub fn State.remove_member(edit self, edit tx: Tx, party: Str) {
   // A new table won't compile until it's listed here.
-  State { households: _, photos: _, guests: _ } = self
+  State { households: _, photos: _, hidden: _, guests: _ } = self
   _ = @photos.remove_range(:under(party))
+  _ = @hidden.remove_range(:under(party))
   for ((_, household), _) in @households.remove_range(:under(party)) {
     @revoke_key(edit tx, party, household)
   }
@@ -91,9 +97,10 @@ pub State is saved_state.Stored {
 
   fn rules(before: State, after: State, edit tx: Tx) {
     // A new table won't compile until it's listed here.
-    State { households, photos, guests } = after
+    State { households, photos, hidden, guests } = after
 
     by_parents = changed_within(tx.user_id, before.households, households)
+      and changed_within(tx.user_id, before.hidden, hidden)
       and guests.all_old_rows(before.guests, guest => guest.party == tx.user_id)
       and guests.all_new_values(before.guests, guest => guest.party, owner => owner == tx.user_id)
     tx.guard_rule("only its parents arrange a party", by_parents)
@@ -112,6 +119,12 @@ pub State is saved_state.Stored {
       "a party's photos are limited",
       photos.count_under(party) <= max_photos,
       message: "This party has too many photos.",
+    )
+
+    tx.guard_rule(
+      "a party's hidden files are limited",
+      hidden.count_under(tx.user_id) <= max_hidden,
+      message: "This party has too many hidden files.",
     )
 
     tx.guard_rule(

@@ -15,6 +15,7 @@ fn is_allowed(user_id: Str, make_edit: fn(edit State)) -> Bool {
 fn add_party(edit state: State, party: Str) {
   add_household(edit state, party, 0)
   add_photo(edit state, party, 0)
+  hide(edit state, party, 0)
   state.guests.put("key:{party}", Guest { party, household: "0" })
 }
 
@@ -28,6 +29,21 @@ fn add_photo(edit state: State, party: Str, number: Int) {
   report = details.Report { sender: party, taken_at: Moment.epoch(), stars: 3, households: [] }
   photo = Photo { file: attachments.fake_file(), format: :jpeg, details: Details(report) }
   state.photos.put((party, "{number}"), Private(party, photo))
+}
+
+fn hide(edit state: State, party: Str, number: Int) {
+  state.hidden.put((party, "{number}"), Private(party, Hidden {}))
+}
+
+test "only its parents hide a party's photos, or show them again" {
+  user = each("ann", "bo", "key:ann", "")
+  expect is_allowed(user, state => hide(edit state, "ann", 1)) == (user == "ann")
+  expect is_allowed(user, state => state.hidden.remove(("ann", "0"))) == (user == "ann")
+}
+
+test "a party has at most 20,000 hidden files" {
+  expect is_allowed("ann", state => for i in 1..20_000 { hide(edit state, "ann", i) })
+  expect not is_allowed("ann", state => for i in 1..20_001 { hide(edit state, "ann", i) })
 }
 
 test "a party's guests may add photos, and only its parents remove them" {
@@ -69,5 +85,6 @@ test "a closed account's party is deleted, and no other is" {
   state.remove_member(edit tx, "ann")
   expect state.households.all().keys() == [("bo", "0")]
   expect state.photos.all().keys() == [("bo", "0")]
+  expect state.hidden.all().keys() == [("bo", "0")]
   expect state.guests.all().keys() == ["key:bo"]
 }
