@@ -2,7 +2,7 @@
 import error
 import server/http
 import server/private_rows { Private, Reader }
-import ./state { Household, Photo, State }
+import ./state { Household, Photo, Settings, State }
 
 // The options of the routes that guests may use too. Any other route gives a guest's key 401.
 pub const open_to_guests = http.Options { caller_kinds: ["_", "team_key"] }
@@ -45,6 +45,10 @@ fn Viewer.open<T>(self, stored: Private<T>) -> read T {
   stored.read(@reader) else panic("a row under a party's key belongs to that party")
 }
 
+pub fn settings(state: State, viewer: Viewer) -> Settings {
+  viewer.open(state.settings.get(viewer.party()) else return Settings {})
+}
+
 // A guest may ask only about their own household. Any other gets 404, as if it didn't exist.
 pub fn household(state: State, viewer: Viewer, id: Str) -> Household {
   claim if viewer.household is some(own) and own != id { fails }
@@ -60,6 +64,11 @@ pub fn households(state: State, viewer: Viewer) -> List<(Text, Household)> {
 
 pub fn photo(state: State, viewer: Viewer, id: Str) -> Photo? {
   viewer.open(try state.photos.get(viewer.key(id)))
+}
+
+// The party's photos and their ids, including those that are hidden.
+pub fn photos(state: State, viewer: Viewer) -> List<(Text, Photo)> {
+  state.photos.all().under(viewer.party()).map(row => (row.key().1, viewer.open(row.value())))
 }
 
 pub fn is_hidden(state: State, viewer: Viewer, id: Str) -> Bool { state.hidden.has(viewer.key(id)) }

@@ -37,6 +37,11 @@ pub data Photo { file: attachments.File, format: Format, details: Details }
 
 pub data Hidden {}
 
+pub type BurstSeconds = Int where 0 <= it <= 600
+
+// `burst_seconds` is the longest pause between two shots of one burst.
+pub data Settings { burst_seconds: BurstSeconds = 2 }
+
 pub type PartyTable<T: Copy + Owned> = store.Table<(Text, Text), Private<T>>
 
 // The household that a guest key was issued to.
@@ -50,6 +55,7 @@ pub GuestIndexes is store.Indexes<Text, Guest> {
 }
 
 pub type State {
+  pub settings: store.Table<Text, Private<Settings>> = store.Table(),
   pub households: PartyTable<Household> = store.Table(),
   // By the SHA-256 of the file, so identical copies share a row.
   pub photos: PartyTable<Photo> = store.Table(),
@@ -73,7 +79,8 @@ pub fn State.revoke_key(edit self, edit tx: Tx, party: Str, household: Str) {
 // Deletes the party of an account that was closed. The library calls it as that member.
 pub fn State.remove_member(edit self, edit tx: Tx, party: Str) {
   // A new table won't compile until it's listed here.
-  State { households: _, photos: _, hidden: _, guests: _ } = self
+  State { settings: _, households: _, photos: _, hidden: _, guests: _ } = self
+  @settings.remove(party)
   _ = @photos.remove_range(:under(party))
   _ = @hidden.remove_range(:under(party))
   for ((_, household), _) in @households.remove_range(:under(party)) {
@@ -97,10 +104,12 @@ pub State is saved_state.Stored {
 
   fn rules(before: State, after: State, edit tx: Tx) {
     // A new table won't compile until it's listed here.
-    State { households, photos, hidden, guests } = after
+    State { settings, households, photos, hidden, guests } = after
 
     by_parents = changed_within(tx.user_id, before.households, households)
       and changed_within(tx.user_id, before.hidden, hidden)
+      and settings.all_changes(before.settings, (owner, _, _) => owner == tx.user_id)
+      and settings.all_new_values(before.settings, row => row.owner, owner => owner == tx.user_id)
       and guests.all_old_rows(before.guests, guest => guest.party == tx.user_id)
       and guests.all_new_values(before.guests, guest => guest.party, owner => owner == tx.user_id)
     tx.guard_rule("only its parents arrange a party", by_parents)

@@ -13,6 +13,7 @@ fn is_allowed(user_id: Str, make_edit: fn(edit State)) -> Bool {
 
 // Gives the party one row in each table.
 fn add_party(edit state: State, party: Str) {
+  state.settings.put(party, Private(party, Settings {}))
   add_household(edit state, party, 0)
   add_photo(edit state, party, 0)
   hide(edit state, party, 0)
@@ -70,6 +71,11 @@ test "only its parents issue and revoke a party's keys" {
   expect is_allowed(user, state => state.guests.remove("key:ann")) == (user == "ann")
 }
 
+test "only its parents change a party's settings" {
+  user = each("ann", "bo", "key:ann", "")
+  expect is_allowed(user, state => state.settings.remove("ann")) == (user == "ann")
+}
+
 test "a row belongs to the party in its key" {
   expect not is_allowed("bo", state => state.households.insert(("bo", "1"), Private("ann", kim)))
 }
@@ -86,5 +92,6 @@ test "a closed account's party is deleted, and no other is" {
   expect state.households.all().keys() == [("bo", "0")]
   expect state.photos.all().keys() == [("bo", "0")]
   expect state.hidden.all().keys() == [("bo", "0")]
+  expect state.settings.all().keys() == ["bo"]
   expect state.guests.all().keys() == ["key:bo"]
 }

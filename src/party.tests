@@ -1,0 +1,54 @@
+import json
+import server/scenarios { TestClient }
+import ./scenes { add_household, invite, party_time, sign_up, upload, with_server }
+
+with scenarios
+
+fn pictures(parents: TestClient) -> List<Picture> {
+  json.decode<PoolView>(parents.get("/photos").body).photos
+}
+
+fn burst_numbers(parents: TestClient) -> List<Int> {
+  pictures(parents).map(picture => picture.burst)
+}
+
+test "the pool lists a forwarded photo once, with what all of its senders said" {
+  with_server(() => {
+    parents = sign_up("ann")
+    (kim, lee) = (add_household(parents, "Kim"), add_household(parents, "Lee"))
+    guest = invite(parents, kim)
+    _ = upload(guest, "cake", seconds: 900, stars: 5, households: [kim, kim])
+    _ = upload(invite(parents, lee), "cake", seconds: 10, stars: 4, households: [lee])
+    [cake] = pictures(parents) else panic("there should be one photo")
+    expect cake.taken_at == party_time(10) and cake.rating == 4.50 and cake.senders == 2
+    expect cake.households == [kim, lee]
+    expect guest.get("/photos").status() == 401
+
+    expect parents.delete("/households/{kim}").status() == 204
+    expect pictures(parents)[0].households == [lee]
+  })
+}
+
+test "a late upload joins two bursts, and hiding it doesn't part them" {
+  with_server(() => {
+    parents = sign_up("ann")
+    for seconds in [30, 4, 0] { _ = upload(parents, "shot {seconds}", seconds) }
+    expect burst_numbers(parents) == [1, 2, 3]
+    middle = upload(parents, "late", seconds: 2).text_at("id")
+    expect burst_numbers(parents) == [1, 1, 1, 2]
+    expect parents.put("/photos/{middle}/hidden", "").status() == 204
+    expect burst_numbers(parents) == [1, 1, 1, 2]
+    expect pictures(parents).map(picture => picture.is_hidden) == [false, true, false, false]
+  })
+}
+
+test "the parents choose how rapid a burst is" {
+  with_server(() => {
+    parents = sign_up("ann")
+    for seconds in [0, 5] { _ = upload(parents, "shot {seconds}", seconds) }
+    expect parents.put("/settings", `{"burst_seconds":-1}`).status() == 400
+    expect parents.get("/settings").int_at("burst_seconds") == 2
+    expect parents.put("/settings", `{"burst_seconds":5}`).status() == 200
+    expect burst_numbers(parents) == [1, 1]
+  })
+}

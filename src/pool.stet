@@ -1,0 +1,46 @@
+// A party's pool: its photos in order of time, each in its burst. It's worked out for each request,
+// because one late upload can join two bursts.
+import json { Json }
+import ./access { Viewer }
+import ./bursts
+import ./details { Rating }
+import ./state { State }
+
+// `senders` is how many households sent a copy, counting the parents as one.
+pub data Picture is Json {
+  id: Text,
+  taken_at: Moment,
+  rating: Rating,
+  households: List<Text>,
+  senders: Int,
+  burst: Int,
+  is_hidden: Bool,
+}
+
+// Hidden photos count toward bursts, so hiding the middle of one doesn't make two of it.
+pub fn load(state: State, viewer: Viewer) -> List<Picture> {
+  claim every picture in result {
+    picture.is_hidden == (state.hidden.row(viewer.key(picture.id)) is not none)
+  }
+
+  var photos = access.photos(state, viewer)
+  photos.sort_by(((_, photo)) => photo.details.taken_at)
+  times = photos.map(((_, photo)) => photo.details.taken_at)
+  numbers =
+    bursts.number(times, Duration.from_seconds(access.settings(state, viewer).burst_seconds))
+  invited = Set.of(access.households(state, viewer).map(((id, _)) => id))
+  var pictures = List<Picture>()
+  for at, (id, photo) in photos {
+    pictures.push(Picture {
+      id,
+      taken_at: times[at],
+      rating: photo.details.rating(),
+      households: photo.details.households.keys().filter(household => invited.has(household)),
+      senders: photo.details.stars.size,
+      burst: numbers[at],
+      is_hidden: access.is_hidden(state, viewer, id),
+    })
+  }
+
+  pictures
+}
