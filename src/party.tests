@@ -29,6 +29,27 @@ test "the pool lists a forwarded photo once, with what all of its senders said" 
   })
 }
 
+test "a correction outweighs every copy until it's withdrawn" {
+  with_server(() => {
+    parents = sign_up("ann")
+    (kim, lee) = (add_household(parents, "Kim"), add_household(parents, "Lee"))
+    guest = invite(parents, kim)
+    path =
+      "/photos/{upload(guest, "cake", seconds: 20, households: [kim]).text_at("id")}/correction"
+    expect parents.put(path, `{"households":["nobody"]}`).status() == 400
+
+    correction = "\{\"taken_at\":\"{party_time(500)}\",\"households\":[\"{lee}\"]}"
+    expect parents.put(path, correction).status() == 204
+    _ = upload(guest, "cake", seconds: 10, households: [kim])
+    corrected = pictures(parents)[0]
+    expect corrected.taken_at == party_time(500) and corrected.households == [lee]
+
+    expect parents.put(path, `{}`).status() == 204
+    restored = pictures(parents)[0]
+    expect restored.taken_at == party_time(10) and restored.households == [kim]
+  })
+}
+
 test "a late upload joins two bursts, and hiding it doesn't part them" {
   with_server(() => {
     parents = sign_up("ann")

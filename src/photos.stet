@@ -7,7 +7,7 @@ import server/rules
 import server/verbs { Verbs }
 import ./access { Viewer }
 import ./details { Details, Report, Stars }
-import ./state { database, Format, Hidden, Photo, State }
+import ./state { Correction, database, Format, Hidden, Photo, State }
 
 const max_photo_bytes = 50 << 20
 
@@ -20,6 +20,7 @@ pub fn add_routes(edit router: http.Router<Text>) {
   })
 
   router.write("DELETE /photos/:id", delete)
+  router.write("PUT /photos/:id/correction", correct)
   router.write("PUT /photos/:id/hidden", hide)
   router.write("DELETE /photos/:id/hidden", show_again)
 }
@@ -123,6 +124,24 @@ fn delete(caller: SignedIn<Text>, request: Request, id: Str) -> Response {
     viewer = access.viewer_for(state, caller)
     _ = error.found(access.photo(state, viewer, id))
     state.photos.remove(viewer.key(id))
+    http.empty(204)
+  })
+}
+
+data CorrectionForm is Json { taken_at: Moment? = none, households: List<Text>? = none }
+
+// Replaces any earlier correction, so a field that's left out goes back to what the senders said.
+fn correct(caller: SignedIn<Text>, request: Request, id: Str, form: CorrectionForm) -> Response {
+  database.write(request, caller, (state, _) => {
+    viewer = access.viewer_for(state, caller)
+    var photo = error.found(access.photo(state, viewer, id))
+    if form.households is some(ids) { check_households(state, viewer, ids) }
+    photo.correction = Correction {
+      taken_at: form.taken_at,
+      households: form.households.map(ids => Set.of(ids)),
+    }
+
+    state.photos.put(viewer.key(id), viewer.own(photo))
     http.empty(204)
   })
 }

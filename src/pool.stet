@@ -24,8 +24,8 @@ pub fn load(state: State, viewer: Viewer) -> List<Picture> {
   }
 
   var photos = access.photos(state, viewer)
-  photos.sort_by(((_, photo)) => photo.details.taken_at)
-  times = photos.map(((_, photo)) => photo.details.taken_at)
+  photos.sort_by(((_, photo)) => photo.taken_at())
+  times = photos.map(((_, photo)) => photo.taken_at())
   numbers =
     bursts.number(times, Duration.from_seconds(access.settings(state, viewer).burst_seconds))
   invited = Set.of(access.households(state, viewer).map(((id, _)) => id))
@@ -35,7 +35,7 @@ pub fn load(state: State, viewer: Viewer) -> List<Picture> {
       id,
       taken_at: times[at],
       rating: photo.details.rating(),
-      households: photo.details.households.keys().filter(household => invited.has(household)),
+      households: photo.households().filter(household => invited.has(household)),
       senders: photo.details.stars.size,
       burst: numbers[at],
       is_hidden: access.is_hidden(state, viewer, id),

@@ -33,7 +33,21 @@ pub table Format | media_type: Str            | extension: Str {
   other          | "application/octet-stream" | ""
 }
 
-pub data Photo { file: attachments.File, format: Format, details: Details }
+// What the parents have said in place of the senders. No later copy changes it.
+pub data Correction { taken_at: Moment? = none, households: Set<Text>? = none }
+
+pub data Photo {
+  file: attachments.File,
+  format: Format,
+  details: Details,
+  correction: Correction = Correction {},
+}
+
+pub fn Photo.taken_at(self) -> Moment { @correction.taken_at else @details.taken_at }
+
+pub fn Photo.households(self) -> List<Text> {
+  (@correction.households else @details.households).keys()
+}
 
 pub data Hidden {}
 
