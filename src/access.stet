@@ -2,7 +2,8 @@
 import error
 import server/http
 import server/private_rows { Private, Reader }
-import ./state { Household, Photo, Settings, State }
+import server/store
+import ./state { Household, KeyMoment, PartyTable, Photo, Settings, State }
 
 // The options of the routes that guests may use too. Any other route gives a guest's key 401.
 pub const open_to_guests = http.Options { caller_kinds: ["_", "team_key"] }
@@ -45,6 +46,10 @@ fn Viewer.open<T>(self, stored: Private<T>) -> read T {
   stored.read(@reader) else panic("a row under a party's key belongs to that party")
 }
 
+fn Viewer.rows<T: store.Row + Copy + Owned>(self, rows: PartyTable<T>) -> List<(Text, T)> {
+  rows.all().under(@party()).map(row => (row.key().1, @open(row.value())))
+}
+
 pub fn settings(state: State, viewer: Viewer) -> Settings {
   viewer.open(state.settings.get(viewer.party()) else return Settings {})
 }
@@ -59,7 +64,11 @@ pub fn household(state: State, viewer: Viewer, id: Str) -> Household {
 
 // The party's households and their ids, oldest first. Guests need them to say who is in a photo.
 pub fn households(state: State, viewer: Viewer) -> List<(Text, Household)> {
-  state.households.all().under(viewer.party()).map(row => (row.key().1, viewer.open(row.value())))
+  viewer.rows(state.households)
+}
+
+pub fn moments(state: State, viewer: Viewer) -> List<(Text, KeyMoment)> {
+  viewer.rows(state.moments)
 }
 
 pub fn photo(state: State, viewer: Viewer, id: Str) -> Photo? {
@@ -67,9 +76,7 @@ pub fn photo(state: State, viewer: Viewer, id: Str) -> Photo? {
 }
 
 // The party's photos and their ids, including those that are hidden.
-pub fn photos(state: State, viewer: Viewer) -> List<(Text, Photo)> {
-  state.photos.all().under(viewer.party()).map(row => (row.key().1, viewer.open(row.value())))
-}
+pub fn photos(state: State, viewer: Viewer) -> List<(Text, Photo)> { viewer.rows(state.photos) }
 
 pub fn is_hidden(state: State, viewer: Viewer, id: Str) -> Bool { state.hidden.has(viewer.key(id)) }
 

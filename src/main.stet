@@ -15,6 +15,7 @@ import server/saved_state
 import ./access
 import ./accounts
 import ./households
+import ./moments
 import ./party
 import ./photos
 import ./state { database }
@@ -27,6 +28,7 @@ const max_party_bytes = 20 << 30
 fn add_routes(edit router: http.Router<Text>) {
   accounts.add_routes(edit router)
   households.add_routes(edit router)
+  moments.add_routes(edit router)
   party.add_routes(edit router)
   photos.add_routes(edit router)
   router.health("/healthz", () => true)

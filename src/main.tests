@@ -4,7 +4,7 @@ import server/access_test { Customer }
 import server/request_search
 import server/scenarios { TestClient, anonymous, as_user, day, wait }
 import server/two_worlds
-import ./scenes { add_household, invite, sign_up, upload, with_server }
+import ./scenes { add_household, add_moment, invite, sign_up, upload, with_server }
 
 fn log_in(name: Str) -> TestClient {
   as_user(name)
@@ -15,6 +15,7 @@ fn set_up_party(name: Str) -> Customer {
   (parents, spare) = (sign_up(name), log_in(name))
   (kim, lee) = (add_household(parents, "{name} Kim"), add_household(parents, "{name} Lee"))
   (guest, leaver) = (invite(parents, kim, "{name}-kim"), invite(parents, lee, "{name}-lee"))
+  _ = add_moment(parents, "{name}'s doljabi", 0, 60)
   photo = upload(guest, "{name}'s cake", households: [kim]).text_at("id")
   _ = leaver.get("/photos/{photo}")
   Customer {
@@ -57,7 +58,7 @@ test "nobody else can tell which files Ann has" with scenarios {
       _ = worlds.secretly(owner: ann, outsiders: [bo, anonymous()], () => upload(ann, "cake"))
       _ = upload(bo, "cake")
     },
-    except: ["POST /households", "POST /join"],
+    except: ["POST /households", "POST /join", "POST /moments"],
   )
 }
 

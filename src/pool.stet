@@ -14,6 +14,7 @@ pub data Picture is Json {
   households: List<Text>,
   senders: Int,
   burst: Int,
+  moment: Text?,
   is_hidden: Bool,
 }
 
@@ -29,6 +30,7 @@ pub fn load(state: State, viewer: Viewer) -> List<Picture> {
   numbers =
     bursts.number(times, Duration.from_seconds(access.settings(state, viewer).burst_seconds))
   invited = Set.of(access.households(state, viewer).map(((id, _)) => id))
+  moments = access.moments(state, viewer)
   var pictures = List<Picture>()
   for at, (id, photo) in photos {
     pictures.push(Picture {
@@ -38,6 +40,9 @@ pub fn load(state: State, viewer: Viewer) -> List<Picture> {
       households: photo.households().filter(household => invited.has(household)),
       senders: photo.details.stars.size,
       burst: numbers[at],
+      moment: moments
+        .first_where(((_, moment)) => moment.starts <= times[at] < moment.ends)
+        .map(found => found.0),
       is_hidden: access.is_hidden(state, viewer, id),
     })
   }

@@ -38,3 +38,23 @@ pub fn upload(
     file,
   )
 }
+
+pub fn moment_form(name: Str, starts: Int, ends: Int, importance: Int = 3) -> Text {
+  json.object()
+    .put("name", name)
+    .put("starts", party_time(starts))
+    .put("ends", party_time(ends))
+    .put("importance", importance)
+    .finish()
+}
+
+// Returns the new moment's id.
+pub fn add_moment(
+  parents: TestClient,
+  name: Str,
+  starts: Int,
+  ends: Int,
+  importance: Int = 3,
+) -> Text {
+  parents.post("/moments", moment_form(name, starts, ends, importance)).text_at("id")
+}

@@ -10,6 +10,7 @@ import server/store
 import ./details { Details }
 
 pub const max_households = 200
+pub const max_moments = 50
 pub const max_photos = 5_000
 pub const max_hidden = 20_000
 
@@ -22,6 +23,12 @@ pub type Count = Int where 1 <= it <= 200
 // `count` is the most pictures that its selection may have, and `own_pictures` is how many of them
 // should show the household.
 pub data Household { name: Name, count: Count, own_pictures: Count } where own_pictures <= count
+
+pub type Importance = Int where 1 <= it <= 5
+
+// The photos of a key moment are those taken from `starts` up to, but not at, `ends`.
+pub data KeyMoment { name: Name, starts: Moment, ends: Moment, importance: Importance }
+  where starts < ends
 
 // What a file's sender said it is. Nothing looks inside a file.
 pub table Format | media_type: Str            | extension: Str {
@@ -71,6 +78,7 @@ pub GuestIndexes is store.Indexes<Text, Guest> {
 pub type State {
   pub settings: store.Table<Text, Private<Settings>> = store.Table(),
   pub households: PartyTable<Household> = store.Table(),
+  pub moments: PartyTable<KeyMoment> = store.Table(),
   // By the SHA-256 of the file, so identical copies share a row.
   pub photos: PartyTable<Photo> = store.Table(),
   // Also by SHA-256. It's apart from the photos so that a file stays hidden after it's deleted.
@@ -93,8 +101,9 @@ pub fn State.revoke_key(edit self, edit tx: Tx, party: Str, household: Str) {
 // Deletes the party of an account that was closed. The library calls it as that member.
 pub fn State.remove_member(edit self, edit tx: Tx, party: Str) {
   // A new table won't compile until it's listed here.
-  State { settings: _, households: _, photos: _, hidden: _, guests: _ } = self
+  State { settings: _, households: _, moments: _, photos: _, hidden: _, guests: _ } = self
   @settings.remove(party)
+  _ = @moments.remove_range(:under(party))
   _ = @photos.remove_range(:under(party))
   _ = @hidden.remove_range(:under(party))
   for ((_, household), _) in @households.remove_range(:under(party)) {
@@ -118,9 +127,10 @@ pub State is saved_state.Stored {
 
   fn rules(before: State, after: State, edit tx: Tx) {
     // A new table won't compile until it's listed here.
-    State { settings, households, photos, hidden, guests } = after
+    State { settings, households, moments, photos, hidden, guests } = after
 
     by_parents = changed_within(tx.user_id, before.households, households)
+      and changed_within(tx.user_id, before.moments, moments)
       and changed_within(tx.user_id, before.hidden, hidden)
       and settings.all_changes(before.settings, (owner, _, _) => owner == tx.user_id)
       and settings.all_new_values(before.settings, row => row.owner, owner => owner == tx.user_id)
@@ -148,6 +158,12 @@ pub State is saved_state.Stored {
       "a party's hidden files are limited",
       hidden.count_under(tx.user_id) <= max_hidden,
       message: "This party has too many hidden files.",
+    )
+
+    tx.guard_rule(
+      "a party's key moments are limited",
+      moments.count_under(tx.user_id) <= max_moments,
+      message: "This party has too many key moments.",
     )
 
     tx.guard_rule(

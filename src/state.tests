@@ -15,6 +15,7 @@ fn is_allowed(user_id: Str, make_edit: fn(edit State)) -> Bool {
 fn add_party(edit state: State, party: Str) {
   state.settings.put(party, Private(party, Settings {}))
   add_household(edit state, party, 0)
+  add_moment(edit state, party, 0)
   add_photo(edit state, party, 0)
   hide(edit state, party, 0)
   state.guests.put("key:{party}", Guest { party, household: "0" })
@@ -24,6 +25,12 @@ const kim = Household { name: "Kim", count: 2, own_pictures: 1 }
 
 fn add_household(edit state: State, party: Str, number: Int) {
   state.households.put((party, "{number}"), Private(party, kim))
+}
+
+fn add_moment(edit state: State, party: Str, number: Int) {
+  starts = Moment.from_seconds(number)
+  moment = KeyMoment { name: "Cake", starts, ends: starts + 1s, importance: 3 }
+  state.moments.put((party, "{number}"), Private(party, moment))
 }
 
 fn add_photo(edit state: State, party: Str, number: Int) {
@@ -76,6 +83,16 @@ test "only its parents change a party's settings" {
   expect is_allowed(user, state => state.settings.remove("ann")) == (user == "ann")
 }
 
+test "only its parents change a party's key moments" {
+  user = each("ann", "bo", "key:ann", "")
+  expect is_allowed(user, state => add_moment(edit state, "ann", 1)) == (user == "ann")
+}
+
+test "a party has at most 50 key moments" {
+  expect is_allowed("ann", state => for i in 1..50 { add_moment(edit state, "ann", i) })
+  expect not is_allowed("ann", state => for i in 1..51 { add_moment(edit state, "ann", i) })
+}
+
 test "a row belongs to the party in its key" {
   expect not is_allowed("bo", state => state.households.insert(("bo", "1"), Private("ann", kim)))
 }
@@ -93,5 +110,6 @@ test "a closed account's party is deleted, and no other is" {
   expect state.photos.all().keys() == [("bo", "0")]
   expect state.hidden.all().keys() == [("bo", "0")]
   expect state.settings.all().keys() == ["bo"]
+  expect state.moments.all().keys() == [("bo", "0")]
   expect state.guests.all().keys() == ["key:bo"]
 }

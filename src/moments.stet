@@ -1,0 +1,81 @@
+// The routes for the party's key moments, such as the doljabi, when the baby chooses an object.
+import error
+import json { Json }
+import server/http { Created, Reply, Request, Response, SignedIn }
+import server/verbs { Verbs }
+import ./access { Viewer }
+import ./state { database, Importance, KeyMoment, Name, State }
+
+pub fn add_routes(edit router: http.Router<Text>) {
+  router.with(access.open_to_guests, group => group.read("GET /moments", list))
+  router.write("POST /moments", create)
+  router.write("PUT /moments/:id", update)
+  router.write("DELETE /moments/:id", delete)
+}
+
+data MomentForm is Json { name: Name, starts: Moment, ends: Moment, importance: Importance = 3 }
+
+fn MomentForm.key_moment(self) -> KeyMoment {
+  if @ends <= @starts {
+    fail error.bad_request("A moment has to end after it starts.", code: "empty_moment")
+  }
+
+  KeyMoment { name: @name, starts: @starts, ends: @ends, importance: @importance }
+}
+
+data MomentView is Json { id: Text, name: Text, starts: Moment, ends: Moment, importance: Int }
+data MomentList is Json { moments: List<MomentView> }
+
+fn view(id: Str, moment: KeyMoment) -> MomentView {
+  KeyMoment { name, starts, ends, importance } = moment
+  MomentView { id, name, starts, ends, importance }
+}
+
+fn list(caller: SignedIn<Text>, request: Request) -> MomentList {
+  database.read(request, state => {
+    moments = access.moments(state, access.viewer_for(state, caller))
+    MomentList {
+      moments: moments.map(((id, moment)) => view(id, moment)).sorted_by(moment => moment.starts),
+    }
+  })
+}
+
+fn create(caller: SignedIn<Text>, request: Request, form: MomentForm) -> Response {
+  moment = form.key_moment()
+  database.write(request, caller, (state, tx) => {
+    viewer = access.viewer_for(state, caller)
+    id = tx.new_id()
+    save(edit state, viewer, id, moment)
+    Created(view(id, moment)).respond()
+  })
+}
+
+fn update(caller: SignedIn<Text>, request: Request, id: Str, form: MomentForm) -> Response {
+  moment = form.key_moment()
+  database.write(request, caller, (state, _) => {
+    viewer = access.viewer_for(state, caller)
+    if not state.moments.has(viewer.key(id)) { fail error.not_found() }
+    save(edit state, viewer, id, moment)
+    http.json_of(200, view(id, moment))
+  })
+}
+
+// Moments may not overlap, so that a photo is of one moment at most.
+fn save(edit state: State, viewer: Viewer, id: Str, moment: KeyMoment) {
+  for (other_id, other) in access.moments(state, viewer) {
+    if other_id != id and other.starts < moment.ends and moment.starts < other.ends {
+      fail error.conflict("Another key moment takes up part of that time.", code: "overlap")
+    }
+  }
+
+  state.moments.put(viewer.key(id), viewer.own(moment))
+}
+
+fn delete(caller: SignedIn<Text>, request: Request, id: Str) -> Response {
+  database.write(request, caller, (state, _) => {
+    key = access.viewer_for(state, caller).key(id)
+    if not state.moments.has(key) { fail error.not_found() }
+    state.moments.remove(key)
+    http.empty(204)
+  })
+}
