@@ -21,11 +21,11 @@ test "the pool lists a forwarded photo once, with what all of its senders said" 
     _ = upload(invite(parents, lee), "cake", seconds: 10, stars: 4, households: [lee])
     [cake] = pictures(parents) else panic("there should be one photo")
     expect cake.taken_at == party_time(10) and cake.rating == 4.50 and cake.senders == 2
-    expect cake.households == [kim, lee]
+    expect cake.households.keys() == [kim, lee]
     expect guest.get("/photos").status() == 401
 
     expect parents.delete("/households/{kim}").status() == 204
-    expect pictures(parents)[0].households == [lee]
+    expect pictures(parents)[0].households.keys() == [lee]
   })
 }
 
@@ -42,11 +42,11 @@ test "a correction outweighs every copy until it's withdrawn" {
     expect parents.put(path, correction).status() == 204
     _ = upload(guest, "cake", seconds: 10, households: [kim])
     corrected = pictures(parents)[0]
-    expect corrected.taken_at == party_time(500) and corrected.households == [lee]
+    expect corrected.taken_at == party_time(500) and corrected.households.keys() == [lee]
 
     expect parents.put(path, `{}`).status() == 204
     restored = pictures(parents)[0]
-    expect restored.taken_at == party_time(10) and restored.households == [kim]
+    expect restored.taken_at == party_time(10) and restored.households.keys() == [kim]
   })
 }
 

@@ -11,7 +11,7 @@ pub data Picture is Json {
   id: Text,
   taken_at: Moment,
   rating: Rating,
-  households: List<Text>,
+  households: Set<Text>,
   senders: Int,
   burst: Int,
   moment: Text?,
@@ -37,7 +37,7 @@ pub fn load(state: State, viewer: Viewer) -> List<Picture> {
       id,
       taken_at: times[at],
       rating: photo.details.rating(),
-      households: photo.households().filter(household => invited.has(household)),
+      households: photo.households().intersection(invited),
       senders: photo.details.stars.size,
       burst: numbers[at],
       moment: moments

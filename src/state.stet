@@ -52,9 +52,7 @@ pub data Photo {
 
 pub fn Photo.taken_at(self) -> Moment { @correction.taken_at else @details.taken_at }
 
-pub fn Photo.households(self) -> List<Text> {
-  (@correction.households else @details.households).keys()
-}
+pub fn Photo.households(self) -> read Set<Text> { @correction.households else @details.households }
 
 pub data Hidden {}
 

@@ -1,0 +1,81 @@
+// Puts a selection together. A selection is a list of positions in the pool.
+//
+// The rules that a selection must keep are all proved here, for any pool and any proposal. So the
+// way that pictures are proposed can change freely.
+import ./pool { Picture }
+import ./state { Count }
+
+// Takes the proposed pictures in order, leaving out any that would break a rule, and then fills
+// the room that's left from the rest of the pool.
+pub fn assemble(pool: [Picture], household: Str, count: Count, proposal: [Size]) -> List<Size> {
+  require proposal.all(at => at < pool.size)
+  claim result.size <= count
+  claim every at in result { at < pool.size and not pool[at].is_hidden }
+  claim every j in 0..result.size {
+    every i in 0..j { pool[result[i]].burst != pool[result[j]].burst }
+  }
+
+  claim if any picture in pool { not picture.is_hidden and picture.households.has(household) } {
+    any at in result { pool[at].households.has(household) }
+  }
+
+  // It's short only if nothing more could go in.
+  claim result.size == count or every picture in pool {
+    picture.is_hidden or any at in result { pool[at].burst == picture.burst }
+  }
+
+  var order = (proposal + fillers(pool, household)).filter(at => not pool[at].is_hidden)
+  if order.first_where(at => pool[at].households.has(household)) is some(own) {
+    order = [own] + order
+  }
+
+  prove every at, picture in pool { picture.is_hidden or order.has(at) }
+  one_per_burst(pool, order, count)
+}
+
+// The first picture of each burst in `order`, up to `count` of them.
+fn one_per_burst(pool: [Picture], order: [Size], count: Count) -> List<Size> {
+  require order.all(at => at < pool.size)
+  claim result.size <= count and every at in result { order.has(at) }
+  claim result.first() == order.first()
+  claim every j in 0..result.size {
+    every i in 0..j { pool[result[i]].burst != pool[result[j]].burst }
+  }
+
+  claim result.size == count or every offered in order {
+    any at in result { pool[at].burst == pool[offered].burst }
+  }
+
+  var chosen = List<Size>(), used_bursts = Set<Int>()
+  for done, next in order {
+    invariant chosen.size <= count and chosen.first() == order[..done].first()
+    invariant every at in chosen { order.has(at) and used_bursts.has(pool[at].burst) }
+    invariant every burst in used_bursts {
+      any at in chosen { pool[at].burst == burst }
+    }
+
+    invariant every at in order[..done] { used_bursts.has(pool[at].burst) }
+    invariant every j in 0..chosen.size {
+      every i in 0..j { pool[chosen[i]].burst != pool[chosen[j]].burst }
+    }
+
+    if chosen.size == count { break }
+    if used_bursts.has(pool[next].burst) { continue }
+    chosen.push(next)
+    used_bursts.add(pool[next].burst)
+  }
+
+  chosen
+}
+
+// The whole pool, best rated first, with pictures of the household or of a key moment ahead of all
+// the others.
+fn fillers(pool: [Picture], household: Str) -> List<Size> {
+  claim every at in result { at < pool.size }
+  claim every at in 0..pool.size { result.has(at) }
+
+  List.filled_by(pool.size, at => Size(at)).sorted_by(at => {
+    picture = pool[at]
+    (picture.moment is none and not picture.households.has(household), -picture.rating)
+  })
+}
