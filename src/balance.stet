@@ -1,0 +1,151 @@
+// Balances pictures of a household against the party's key moments.
+//
+// Wishes take turns: a picture of the household, the most important moment, another picture of the
+// household, the next moment, and so on. A wish is granted if any selection could meet it along
+// with those granted before it. Pictures are settled only afterward, since settling on one early
+// could use up the only burst that has a later moment.
+import ./pool { Picture }
+import ./state { Count }
+
+// `moments` has the key moments' ids, the most important first.
+pub data Wishes { household: Text, count: Count, own_pictures: Count, moments: List<Text> }
+
+// What choosing a picture does for the household's wish to be pictured, from best to worst. It
+// blocks the wish if it doesn't show them and another of its burst does.
+type Effect = helps | neutral | blocks
+
+// A picture that isn't hidden. `at` is its position in the pool.
+data Candidate { at: Size, burst: Int, effect: Effect }
+
+// A cover is one picture for each of some moments, with no two from one burst.
+type Cover = List<Candidate>
+
+// What a selection has to fit in. `own_bursts` is how many bursts have a picture of the household.
+data Room { count: Int, own_bursts: Int }
+
+// Whether some selection has this cover and `own` pictures of the household, counting the cover's.
+fn Room.fits(self, cover: [Candidate], own: Int) -> Bool {
+  helping = cover.count(candidate => candidate.effect is :helps)
+  blocking = cover.count(candidate => candidate.effect is :blocks)
+  own <= @own_bursts - blocking and cover.size + max(own - helping, 0) <= @count
+}
+
+// Returns the positions of the pictures that meet the granted wishes. The pool has to be in order
+// of time, so that each burst's pictures are together, and so are each moment's.
+pub fn propose(pool: [Picture], wishes: Wishes) -> List<Size> {
+  candidates = best_rated_first(pool, wishes.household)
+  of_household = candidates.filter(candidate => candidate.effect is :helps)
+  of_moments = wishes.moments
+    .map(
+      id => candidates.filter(
+        candidate => pool[candidate.at].moment is some(moment) and moment == id
+      )
+    )
+    .filter(of_moment => not of_moment.is_empty())
+
+  own_bursts = Set.of(of_household.map(candidate => candidate.burst)).size
+  room = Room { count: wishes.count, own_bursts }
+  granted = take_turns(room, wishes.own_pictures, of_moments)
+  var chosen = with_better_ratings(room, granted)
+  for candidate in of_household {
+    if chosen.count(other => other.effect is :helps) >= granted.own { break }
+    if chosen.all(other => other.burst != candidate.burst) { chosen.push(candidate) }
+  }
+
+  chosen.map(candidate => candidate.at)
+}
+
+fn best_rated_first(pool: [Picture], household: Str) -> List<Candidate> {
+  var own_bursts = Set<Int>(), candidates = List<Candidate>()
+  for picture in pool {
+    if not picture.is_hidden and picture.households.has(household) { own_bursts.add(picture.burst) }
+  }
+
+  for at, picture in pool {
+    if picture.is_hidden { continue }
+    effect: Effect = if picture.households.has(household) {
+      :helps
+    } else if own_bursts.has(picture.burst) {
+      :blocks
+    } else {
+      :neutral
+    }
+
+    candidates.push(Candidate { at, burst: picture.burst, effect })
+  }
+
+  candidates.sorted_by(candidate => -pool[candidate.at].rating)
+}
+
+// How many pictures of the household were granted, the candidates of each moment that was, and a
+// cover of those moments that shows it can be done.
+data Granted { own: Int = 0, moments: List<List<Candidate>> = [], cover: Cover = [] }
+
+fn take_turns(room: Room, own_wanted: Int, of_moments: [List<Candidate>]) -> Granted {
+  var granted = Granted {}, shortlists = List<List<Candidate>>()
+  for turn in 0..max(own_wanted, of_moments.size) {
+    if turn < own_wanted and room.fits(granted.cover, granted.own + 1) { granted.own += 1 }
+
+    of_moment = of_moments.get(turn) else continue
+    with_this = shortlists + [shortlist(of_moment)]
+    if cheapest_cover(with_this) is some(cover) and room.fits(cover, granted.own) {
+      granted.cover = cover
+      granted.moments.push(of_moment)
+      shortlists = with_this
+    }
+  }
+
+  granted
+}
+
+// A moment's three most helpful candidates from different bursts. Other moments can share only its
+// first burst and its last, so one of three is always free, and a fourth is never needed.
+fn shortlist(of_moment: [Candidate]) -> List<Candidate> {
+  var listed = List<Candidate>()
+  for candidate in of_moment.sorted_by(candidate => Int(candidate.effect)) {
+    if listed.size == 3 { break }
+    if listed.all(other => other.burst != candidate.burst) { listed.push(candidate) }
+  }
+
+  listed
+}
+
+// The cover that helps most, and then blocks least. No other cover blocks less: swapping pictures
+// along a run of neighboring moments frees just one burst, so giving up a picture that helps can't
+// also save one that blocks. So if this cover doesn't fit, none does.
+fn cheapest_cover(shortlists: [List<Candidate>]) -> Cover? {
+  // In order of time, a picture can clash only with the one before it. So it's enough to keep the
+  // cheapest cover that ends with each candidate.
+  var covers: List<Cover> = [[]]
+  for listed in shortlists.sorted_by(listed => listed[0].at) {
+    covers = listed.filter_map(candidate => {
+      usable = covers.filter(cover => cover.last()?.burst != candidate.burst)
+      (try usable.min_by(cost)) + [candidate]
+    })
+  }
+
+  covers.min_by(cost)
+}
+
+fn cost(cover: Cover) -> (Int, Int) {
+  (
+    cover.count(candidate => candidate.effect is not :helps),
+    cover.count(candidate => candidate.effect is :blocks),
+  )
+}
+
+// Gives each moment in turn its best rated picture that leaves every granted wish possible.
+fn with_better_ratings(room: Room, granted: Granted) -> Cover {
+  var cover = granted.cover
+  for of_moment in granted.moments {
+    others = cover.filter(candidate => not of_moment.has(candidate))
+    best = of_moment.first_where(candidate => {
+      others.all(other => other.burst != candidate.burst)
+        and room.fits(copy others + [candidate], granted.own)
+    })
+
+    cover = others + [best else panic("the picture that the moment had still fits")]
+  }
+
+  cover
+}

@@ -1,0 +1,112 @@
+import random
+import ./sample_pools { party_of, pool_of, Shot, Step }
+import ./selection
+
+fn selected(pool: [Picture], wishes: Wishes) -> List<Size> {
+  selection.assemble(pool, wishes.household, wishes.count, propose(pool, wishes)).sorted()
+}
+
+fn kim_wishes(count: Count, own_pictures: Count, moments: [Text]) -> Wishes {
+  Wishes { household: "kim", count, own_pictures, moments }
+}
+
+test "the household and the moments take turns" {
+  pool = pool_of([
+    Shot { burst: 1, moment: "song" },
+    Shot { burst: 2, moment: "doljabi" },
+    Shot { burst: 3, shows_kim: true, stars: 4 },
+    Shot { burst: 4, shows_kim: true, stars: 5 },
+    Shot { burst: 5, shows_kim: true, stars: 4 },
+  ])
+
+  moments: List<Text> = ["never photographed", "doljabi", "song"]
+  expect selected(pool, kim_wishes(1, 1, moments)) == [3]
+  expect selected(pool, kim_wishes(2, 2, moments)) == [1, 3]
+  expect selected(pool, kim_wishes(3, 3, moments)) == [1, 2, 3]
+  expect selected(pool, kim_wishes(3, 1, moments)) == [0, 1, 3]
+  expect selected(pool, kim_wishes(4, 4, moments)) == [0, 1, 2, 3]
+}
+
+test "the household's best picture gives way if it would use up a moment's only burst" {
+  pool = pool_of([
+    Shot { burst: 1, shows_kim: true, stars: 5 },
+    Shot { burst: 1, moment: "doljabi" },
+    Shot { burst: 2, shows_kim: true, stars: 2 },
+  ])
+
+  expect selected(pool, kim_wishes(2, 1, ["doljabi"])) == [1, 2]
+}
+
+test "a moment gets its best picture, unless one with the household in it is needed to save room" {
+  pool = pool_of([
+    Shot { burst: 1, moment: "doljabi", stars: 5 },
+    Shot { burst: 2, moment: "doljabi", stars: 1, shows_kim: true },
+    Shot { burst: 3, shows_kim: true, stars: 4 },
+  ])
+
+  expect selected(pool, kim_wishes(2, 1, ["doljabi"])) == [0, 2]
+  expect selected(pool, kim_wishes(1, 1, ["doljabi"])) == [1]
+}
+
+test "a moment leaves its first and last bursts to its neighbors" {
+  pool = pool_of([
+    Shot { burst: 1, moment: "song" },
+    Shot { burst: 1, moment: "doljabi", stars: 5 },
+    Shot { burst: 2, moment: "doljabi", stars: 1 },
+    Shot { burst: 3, moment: "doljabi", stars: 5 },
+    Shot { burst: 3, moment: "cake" },
+  ])
+
+  expect selected(pool, kim_wishes(3, 1, ["doljabi", "cake", "song"])) == [0, 2, 4]
+}
+
+// The model lists every selection that the rules allow. Then each wish in turn throws out those
+// that miss it, unless they all do.
+fn best_selections(pool: [Picture], wishes: Wishes) -> List<List<Size>> {
+  var left: List<List<Size>> = [[]]
+  for at, picture in pool {
+    if picture.is_hidden { continue }
+    with_room = left.filter(
+      chosen => chosen.size < wishes.count
+        and chosen.all(other => pool[other].burst != picture.burst)
+    )
+    for chosen in with_room { left.push(chosen + [at]) }
+  }
+
+  moments =
+    wishes.moments.filter(id => pool.any(picture => picture.moment == id and not picture.is_hidden))
+  for turn in 0..wishes.own_pictures + moments.size {
+    if turn < wishes.own_pictures {
+      prefer(edit left, chosen => chosen.count(at => pool[at].households.has("kim")) > turn)
+    }
+
+    if turn < moments.size {
+      prefer(edit left, chosen => chosen.any(at => pool[at].moment == moments[turn]))
+    }
+  }
+
+  left
+}
+
+fn prefer(edit left: List<List<Size>>, meets: fn([Size]) -> Bool) {
+  if left.any(chosen => meets(chosen)) { left.retain(chosen => meets(chosen)) }
+}
+
+test "no allowed selection meets the wishes better" {
+  var rng = random.new(1)
+  for _ in 0..20_000 {
+    steps = List.filled_by(rng.below(13), _ => Step {
+      starts_burst: rng.below(2) == 0,
+      starts_stretch: rng.below(3) == 0,
+      shows_kim: rng.below(3) == 0,
+      stars: 1 + rng.below(5),
+      luck: rng.below(4),
+    })
+
+    var moments: List<Text> = ["a", "b", "c", "d"]
+    rng.shuffle(edit moments)
+    count = 1 + rng.below(6)
+    (pool, wishes) = (party_of(steps), kim_wishes(count, 1 + rng.below(count), moments))
+    expect best_selections(pool, wishes).has(selected(pool, wishes))
+  }
+}
