@@ -1,0 +1,27 @@
+import ./sample_pools { pool_of, Shot }
+
+// Why a selection of just the first shot has no picture of the cake.
+fn why_no_cake(shots: [Shot]) -> Text? {
+  shortfall(pool_of(shots), [0], :moment("cake"), 1)?.sentence("of the cake")
+}
+
+test "a missed moment is explained by the picture that came closest to going in" {
+  kim = Shot { burst: 1, shows_kim: true }
+  hidden = Shot { burst: 2, moment: "cake", is_hidden: true }
+  (beside_kim, later) = (Shot { burst: 1, moment: "cake" }, Shot { burst: 3, moment: "cake" })
+  expect why_no_cake([later]) is none
+  expect why_no_cake([kim]) == "The pool has no picture of the cake."
+  expect why_no_cake([kim, hidden]) == "Every picture of the cake is hidden."
+  expect why_no_cake([kim, beside_kim, hidden])
+    == "Every picture of the cake that isn't hidden shares a burst with one that was chosen."
+  expect why_no_cake([kim, beside_kim, hidden, later])
+    == "The selection is full, with no room for a picture of the cake."
+}
+
+test "a wish that's partly met says how far" {
+  pool = pool_of([Shot { burst: 1, shows_kim: true }, Shot { burst: 2 }])
+  short = shortfall(pool, [0, 1], :household("kim"), 3)
+  expect short == Shortfall { wanted: 3, got: 1, reason: :not_enough_photos }
+  expect short?.sentence("of Kim") == "The pool has no other picture of Kim."
+  expect shortfall(pool, [0, 1], :anything, 2) is none
+}
