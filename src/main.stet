@@ -19,6 +19,7 @@ import ./moments
 import ./party
 import ./photos
 import ./state { database }
+import ./thanks
 
 // A party's rows can be read only through a Viewer, whose maker claims whom it lets in.
 claim never uses private_rows.read_as except [access.viewer_for]
@@ -31,6 +32,7 @@ fn add_routes(edit router: http.Router<Text>) {
   moments.add_routes(edit router)
   party.add_routes(edit router)
   photos.add_routes(edit router)
+  thanks.add_routes(edit router)
   router.health("/healthz", () => true)
 }
 

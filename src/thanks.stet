@@ -1,0 +1,144 @@
+// The routes that show each household's thank-you selection.
+import json { Json }
+import server/http { Request, SignedIn }
+import server/verbs { Verbs }
+import ./access { Viewer }
+import ./balance
+import ./details { Rating }
+import ./pool { Picture }
+import ./selection
+import ./state { database, Household, KeyMoment, State }
+import ./unmet { Reason, Subject }
+
+pub fn add_routes(edit router: http.Router<Text>) {
+  router.with(access.open_to_guests, group => group.read("GET /households/:id/selection", show))
+  router.read("GET /selections", list)
+}
+
+data ThankYou is Json {
+  household: Text,
+  name: Text,
+  pictures: List<Chosen>,
+  unmet: List<UnmetWish>?,
+}
+
+data Chosen {
+  id: Text,
+  taken_at: Moment,
+  rating: Rating,
+  burst: Int,
+  shows_household: Bool,
+  moment: Text?,
+}
+
+type WishKind = own_pictures | moment | count
+
+data UnmetWish {
+  wish: WishKind,
+  moment: Text?,
+  wanted: Int,
+  got: Int,
+  reason: Reason,
+  message: Text,
+}
+
+fn show(caller: SignedIn<Text>, request: Request, id: Str) -> ThankYou {
+  database.read(request, state => {
+    viewer = access.viewer_for(state, caller)
+    household = access.household(state, viewer, id)
+    var thanks = thank(pool.load(state, viewer), ranked_moments(state, viewer), id, household)
+
+    // The explanations would tell a guest that the parents hid the pictures of them.
+    if viewer.is_guest() { thanks.unmet = none }
+    thanks
+  })
+}
+
+data ThankYouList is Json { selections: List<ThankYou> }
+
+fn list(caller: SignedIn<Text>, request: Request) -> ThankYouList {
+  database.read(request, state => {
+    viewer = access.viewer_for(state, caller)
+    (pictures, moments) = (pool.load(state, viewer), ranked_moments(state, viewer))
+    selections = access.households(state, viewer)
+      .map(((id, household)) => thank(pictures, moments, id, household))
+    ThankYouList { selections }
+  })
+}
+
+// The most important first, and then the earliest.
+fn ranked_moments(state: State, viewer: Viewer) -> List<(Text, KeyMoment)> {
+  access.moments(state, viewer).sorted_by(((_, moment)) => (-moment.importance, moment.starts))
+}
+
+fn thank(
+  pictures: [Picture],
+  moments: [(Text, KeyMoment)],
+  id: Str,
+  household: Household,
+) -> ThankYou {
+  // These carry the selection's rules through to the reply.
+  claim result.pictures.size <= household.count
+  claim every j in 0..result.pictures.size {
+    every i in 0..j { result.pictures[i].burst != result.pictures[j].burst }
+  }
+
+  claim every sent in result.pictures {
+    any picture in pictures {
+      picture.id == sent.id
+        and picture.burst == sent.burst
+        and not picture.is_hidden
+        and picture.households.has(id) == sent.shows_household
+    }
+  }
+
+  claim if any picture in pictures { not picture.is_hidden and picture.households.has(id) } {
+    any sent in result.pictures { sent.shows_household }
+  }
+
+  Household { name, count, own_pictures } = household
+  wishes = balance.Wishes {
+    household: id,
+    count,
+    own_pictures,
+    moments: moments.map(moment => moment.0),
+  }
+
+  chosen = selection.assemble(pictures, id, count, balance.propose(pictures, wishes)).sorted()
+
+  var wished: List<Wish> = [Wish { subject: :household(id), name, wanted: own_pictures }]
+  for (moment_id, moment) in moments {
+    wished.push(Wish { subject: :moment(moment_id), name: moment.name, wanted: 1 })
+  }
+
+  wished.push(Wish { subject: :anything, name: "the party", wanted: count })
+  ThankYou {
+    household: id,
+    name,
+    pictures: chosen.map(at => view(pictures[at], id)),
+    unmet: wished.filter_map(wish => explain(pictures, chosen, wish)),
+  }
+}
+
+fn view(picture: Picture, household: Str) -> Chosen {
+  Picture { id, taken_at, rating, burst, moment, households, .. } = picture
+  Chosen { id, taken_at, rating, burst, moment, shows_household: households.has(household) }
+}
+
+data Wish { subject: Subject, name: Text, wanted: Int }
+
+fn explain(pictures: [Picture], chosen: [Size], wish: Wish) -> UnmetWish? {
+  short = try unmet.shortfall(pictures, chosen, wish.subject, wish.wanted)
+  UnmetWish {
+    wish: match wish.subject {
+      :household(_) => :own_pictures
+      :moment(_) => :moment
+      :anything => :count
+    },
+    moment: if wish.subject is :moment(id) { id } else { none },
+    wanted: short.wanted,
+    got: short.got,
+    reason: short.reason,
+    message: short.sentence("of {wish.name}"),
+  }
+}
