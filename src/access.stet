@@ -47,7 +47,7 @@ fn Viewer.open<T>(self, stored: Private<T>) -> read T {
 }
 
 fn Viewer.rows<T: store.Row + Copy + Owned>(self, rows: PartyTable<T>) -> List<(Text, T)> {
-  rows.all().under(@party()).map(row => (row.key().1, @open(row.value())))
+  rows.all().under(@party()).to_list().map((((_, id), stored)) => (id, @open(stored)))
 }
 
 pub fn settings(state: State, viewer: Viewer) -> Settings {
@@ -76,7 +76,15 @@ pub fn photo(state: State, viewer: Viewer, id: Str) -> Photo? {
 }
 
 // The party's photos and their ids, including those that are hidden.
-pub fn photos(state: State, viewer: Viewer) -> List<(Text, Photo)> { viewer.rows(state.photos) }
+pub fn photos(state: State, viewer: Viewer) -> List<(Text, Photo)> {
+  claim every id: Text {
+    if state.photos.row(viewer.key(id)) is not none {
+      any found in result { found.0 == id }
+    }
+  }
+
+  viewer.rows(state.photos)
+}
 
 pub fn is_hidden(state: State, viewer: Viewer, id: Str) -> Bool { state.hidden.has(viewer.key(id)) }
 

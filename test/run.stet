@@ -1,37 +1,110 @@
-// Checks the built server on real sockets and files. It runs in an empty folder, with the program's
-// path in PROGRAM, a free port in PORT, and its address in URL.
+// Runs the largest party that the limits allow through the built server, on real sockets and files.
+// It starts in an empty folder, with the program's path in PROGRAM, a free port in PORT, and its
+// address in URL.
 import exec
 import json { Json }
 import settings
+import tasks
 import unix
 import web
 
-data Login is Json { name: Text, password: Text }
+const household_count = 200
+const moment_count = 50
+const photo_count = 5_000
+const selection_count = 200
+const largest_file = 50 << 20
+
 data Joined is Json { token: Text }
-data Household is Json { name: Text }
-data Households is Json { households: List<Household> }
+data Saved is Json { id: Text }
+data Picture { id: Text, burst: Int, shows_household: Bool }
+data Selection is Json { pictures: List<Picture> }
+data Selections is Json { selections: List<Selection> }
+data Pool is Json { photos: List<Saved> }
 
 // Starts the server, and waits until it says that it's ready.
 fn start() -> exec.Child {
   program = settings.program("PROGRAM") else panic("PROGRAM isn't set")
-  options = exec.Start { output: :pipe, error: :inherit, overrides: exec.any_environment() }
+  options = exec.Start { output: :pipe, overrides: exec.any_environment() }
   :started(server) = exec.start(program, options) else panic("the server didn't start")
   if Exec.stream(server, :output)?.next() is none { panic("the server didn't start") }
   server
 }
 
+fn party_time(seconds: Int) -> Text { "{Moment.from_seconds(1_800_000_000 + seconds)}" }
+
+fn upload(api: web.Client, file: [u8], seconds: Int, households: [Text]) -> web.Response {
+  var path: Url = "/photos?taken_at={party_time(seconds)}&rating={1 + seconds % 5}"
+  for id in households { path = "{path}&household={id}" }
+  api.post(path, :bytes("image/jpeg", file))
+}
+
+// Everyone is in every small photo, and each two of those make a burst. Returns the households.
+fn hold_party(api: web.Client) -> List<Text> {
+  var households = List<Text>()
+  for i in 0..household_count {
+    form = json.object().put("name", "Household {i}").put("count", selection_count).finish()
+    households.push(api.post_json<Saved>("/households", form).id)
+  }
+
+  length = photo_count * 2 / moment_count
+  for i in 0..moment_count {
+    form = json.object()
+      .put("name", "Moment {i}")
+      .put("starts", party_time(i * length))
+      .put("ends", party_time((i + 1) * length))
+      .finish()
+    _ = api.post_json<Saved>("/moments", form)
+  }
+
+  _ = tasks.map_index(
+    photo_count - 1,
+    16,
+    i => upload(api, "photo {i}", i * 2 - i % 2, households).status,
+  )
+  households
+}
+
+fn check(selection: Selection, hidden: Str) {
+  pictures = selection.pictures
+  if pictures.size != selection_count { panic("a selection has the wrong count") }
+  if Set.of(pictures.map(picture => picture.burst)).size != pictures.size {
+    panic("a burst is used twice")
+  }
+
+  if not pictures.any(picture => picture.shows_household) { panic("a household isn't pictured") }
+  if pictures.any(picture => picture.id == hidden) { panic("a hidden photo was chosen") }
+}
+
 fn main() {
   url = settings.url("URL") else panic("URL isn't set")
-  var api = web.Client { site: web.site(url) }, server = start()
-  login = Login { name: "ann", password: "a long password" }
-  token = api.post_json<Joined>("/join", json.encode(login)).token
-  api.auth = web.bearer_from_secret(copy token, url)
-  kim = api.post_json<Household>("/households", json.encode(Household { name: "Kim" }))
+  var api = web.Client { site: web.site(url), timeout: 60s }, server = start()
+  login = json.object().put("name", "ann").put("password", "a long password").finish()
+  api.auth = web.bearer_from_secret(api.post_json<Joined>("/join", login).token, url)
+  households = hold_party(api)
 
-  // The household is really on the disk.
+  large_file = List.filled(largest_file, u8(7))
+  large = upload(api, large_file, 99_999, []).parse_json<Saved>().id
+  hidden = api.get_json<Selection>("/households/{households[0]}/selection").pictures[0].id
+  _ = api.request("/photos/{hidden}/hidden", web.Request { method: "PUT" })
+
+  // It's all really on the disk.
   _ = exec.stop(server, :kill, 0s)
   server = start()
-  if api.get_json<Households>("/households").households != [kim] { panic("the household is lost") }
+  large_reply = web.Request { max_body: largest_file }
+  download = api.request("/photos/{large}", large_reply)
+  if download.body != large_file or download.header("content-type") != "image/jpeg" {
+    panic("the largest file didn't come back")
+  }
+
+  if api.request("/photos", large_reply).parse_json<Pool>().photos.size != photo_count {
+    panic("photos are lost")
+  }
+
+  began = Clock.monotonic()
+  selections = api.get_json<Selections>("/selections").selections
+  Console.print("all selections took {Clock.monotonic() - began}")
+  if selections.size != household_count { panic("a household has no selection") }
+  for selection in selections { check(selection, hidden) }
 
   // On Windows, :term is a kill.
   stopped = exec.stop(server, :term, 10s)
