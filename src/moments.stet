@@ -4,7 +4,7 @@ import json { Json }
 import server/http { Created, Reply, Request, Response, SignedIn }
 import server/verbs { Verbs }
 import ./access { Viewer }
-import ./state { database, Importance, KeyMoment, Name, State }
+import ./state { database, Importance, KeyMoment, Name, SentTime, State }
 
 pub fn add_routes(edit router: http.Router<Text>) {
   router.with(access.open_to_guests, group => group.read("GET /moments", list))
@@ -13,7 +13,7 @@ pub fn add_routes(edit router: http.Router<Text>) {
   router.write("DELETE /moments/:id", delete)
 }
 
-data MomentForm is Json { name: Name, starts: Moment, ends: Moment, importance: Importance = 3 }
+data MomentForm is Json { name: Name, starts: SentTime, ends: SentTime, importance: Importance = 3 }
 
 fn MomentForm.key_moment(self) -> KeyMoment {
   if @ends <= @starts {

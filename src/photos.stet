@@ -7,7 +7,7 @@ import server/rules
 import server/verbs { Verbs }
 import ./access { Viewer }
 import ./details { Details, Report, Stars }
-import ./state { Correction, database, Format, Hidden, Photo, State }
+import ./state { Correction, database, Format, Hidden, Photo, SentTime, State }
 
 const max_photo_bytes = 50 << 20
 
@@ -25,7 +25,7 @@ pub fn add_routes(edit router: http.Router<Text>) {
   router.write("DELETE /photos/:id/hidden", show_again)
 }
 
-data UploadQuery is http.Query { taken_at: Moment, rating: Stars, household: List<Text> = [] }
+data UploadQuery is http.Query { taken_at: SentTime, rating: Stars, household: List<Text> = [] }
 data UploadHeaders is http.Header { content_type: Text = "" }
 data Receipt is Json { id: Text, is_copy: Bool, is_hidden: Bool }
 
@@ -128,7 +128,7 @@ fn delete(caller: SignedIn<Text>, request: Request, id: Str) -> Response {
   })
 }
 
-data CorrectionForm is Json { taken_at: Moment? = none, households: List<Text>? = none }
+data CorrectionForm is Json { taken_at: SentTime? = none, households: List<Text>? = none }
 
 // Replaces any earlier correction, so a field that's left out goes back to what the senders said.
 fn correct(caller: SignedIn<Text>, request: Request, id: Str, form: CorrectionForm) -> Response {

@@ -42,6 +42,21 @@ test "an upload that makes no sense is refused" {
   })
 }
 
+test "a time that no reply could write is refused" {
+  with_server(() => {
+    parents = sign_up("ann")
+    for (time, status) in [
+      ("0000-01-01T00:00:00%2B09:00", 400),
+      ("9999-12-31T23:59:59-09:00", 400),
+      ("0000-01-01T00:00:00Z", 201),
+      ("9999-12-31T23:59:59Z", 201),
+    ] {
+      expect parents.call_with_bytes("POST", "/photos?rating=3&taken_at={time}", time).status()
+        == status
+    }
+  })
+}
+
 test "when several guests send one file at once, just one is the first" {
   with_server(() => {
     parents = sign_up("ann")

@@ -17,6 +17,12 @@ pub const max_hidden = 20_000
 pub type Name = Text
   where not it.is_blank() and it.char_count() <= 100, "must be 1 to 100 characters, and not blank"
 
+// A time that a client sends. An offset can carry one out of the years that RFC 3339 can write, and
+// other clients then couldn't read the replies that have it.
+pub type SentTime = Moment
+  where -62_167_219_200_000_000 <= it.micros() < 253_402_300_800_000_000,
+    "must be in the years 0000 to 9999, in UTC"
+
 // A count of 0 would leave no room for the picture of itself that a household is promised.
 pub type Count = Int where 1 <= it <= 200
 
