@@ -5,6 +5,7 @@
 - **What makes a picture eligible?** Here, that it isn't hidden. A low rating makes a picture a last choice, but never rules it out.
 - **What is a wish?** Here a selection has three kinds: a number of pictures of the household, a picture of each key moment, and its full count.
 - **Is a copy that a messenger has recompressed the same photo?** Here it isn't: copies are identical only if their bytes are, so that one has to be hidden too.
+- **Who may start a party?** Here anyone who can reach the server, and each party may store 20 GiB. On an open network, put a gate in front of `POST /join`.
 
 ## Rules that must always hold
 1. A selection never has two pictures from one burst.
@@ -14,3 +15,18 @@
 5. The same file is in the pool once, however many guests send it.
 6. Every wish that a selection misses is listed, with a reason that's true.
 7. Nobody outside a party sees or changes anything of it, and its guests can only add photos.
+
+## Other rules
+- Copies merge to the earliest time, every household that any copy names, and the average rating.
+- Each household has one vote on a rating, which is its latest. So do the parents.
+- A burst goes on while each shot is within the gap of the one before. Hidden shots still count, and deleted ones don't.
+- A hidden file stays hidden after its photo is deleted. One that was only deleted can be uploaded again.
+- The parents can still list and download a hidden photo. Whoever uploads a copy is told that it's hidden.
+- A photo is of a key moment if it was taken from the moment's start up to, but not at, its end. Moments can't overlap.
+- Of two equally important moments the earlier goes first, and one with no picture to offer takes no turn.
+- Of two equally rated pictures the earlier is preferred. A selection lists its pictures in order of time.
+- Selections and burst numbers are worked out for each request, so a later upload can change them.
+- A guest sees only their own household's selection, without the explanations, and only the households' names. They can't browse the pool, but can download any photo that isn't hidden if they know its id.
+- Removing a household ends its key, and keeps the photos and ratings that it sent.
+- Closing the account deletes the party and ends its keys a moment later, in the background.
+- Any file that isn't empty is accepted, and is kept as it was sent, with any record of where it was taken. It's served as JPEG, HEIC, PNG, WebP or GIF if a sender said so, and otherwise as plain bytes.
