@@ -37,6 +37,13 @@ test "no sequence of requests breaks a rule" (seed: request_search.Seed) with sc
   request_search.run(with_server, seed, set_up_party)
 }
 
+// two_worlds can't make up these requests by itself.
+fn edit_own_party(parents: TestClient) {
+  (household, moment) = (add_household(parents, "Choi"), add_moment(parents, "Cake", 100, 200))
+  expect parents.put("/households/{household}", `{"name":"Hwang"}`).status() == 200
+  expect parents.put("/moments/{moment}", scenes.moment_form("Cake", 100, 300)).status() == 200
+}
+
 test "nobody else can tell whom Ann invited" with scenarios {
   two_worlds.run(with_server, worlds => {
     (ann, bo) = (set_up_party("ann").people[0], set_up_party("bo").people[0])
@@ -45,21 +52,22 @@ test "nobody else can tell whom Ann invited" with scenarios {
       outsiders: [bo, anonymous()],
       () => ann.post("/households", `{"name":"Hwang"}`),
     )
+
+    edit_own_party(bo)
   })
 }
 
-// A new id holds the time, and Ann's downloads take a few milliseconds in only one of
-// the worlds. So the routes that make one are left to the test above.
 test "nobody else can tell which files Ann has" with scenarios {
-  two_worlds.run(
-    with_server,
-    worlds => {
-      (ann, bo) = (sign_up("ann"), sign_up("bo"))
-      _ = worlds.secretly(owner: ann, outsiders: [bo, anonymous()], () => upload(ann, "cake"))
-      _ = upload(bo, "cake")
-    },
-    except: ["POST /households", "POST /join", "POST /moments"],
-  )
+  two_worlds.run(with_server, worlds => {
+    (ann, bo) = (sign_up("ann"), sign_up("bo"))
+
+    // A server's first upload takes longer than the rest. It has to be the same one in both worlds,
+    // or their clocks would differ, and so would the ids that are made from them.
+    _ = upload(bo, "rice cakes")
+    _ = worlds.secretly(owner: ann, outsiders: [bo, anonymous()], () => upload(ann, "cake"))
+    _ = upload(bo, "cake")
+    edit_own_party(bo)
+  })
 }
 
 test "an old session needs the password to delete the account" with scenarios {
