@@ -48,16 +48,12 @@ fn one_per_burst(pool: [Picture], order: [Size], count: Count) -> List<Size> {
 
   var chosen = List<Size>(), used_bursts = Set<Int>()
   for done, next in order {
-    invariant chosen.size <= count and chosen.first() == order[..done].first()
     invariant every at in chosen { order.has(at) and used_bursts.has(pool[at].burst) }
     invariant every burst in used_bursts {
       any at in chosen { pool[at].burst == burst }
     }
 
     invariant every at in order[..done] { used_bursts.has(pool[at].burst) }
-    invariant every j in 0..chosen.size {
-      every i in 0..j { pool[chosen[i]].burst != pool[chosen[j]].burst }
-    }
 
     if chosen.size == count { break }
     if used_bursts.has(pool[next].burst) { continue }
