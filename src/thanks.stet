@@ -68,6 +68,15 @@ fn list(caller: SignedIn<Text>, request: Request) -> ThankYouList {
 
 // The most important first, and then the earliest.
 fn ranked_moments(state: State, viewer: Viewer) -> List<(Text, KeyMoment)> {
+  claim is_permutation(result, access.moments(state, viewer))
+  claim every j in 0..result.size {
+    every i in 0..j {
+      result[i].1.importance > result[j].1.importance
+        or (result[i].1.importance == result[j].1.importance
+          and result[i].1.starts <= result[j].1.starts)
+    }
+  }
+
   access.moments(state, viewer).sorted_by(((_, moment)) => (-moment.importance, moment.starts))
 }
 

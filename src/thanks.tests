@@ -65,6 +65,25 @@ test "a household's only picture wins its burst from a key moment" {
   })
 }
 
+test "of two equally important moments the earlier goes first, whichever was added first" {
+  starts = each([100, 300], [300, 100])
+  with_server(() => {
+    parents = sign_up("ann")
+    kim = add_household(parents, "Kim", count: 1)
+    for start in starts {
+      _ = add_moment(parents, "moment {start}", start, start + 100)
+    }
+
+    _ = upload(parents, "earlier", 150, stars: 1)
+    _ = upload(parents, "later", 350, stars: 5)
+    expect files_of(parents, kim) == ["earlier"]
+
+    _ = add_moment(parents, "Doljabi", 500, 600, importance: 4)
+    _ = upload(parents, "more important", 550, stars: 1)
+    expect files_of(parents, kim) == ["more important"]
+  })
+}
+
 test "a hidden photo stays out of selections, whoever a later copy says is in it" {
   with_server(() => {
     parents = sign_up("ann")
