@@ -28,6 +28,14 @@ pub fn Details.merge(edit self, report: Report) {
   @stars[report.sender] = report.stars
 }
 
+// Whether these details keep all that was known `earlier`, and differ in no vote but `sender`'s.
+pub fn Details.adds_to(self, earlier: Details, sender: Str) -> Bool {
+  @taken_at <= earlier.taken_at
+    and @households.has_all(earlier.households)
+    and @stars.all((voter, stars) => voter == sender or earlier.stars.get(voter) == stars)
+    and earlier.stars.all((voter, _) => @stars.has(voter))
+}
+
 pub fn Details.rating(self) -> Rating {
   Rating.from_ratio(@stars.values().sum(), @stars.size, :half_even)
     else panic("an average of 1 to 5 stars fits")

@@ -21,8 +21,9 @@ import ./photos
 import ./state { database }
 import ./thanks
 
-// A party's rows can be read only through a Viewer, whose maker claims whom it lets in.
-claim never uses private_rows.read_as except [access.viewer_for]
+// A party's rows can be read only through a Viewer, whose maker claims whom it lets in, and by the
+// rules, which show them to nobody.
+claim never uses private_rows.read_as except [access.viewer_for, state.State.rules]
 
 const max_party_bytes = 20 << 30
 

@@ -4,7 +4,7 @@
 // each of the party's rows, and is the row's owner.
 import server/api_keys
 import server/attachments
-import server/private_rows { Private }
+import server/private_rows { Private, Reader }
 import server/saved_state { Tx }
 import server/store
 import ./details { Details }
@@ -125,6 +125,25 @@ fn changed_within<T: Copy + Owned + Equal>(
     and after.all_new_values(before, row => row.owner, owner => owner == party)
 }
 
+// Whether a change to a photo is no more than an upload by this household could make. The photo is
+// new if `before` is none.
+fn is_upload(
+  reader: Reader,
+  household: Str,
+  before: Private<Photo>?,
+  after: Private<Photo>?,
+) -> Bool {
+  photo = (after else return false).read(reader) else return false
+  stored = before else return photo.correction == Correction {}
+    and photo.details.stars.all((voter, _) => voter == household)
+
+  earlier = stored.read(reader) else return false
+  photo.file == earlier.file
+    and photo.correction == earlier.correction
+    and (photo.format == earlier.format or earlier.format is :other)
+    and photo.details.adds_to(earlier.details, household)
+}
+
 pub State is saved_state.Stored {
   keeps_members = true
   keeps_files = true
@@ -146,11 +165,24 @@ pub State is saved_state.Stored {
     by_members = changed_within(party, before.photos, photos)
     tx.guard_rule("only its parents and guests change a party's photos", by_members)
 
-    kept = photos.all_changes(
-      before.photos,
-      ((owner, _), _, photo) => photo is not none or owner == tx.user_id,
-    )
-    tx.guard_rule("only the parents remove a photo", kept)
+    reader = private_rows.read_as(party)
+    only_uploads = match before.guests.get(tx.user_id) {
+      some(guest) => photos.all_changes(
+        before.photos,
+        (_, was, now) => is_upload(reader, guest.household, was, now),
+      )
+      none => true
+    }
+
+    tx.guard_rule("a guest can only add photos", only_uploads)
+
+    // Merging and hiding both go by the key, so a copy under any other would escape them.
+    by_hash = photos.all_changes(before.photos, ((_, id), _, now) => {
+      stored = now else return true
+      stored.read(reader) is some(photo) and photo.file.sha256 == id
+    })
+
+    tx.guard_rule("a photo is kept under the hash of its file", by_hash)
 
     tx.guard_rule(
       "a party's photos are limited",

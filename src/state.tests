@@ -16,7 +16,7 @@ fn add_party(edit state: State, party: Str) {
   state.settings.put(party, Private(party, Settings {}))
   add_household(edit state, party, 0)
   add_moment(edit state, party, 0)
-  add_photo(edit state, party, 0)
+  put_photo(edit state, party, cake())
   hide(edit state, party, 0)
   state.guests.put("key:{party}", Guest { party, household: "0" })
 }
@@ -33,10 +33,32 @@ fn add_moment(edit state: State, party: Str, number: Int) {
   state.moments.put((party, "{number}"), Private(party, moment))
 }
 
+fn report_by(sender: Str, seconds: Int = 60, households: [Text] = []) -> details.Report {
+  details.Report { sender, taken_at: Moment.from_seconds(seconds), stars: 3, households }
+}
+
+// A photo as the guests of household "0" would send it.
+fn photo_of(contents: Str) -> Photo {
+  Photo { file: attachments.fake_file(contents), format: :jpeg, details: Details(report_by("0")) }
+}
+
+// The photo that each party starts with. The Lees sent it, and the parents have corrected it.
+fn cake() -> Photo {
+  Photo {
+    ..photo_of("cake"),
+    details: Details(report_by("lee", households: ["lee"])),
+    correction: Correction { taken_at: Moment.epoch() },
+  }
+}
+
+fn cake_id() -> Text { cake().file.sha256 }
+
+fn put_photo(edit state: State, party: Str, photo: Photo) {
+  state.photos.put((party, photo.file.sha256), Private(party, photo))
+}
+
 fn add_photo(edit state: State, party: Str, number: Int) {
-  report = details.Report { sender: party, taken_at: Moment.epoch(), stars: 3, households: [] }
-  photo = Photo { file: attachments.fake_file(), format: :jpeg, details: Details(report) }
-  state.photos.put((party, "{number}"), Private(party, photo))
+  put_photo(edit state, party, photo_of("{number}"))
 }
 
 fn hide(edit state: State, party: Str, number: Int) {
@@ -57,7 +79,61 @@ test "a party has at most 20,000 hidden files" {
 test "a party's guests may add photos, and only its parents remove them" {
   user = each("ann", "bo", "key:ann", "")
   expect is_allowed(user, state => add_photo(edit state, "ann", 1)) == user.ends_with("ann")
-  expect is_allowed(user, state => state.photos.remove(("ann", "0"))) == (user == "ann")
+  expect is_allowed(user, state => state.photos.remove(("ann", cake_id()))) == (user == "ann")
+}
+
+test "a guest's copy may add a vote, a household and an earlier time to a photo" {
+  var photo = cake()
+  photo.details.merge(report_by("0", 10, ["kim"]))
+  expect is_allowed("key:ann", state => put_photo(edit state, "ann", photo))
+}
+
+type Rewrite =
+  | format
+  | corrected_time
+  | corrected_households
+  | later_time
+  | dropped_household
+  | changed_vote
+  | forged_vote
+  | dropped_vote
+
+test "a guest can't rewrite what the parents or another household said of a photo" {
+  var photo = cake()
+  match each(Rewrite.all) {
+    :format => photo.format = :gif
+    :corrected_time => photo.correction.taken_at = none
+    :corrected_households => photo.correction.households = Set<Text>()
+    :later_time => photo.details.taken_at += 1s
+    :dropped_household => photo.details.households = Set<Text>()
+    :changed_vote => photo.details.stars["lee"] = 1
+    :forged_vote => photo.details.stars["park"] = 5
+    :dropped_vote => photo.details.stars = photo_of("cake").details.stars
+  }
+
+  user = each("ann", "key:ann")
+  expect is_allowed(user, state => put_photo(edit state, "ann", photo)) == (user == "ann")
+}
+
+test "a guest's new photo has no correction, and no vote but their own" {
+  photo = each(
+    Photo { ..photo_of("thread"), correction: cake().correction },
+    Photo { ..photo_of("thread"), details: cake().details },
+  )
+  expect not is_allowed("key:ann", state => put_photo(edit state, "ann", photo))
+}
+
+test "nobody can swap a photo's file, or keep a second copy under another id" {
+  user = each("ann", "key:ann")
+  swapped = Photo { ..cake(), file: attachments.fake_file("thread") }
+  expect not is_allowed(
+    user,
+    state => state.photos.put(("ann", cake_id()), Private("ann", swapped)),
+  )
+  expect not is_allowed(
+    user,
+    state => state.photos.put(("ann", "copy"), Private("ann", photo_of("cake"))),
+  )
 }
 
 test "a party has at most 5,000 photos" {
@@ -107,7 +183,7 @@ test "a closed account's party is deleted, and no other is" {
   for party in ["ann", "bo"] { add_party(edit state, party) }
   state.remove_member(edit tx, "ann")
   expect state.households.all().keys() == [("bo", "0")]
-  expect state.photos.all().keys() == [("bo", "0")]
+  expect state.photos.all().keys() == [("bo", cake_id())]
   expect state.hidden.all().keys() == [("bo", "0")]
   expect state.settings.all().keys() == ["bo"]
   expect state.moments.all().keys() == [("bo", "0")]
