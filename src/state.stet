@@ -144,6 +144,20 @@ fn is_upload(
     and photo.details.adds_to(earlier.details, household)
 }
 
+// Whether no other key moment of the reader's party takes up any of this one's time.
+fn stands_apart(
+  reader: Reader,
+  moments: PartyTable<KeyMoment>,
+  id: Str,
+  stored: Private<KeyMoment>,
+) -> Bool {
+  moment = stored.read(reader) else return false
+  moments.all().under(reader.owner).to_list().all((((_, other_id), row)) => {
+    other = row.read(reader) else return false
+    other_id == id or other.ends <= moment.starts or moment.ends <= other.starts
+  })
+}
+
 pub State is saved_state.Stored {
   keeps_members = true
   keeps_files = true
@@ -183,6 +197,13 @@ pub State is saved_state.Stored {
     })
 
     tx.guard_rule("a photo is kept under the hash of its file", by_hash)
+
+    // The balancing needs each moment's pictures to be together in the pool.
+    apart = moments.all_changes(before.moments, ((_, id), _, now) => {
+      stands_apart(reader, moments, id, now else return true)
+    })
+
+    tx.guard_rule("a party's key moments don't overlap", apart)
 
     tx.guard_rule(
       "a party's photos are limited",

@@ -28,9 +28,17 @@ fn add_household(edit state: State, party: Str, number: Int) {
 }
 
 fn add_moment(edit state: State, party: Str, number: Int) {
-  starts = Moment.from_seconds(number)
-  moment = KeyMoment { name: "Cake", starts, ends: starts + 1s, importance: 3 }
-  state.moments.put((party, "{number}"), Private(party, moment))
+  put_moment(edit state, party, "{number}", number * 10, number * 10 + 10)
+}
+
+fn put_moment(edit state: State, party: Str, id: Str, from: Int, to: Int) {
+  (starts, ends) = (Moment.from_seconds(from), Moment.from_seconds(to))
+  state.moments.put((party, id), Private(party, KeyMoment {
+    name: "Cake",
+    starts,
+    ends,
+    importance: 3,
+  }))
 }
 
 fn report_by(sender: Str, seconds: Int = 60, households: [Text] = []) -> details.Report {
@@ -162,6 +170,28 @@ test "only its parents change a party's settings" {
 test "only its parents change a party's key moments" {
   user = each("ann", "bo", "key:ann", "")
   expect is_allowed(user, state => add_moment(edit state, "ann", 1)) == (user == "ann")
+}
+
+test "a key moment may touch another, but not overlap it" {
+  // The party's moment "0" is from 0 to 10.
+  (from, to, is_apart) = each(
+    (-5, 0, true),
+    (10, 15, true),
+    (-5, 1, false),
+    (9, 15, false),
+    (0, 10, false),
+    (2, 3, false),
+    (-5, 15, false),
+  )
+  expect is_allowed("ann", state => put_moment(edit state, "ann", "new", from, to)) == is_apart
+  expect is_allowed("ann", state => put_moment(edit state, "ann", "0", from, to))
+}
+
+test "two key moments that are added together can't overlap either" {
+  expect not is_allowed(
+    "ann",
+    state => for id in ["a", "b"] { put_moment(edit state, "ann", id, 20, 30) },
+  )
 }
 
 test "a party has at most 50 key moments" {
