@@ -2,6 +2,7 @@
 import error
 import server/http
 import server/private_rows { Private, Reader }
+import server/saved_state { Tx }
 import server/store
 import ./state { Household, KeyMoment, PartyTable, Photo, Settings, State }
 
@@ -12,21 +13,44 @@ pub const open_to_guests = http.Options { caller_kinds: ["_", "team_key"] }
 // can't test a role or read a row themselves.
 pub check Viewer { reader: Reader, household: Text? }
 
-pub fn viewer_for(state: State, caller: http.SignedIn<Text>) -> Viewer {
-  claim if succeeds {
-    match state.guests.row(caller.id) {
-      some(guest) => result.reader.owner == guest.party and result.household == guest.household
-      none => result.reader.owner == caller.id
-    }
+// Whether this is the Viewer of whoever signs in as `caller_id`.
+spec fn Viewer.is_for(self, state: State, caller_id: Str) -> Bool {
+  match state.guests.row(caller_id) {
+    some(guest) => @reader.owner == guest.party and @household == guest.household
+    none => @reader.owner == caller_id and @household is none
   }
+}
 
-  if state.guests.get(caller.id) is some(guest) {
+pub fn viewer_for(state: State, caller: http.SignedIn<Text>) -> Viewer {
+  claim if succeeds { result.is_for(state, caller.id) }
+
+  look_up(state, caller.id)
+}
+
+// Who a change is for, which a handler can't set. Use this or `parents_for` inside a change, so
+// that the proofs of `State.rules` know it too.
+pub fn writer_for(state: State, tx: Tx) -> Viewer {
+  claim if succeeds { result.is_for(state, tx.user_id) }
+
+  look_up(state, tx.user_id)
+}
+
+// Like `writer_for`, for a change that guests may not make. The router has turned them away
+// already, unless the route was opened to them by mistake.
+pub fn parents_for(state: State, tx: Tx) -> Viewer {
+  viewer = writer_for(state, tx)
+  if viewer.is_guest() { fail error.forbidden(code: "parents_only") }
+  viewer
+}
+
+fn look_up(state: State, caller_id: Str) -> Viewer {
+  if state.guests.get(caller_id) is some(guest) {
     return Viewer { reader: private_rows.read_as(guest.party), household: guest.household }
   }
 
   // A key can be revoked after its request has signed in.
-  if caller.id.starts_with("key:") { fail error.new(401, code: "key_revoked") }
-  Viewer { reader: private_rows.read_as(caller.id), household: none }
+  if caller_id.starts_with("key:") { fail error.new(401, code: "key_revoked") }
+  Viewer { reader: private_rows.read_as(caller_id), household: none }
 }
 
 pub fn Viewer.is_guest(self) -> Bool { @household is not none }
@@ -67,7 +91,20 @@ pub fn households(state: State, viewer: Viewer) -> List<(Text, Household)> {
   viewer.rows(state.households)
 }
 
+// What the viewer's party has stored under this id.
+pub spec fn stored_moment(state: State, viewer: Viewer, id: Str) -> KeyMoment? {
+  (try state.moments.row((viewer.reader.owner, id))).read(viewer.reader)
+}
+
 pub fn moments(state: State, viewer: Viewer) -> List<(Text, KeyMoment)> {
+  claim every id: Text {
+    if state.moments.row(viewer.key(id)) is not none {
+      any found in result {
+        found.0 == id and stored_moment(state, viewer, id) == found.1
+      }
+    }
+  }
+
   viewer.rows(state.moments)
 }
 

@@ -48,7 +48,7 @@ fn list(caller: SignedIn<Text>, request: Request) -> HouseholdList {
 fn create(caller: SignedIn<Text>, request: Request, form: HouseholdForm) -> Response {
   household = form.household()
   database.write(request, caller, (state, tx) => {
-    viewer = access.viewer_for(state, caller)
+    viewer = access.parents_for(state, tx)
     id = tx.new_id()
     state.households.insert(viewer.key(id), viewer.own(household))
     Created(view(viewer, id, household)).respond()
@@ -57,8 +57,8 @@ fn create(caller: SignedIn<Text>, request: Request, form: HouseholdForm) -> Resp
 
 fn update(caller: SignedIn<Text>, request: Request, id: Str, form: HouseholdForm) -> Response {
   household = form.household()
-  database.write(request, caller, (state, _) => {
-    viewer = access.viewer_for(state, caller)
+  database.write(request, caller, (state, tx) => {
+    viewer = access.parents_for(state, tx)
     _ = access.household(state, viewer, id)
     state.households.put(viewer.key(id), viewer.own(household))
     http.json_of(200, view(viewer, id, household))
@@ -67,7 +67,7 @@ fn update(caller: SignedIn<Text>, request: Request, id: Str, form: HouseholdForm
 
 fn delete(caller: SignedIn<Text>, request: Request, id: Str) -> Response {
   database.write(request, caller, (state, tx) => {
-    viewer = access.viewer_for(state, caller)
+    viewer = access.parents_for(state, tx)
     _ = access.household(state, viewer, id)
     state.revoke_key(edit tx, viewer.party(), id)
     state.households.remove(viewer.key(id))
@@ -78,7 +78,7 @@ fn delete(caller: SignedIn<Text>, request: Request, id: Str) -> Response {
 // Gives a household the key that its people sign in with, in place of any that it had.
 fn issue_key(caller: SignedIn<Text>, request: Request, id: Str) -> Response {
   database.write(request, caller, (state, tx) => {
-    viewer = access.viewer_for(state, caller)
+    viewer = access.parents_for(state, tx)
     _ = access.household(state, viewer, id)
     state.revoke_key(edit tx, viewer.party(), id)
     token = auth.new_token()

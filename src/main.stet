@@ -21,9 +21,13 @@ import ./photos
 import ./state { database }
 import ./thanks
 
-// A party's rows can be read only through a Viewer, whose maker claims whom it lets in, and by the
+// A party's rows can be read only through a Viewer, whose makers claim whom they let in, and by the
 // rules, which show them to nobody.
-claim never uses private_rows.read_as except [access.viewer_for, state.State.rules]
+claim never uses private_rows.read_as except [
+  access.viewer_for,
+  access.writer_for,
+  state.State.rules,
+]
 
 const max_party_bytes = 20 << 30
 

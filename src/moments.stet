@@ -43,7 +43,7 @@ fn list(caller: SignedIn<Text>, request: Request) -> MomentList {
 fn create(caller: SignedIn<Text>, request: Request, form: MomentForm) -> Response {
   moment = form.key_moment()
   database.write(request, caller, (state, tx) => {
-    viewer = access.viewer_for(state, caller)
+    viewer = access.parents_for(state, tx)
     id = tx.new_id()
     save(edit state, viewer, id, moment)
     Created(view(id, moment)).respond()
@@ -52,8 +52,8 @@ fn create(caller: SignedIn<Text>, request: Request, form: MomentForm) -> Respons
 
 fn update(caller: SignedIn<Text>, request: Request, id: Str, form: MomentForm) -> Response {
   moment = form.key_moment()
-  database.write(request, caller, (state, _) => {
-    viewer = access.viewer_for(state, caller)
+  database.write(request, caller, (state, tx) => {
+    viewer = access.parents_for(state, tx)
     if not state.moments.has(viewer.key(id)) { fail error.not_found() }
     save(edit state, viewer, id, moment)
     http.json_of(200, view(id, moment))
@@ -62,18 +62,30 @@ fn update(caller: SignedIn<Text>, request: Request, id: Str, form: MomentForm) -
 
 // Moments may not overlap, so that a photo is of one moment at most.
 fn save(edit state: State, viewer: Viewer, id: Str, moment: KeyMoment) {
-  for (other_id, other) in access.moments(state, viewer) {
-    if other_id != id and other.starts < moment.ends and moment.starts < other.ends {
-      fail error.conflict("Another key moment takes up part of that time.", code: "overlap")
+  claim if succeeds {
+    every other_id: Text {
+      if other_id != id and state.moments.row(viewer.key(other_id)) is not none {
+        access.stored_moment(state, viewer, other_id) is some(other)
+          and (other.ends <= moment.starts or moment.ends <= other.starts)
+      }
     }
+  }
+
+  overlaps = access.moments(state, viewer).any(
+    ((other_id, other)) => other_id != id
+      and other.starts < moment.ends
+      and moment.starts < other.ends
+  )
+  if overlaps {
+    fail error.conflict("Another key moment takes up part of that time.", code: "overlap")
   }
 
   state.moments.put(viewer.key(id), viewer.own(moment))
 }
 
 fn delete(caller: SignedIn<Text>, request: Request, id: Str) -> Response {
-  database.write(request, caller, (state, _) => {
-    key = access.viewer_for(state, caller).key(id)
+  database.write(request, caller, (state, tx) => {
+    key = access.parents_for(state, tx).key(id)
     if not state.moments.has(key) { fail error.not_found() }
     state.moments.remove(key)
     http.empty(204)

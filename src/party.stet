@@ -30,8 +30,8 @@ fn show_settings(caller: SignedIn<Text>, request: Request) -> SettingsForm {
 }
 
 fn set_settings(caller: SignedIn<Text>, request: Request, form: SettingsForm) -> Response {
-  database.write(request, caller, (state, _) => {
-    viewer = access.viewer_for(state, caller)
+  database.write(request, caller, (state, tx) => {
+    viewer = access.parents_for(state, tx)
     state.settings.put(viewer.party(), viewer.own(Settings { burst_seconds: form.burst_seconds }))
     http.json_of(200, form)
   })

@@ -45,17 +45,17 @@ fn upload(
     max_photo_bytes,
     edit out,
     database,
-    (state, _) => {
-      viewer = access.viewer_for(state, caller)
+    (state, tx) => {
+      viewer = access.writer_for(state, tx)
       check_households(state, viewer, query.household)
       viewer.party()
     },
-    (state, _, file) => {
+    (state, tx, file) => {
       if file.blob.size == 0 {
         fail error.bad_request("The file is empty.", code: "empty_file")
       }
 
-      viewer = access.viewer_for(state, caller)
+      viewer = access.writer_for(state, tx)
       report = Report {
         sender: viewer.sender(),
         taken_at: query.taken_at,
@@ -120,8 +120,8 @@ fn download(caller: SignedIn<Text>, edit out: http.Stream, request: Request, id:
 }
 
 fn delete(caller: SignedIn<Text>, request: Request, id: Str) -> Response {
-  database.write(request, caller, (state, _) => {
-    viewer = access.viewer_for(state, caller)
+  database.write(request, caller, (state, tx) => {
+    viewer = access.parents_for(state, tx)
     _ = error.found(access.photo(state, viewer, id))
     state.photos.remove(viewer.key(id))
     http.empty(204)
@@ -132,8 +132,8 @@ data CorrectionForm is Json { taken_at: SentTime? = none, households: List<Text>
 
 // Replaces any earlier correction, so a field that's left out goes back to what the senders said.
 fn correct(caller: SignedIn<Text>, request: Request, id: Str, form: CorrectionForm) -> Response {
-  database.write(request, caller, (state, _) => {
-    viewer = access.viewer_for(state, caller)
+  database.write(request, caller, (state, tx) => {
+    viewer = access.parents_for(state, tx)
     var photo = error.found(access.photo(state, viewer, id))
     if form.households is some(ids) { check_households(state, viewer, ids) }
     photo.correction = Correction {
@@ -148,7 +148,7 @@ fn correct(caller: SignedIn<Text>, request: Request, id: Str, form: CorrectionFo
 
 fn hide(caller: SignedIn<Text>, request: Request, id: Str) -> Response {
   database.write(request, caller, (state, tx) => {
-    viewer = access.viewer_for(state, caller)
+    viewer = access.parents_for(state, tx)
     _ = error.found(access.photo(state, viewer, id))
     tx.allow_when_full()  // Guests who have filled the disk mustn't keep a photo from being hidden.
     state.hidden.put(viewer.key(id), viewer.own(Hidden {}))
@@ -158,8 +158,8 @@ fn hide(caller: SignedIn<Text>, request: Request, id: Str) -> Response {
 
 // This works on a deleted photo too, since its file is still hidden.
 fn show_again(caller: SignedIn<Text>, request: Request, id: Str) -> Response {
-  database.write(request, caller, (state, _) => {
-    key = access.viewer_for(state, caller).key(id)
+  database.write(request, caller, (state, tx) => {
+    key = access.parents_for(state, tx).key(id)
     if not state.hidden.has(key) and not state.photos.has(key) { fail error.not_found() }
     state.hidden.remove(key)
     http.empty(204)

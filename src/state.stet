@@ -103,7 +103,10 @@ pub fn State.revoke_key(edit self, edit tx: Tx, party: Str, household: Str) {
 }
 
 // Deletes the party of an account that was closed. The library calls it as that member.
-pub fn State.remove_member(edit self, edit tx: Tx, party: Str) {
+pub fn State.remove_member(edit self, edit tx: Tx, _member_id: Str) {
+  party = copy tx.user_id
+  if @guests.has(party) { panic("a guest's key has no account to close") }
+
   // A new table won't compile until it's listed here.
   State { settings: _, households: _, moments: _, photos: _, hidden: _, guests: _ } = self
   @settings.remove(party)
@@ -138,8 +141,7 @@ fn is_upload(
     and photo.details.stars.all((voter, _) => voter == household)
 
   earlier = stored.read(reader) else return false
-  photo.file == earlier.file
-    and photo.correction == earlier.correction
+  photo.correction == earlier.correction
     and (photo.format == earlier.format or earlier.format is :other)
     and photo.details.adds_to(earlier.details, household)
 }
@@ -151,10 +153,22 @@ fn stands_apart(
   id: Str,
   stored: Private<KeyMoment>,
 ) -> Bool {
+  claim if stored.read(reader) is some(moment) and every other_id: Text {
+    if other_id != id and moments.row((reader.owner, other_id)) is some(row) {
+      row.read(reader) is some(other)
+        and (other.ends <= moment.starts or moment.ends <= other.starts)
+    }
+  } {
+    result
+  }
+
   moment = stored.read(reader) else return false
-  moments.all().under(reader.owner).to_list().all((((_, other_id), row)) => {
-    other = row.read(reader) else return false
-    other_id == id or other.ends <= moment.starts or moment.ends <= other.starts
+  rows = moments.all().under(reader.owner).to_list()
+  prove every (key, row) in rows { identical(moments.row((reader.owner, key.1)), some(row)) }
+  rows.all((((_, other_id), row)) => {
+    other_id == id
+      or (row.read(reader) is some(other)
+        and (other.ends <= moment.starts or moment.ends <= other.starts))
   })
 }
 
@@ -173,11 +187,14 @@ pub State is saved_state.Stored {
       and settings.all_new_values(before.settings, row => row.owner, owner => owner == tx.user_id)
       and guests.all_old_rows(before.guests, guest => guest.party == tx.user_id)
       and guests.all_new_values(before.guests, guest => guest.party, owner => owner == tx.user_id)
-    tx.guard_rule("only its parents arrange a party", by_parents)
+    kept_by_parents = tx.keeps_rule("only its parents arrange a party", by_parents)
+    proved require kept_by_parents
 
     party = before.guests.get(tx.user_id)?.party else tx.user_id
     by_members = changed_within(party, before.photos, photos)
-    tx.guard_rule("only its parents and guests change a party's photos", by_members)
+    kept_by_members =
+      tx.keeps_rule("only its parents and guests change a party's photos", by_members)
+    proved require kept_by_members
 
     reader = private_rows.read_as(party)
     only_uploads = match before.guests.get(tx.user_id) {
@@ -188,22 +205,29 @@ pub State is saved_state.Stored {
       none => true
     }
 
-    tx.guard_rule("a guest can only add photos", only_uploads)
+    kept_only_uploads = tx.keeps_rule("a guest can only add photos", only_uploads)
+    proved require kept_only_uploads
 
     // Merging and hiding both go by the key, so a copy under any other would escape them.
-    by_hash = photos.all_changes(before.photos, ((_, id), _, now) => {
-      stored = now else return true
-      stored.read(reader) is some(photo) and photo.file.sha256 == id
+    by_hash = photos.all_changes(before.photos, ((_, id), was, now) => {
+      photo = (now else return true).read(reader) else return false
+      match was {
+        some(stored) => stored.read(reader) is some(earlier) and photo.file == earlier.file
+        none => photo.file.sha256 == id
+      }
     })
 
-    tx.guard_rule("a photo is kept under the hash of its file", by_hash)
+    kept_by_hash =
+      tx.keeps_rule("a photo is added under the hash of its file, and keeps that file", by_hash)
+    proved require kept_by_hash
 
     // The balancing needs each moment's pictures to be together in the pool.
     apart = moments.all_changes(before.moments, ((_, id), _, now) => {
       stands_apart(reader, moments, id, now else return true)
     })
 
-    tx.guard_rule("a party's key moments don't overlap", apart)
+    kept_apart = tx.keeps_rule("a party's key moments don't overlap", apart)
+    proved require kept_apart
 
     tx.guard_rule(
       "a party's photos are limited",
