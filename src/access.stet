@@ -70,11 +70,56 @@ fn Viewer.open<T>(self, stored: Private<T>) -> read T {
   stored.read(@reader) else panic("a row under a party's key belongs to that party")
 }
 
+// Each of the party's rows, once, with its id.
 fn Viewer.rows<T: store.Row + Copy + Owned>(self, rows: PartyTable<T>) -> List<(Text, T)> {
-  rows.all().under(@party()).to_list().map((((_, id), stored)) => (id, @open(stored)))
+  claim every (id, row) in result {
+    rows.row((@reader.owner, id)) is some(stored)
+      and stored.read(@reader) is some(own)
+      and identical(own, row)
+  }
+
+  claim every id: Text {
+    if rows.row((@reader.owner, id)) is not none {
+      any found in result { found.0 == id }
+    }
+  }
+
+  claim result.all_distinct(found => found.0)
+
+  listed = rows.all().under(@party()).to_list()
+  prove every (key, row) in listed {
+    key.0 == @reader.owner and identical(rows.row((@reader.owner, key.1)), some(row))
+  }
+
+  prove listed.all_distinct(found => found.0)
+  listed.map((((_, id), stored)) => (id, @open(stored)))
+}
+
+// What the viewer's party has stored. Claims read rows through these, and share no helper with the
+// code.
+pub spec fn stored_settings(state: State, viewer: Viewer) -> Settings? {
+  (try state.settings.row(viewer.reader.owner)).read(viewer.reader)
+}
+
+pub spec fn stored_household(state: State, viewer: Viewer, id: Str) -> Household? {
+  (try state.households.row((viewer.reader.owner, id))).read(viewer.reader)
+}
+
+pub spec fn stored_moment(state: State, viewer: Viewer, id: Str) -> KeyMoment? {
+  (try state.moments.row((viewer.reader.owner, id))).read(viewer.reader)
+}
+
+pub spec fn stored_photo(state: State, viewer: Viewer, id: Str) -> Photo? {
+  (try state.photos.row((viewer.reader.owner, id))).read(viewer.reader)
+}
+
+pub spec fn is_stored_as_hidden(state: State, viewer: Viewer, id: Str) -> Bool {
+  state.hidden.row((viewer.reader.owner, id)) is not none
 }
 
 pub fn settings(state: State, viewer: Viewer) -> Settings {
+  claim result == (stored_settings(state, viewer) else Settings {})
+
   viewer.open(state.settings.get(viewer.party()) else return Settings {})
 }
 
@@ -88,15 +133,18 @@ pub fn household(state: State, viewer: Viewer, id: Str) -> Household {
 
 // The party's households and their ids, oldest first. Guests need them to say who is in a photo.
 pub fn households(state: State, viewer: Viewer) -> List<(Text, Household)> {
+  claim every (id, household) in result { stored_household(state, viewer, id) == household }
+  claim every id: Text {
+    if state.households.row(viewer.key(id)) is not none {
+      any found in result { found.0 == id }
+    }
+  }
+
   viewer.rows(state.households)
 }
 
-// What the viewer's party has stored under this id.
-pub spec fn stored_moment(state: State, viewer: Viewer, id: Str) -> KeyMoment? {
-  (try state.moments.row((viewer.reader.owner, id))).read(viewer.reader)
-}
-
 pub fn moments(state: State, viewer: Viewer) -> List<(Text, KeyMoment)> {
+  claim every (id, moment) in result { stored_moment(state, viewer, id) == moment }
   claim every id: Text {
     if state.moments.row(viewer.key(id)) is not none {
       any found in result {
@@ -114,6 +162,8 @@ pub fn photo(state: State, viewer: Viewer, id: Str) -> Photo? {
 
 // The party's photos and their ids, including those that are hidden.
 pub fn photos(state: State, viewer: Viewer) -> List<(Text, Photo)> {
+  claim every (id, photo) in result { identical(stored_photo(state, viewer, id), some(photo)) }
+  claim result.all_distinct(found => found.0)
   claim every id: Text {
     if state.photos.row(viewer.key(id)) is not none {
       any found in result { found.0 == id }

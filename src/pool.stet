@@ -4,7 +4,7 @@ import json { Json }
 import ./access { Viewer }
 import ./bursts
 import ./details { Rating }
-import ./state { State }
+import ./state { Photo, State }
 
 // `senders` is how many households sent a copy, counting the parents as one.
 pub data Picture is Json {
@@ -18,24 +18,63 @@ pub data Picture is Json {
   is_hidden: Bool,
 }
 
+// The parents' correction outweighs what the senders said.
+pub spec fn is_pictured(photo: Photo, household: Str) -> Bool {
+  match photo.correction.households {
+    some(corrected) => corrected.has(household)
+    none => photo.details.households.has(household)
+  }
+}
+
+spec fn is_during(state: State, viewer: Viewer, time: Moment, moment_id: Str) -> Bool {
+  access.stored_moment(state, viewer, moment_id) is some(moment)
+    and moment.starts <= time < moment.ends
+}
+
+// Whether the picture says just what's stored about the photo with its id.
+pub spec fn is_as_stored(state: State, viewer: Viewer, picture: Picture) -> Bool {
+  photo = access.stored_photo(state, viewer, picture.id) else return false
+  picture.taken_at == (photo.correction.taken_at else photo.details.taken_at)
+    and picture.is_hidden == access.is_stored_as_hidden(state, viewer, picture.id)
+    and (every id: Text {
+      picture.households.has(id)
+        == (is_pictured(photo, id) and access.stored_household(state, viewer, id) is not none)
+    })
+    and match picture.moment {
+      some(id) => is_during(state, viewer, picture.taken_at, id)
+      none => every id: Text { not is_during(state, viewer, picture.taken_at, id) }
+    }
+}
+
+spec fn is_rapid(state: State, viewer: Viewer, earlier: Moment, later: Moment) -> Bool {
+  seconds = access.stored_settings(state, viewer)?.burst_seconds else 2
+  later.micros() - earlier.micros() <= seconds * 1_000_000
+}
+
 // Hidden photos count toward bursts, so hiding the middle of one doesn't make two of it.
 pub fn load(state: State, viewer: Viewer) -> List<Picture> {
-  claim every picture in result {
-    picture.is_hidden == (state.hidden.row(viewer.key(picture.id)) is not none)
+  // It has each stored photo once, and nothing else.
+  claim every picture in result { is_as_stored(state, viewer, picture) }
+  claim result.all_distinct(picture => picture.id)
+  claim every id: Text {
+    if state.photos.row(viewer.key(id)) is not none {
+      any picture in result { picture.id == id }
+    }
+  }
+
+  // A burst ends just where there's a longer pause than the parents allow.
+  claim every i in 1..result.size {
+    result[i].burst
+      == result[i - 1].burst
+        + if is_rapid(state, viewer, result[i - 1].taken_at, result[i].taken_at) { 0 } else { 1 }
   }
 
   claim every j in 0..result.size {
     every i in 0..j {
       result[i].taken_at <= result[j].taken_at
-        and if result[j].taken_at - result[i].taken_at <= burst_gap(state, viewer) {
+        and if is_rapid(state, viewer, result[i].taken_at, result[j].taken_at) {
           result[i].burst == result[j].burst
         }
-    }
-  }
-
-  claim every id: Text {
-    if state.photos.row(viewer.key(id)) is not none {
-      any picture in result { picture.id == id }
     }
   }
 
@@ -52,6 +91,8 @@ pub fn load(state: State, viewer: Viewer) -> List<Picture> {
         and pictures[i].taken_at == times[i]
         and pictures[i].burst == numbers[i]
     }
+
+    invariant every picture in pictures { is_as_stored(state, viewer, picture) }
 
     pictures.push(Picture {
       id,
