@@ -75,6 +75,16 @@ fn check_households(state: State, viewer: Viewer, ids: [Text]) {
   }
 }
 
+// Whether the details have the earliest time that was sent, everyone who was named, and this vote.
+spec fn is_merged(details: Details, earlier: Details?, report: Report) -> Bool {
+  details.taken_at == min(report.taken_at, earlier?.taken_at else report.taken_at)
+    and details.stars.get(report.sender) == report.stars
+    and every id: Text {
+      details.households.has(id)
+        == (report.households.has(id) or (earlier is some(known) and known.households.has(id)))
+    }
+}
+
 // No row holds the file of a copy, so the library deletes it.
 fn add_to_pool(
   edit state: State,
@@ -83,7 +93,19 @@ fn add_to_pool(
   format: Format,
   report: Report,
 ) -> Receipt {
-  claim state.photos.row(viewer.key(file.sha256)) is not none
+  claim access.stored_photo(state, viewer, file.sha256) is some(photo)
+    and is_merged(
+      photo.details,
+      access.stored_photo(old state, viewer, file.sha256)?.details,
+      report,
+    )
+  claim result.id == file.sha256
+    and result.is_copy == (access.stored_photo(old state, viewer, file.sha256) is not none)
+    and result.is_hidden == access.is_stored_as_hidden(state, viewer, file.sha256)
+  claim if access.stored_photo(old state, viewer, file.sha256) is some(earlier) {
+    access.stored_photo(state, viewer, file.sha256)?.correction == earlier.correction
+  }
+
   claim state.photos.differs_only_at(old state.photos, viewer.key(file.sha256))
   claim identical(state.hidden, old state.hidden)  // No upload brings a hidden photo back.
 
