@@ -8,7 +8,7 @@ import ./details { Rating }
 import ./pool { Picture }
 import ./selection
 import ./state { database, Household, KeyMoment, State }
-import ./unmet { Reason, Subject }
+import ./unmet { UnmetWish }
 
 pub fn add_routes(edit router: http.Router<Text>) {
   router.with(access.open_to_guests, group => group.read("GET /households/:id/selection", show))
@@ -29,17 +29,6 @@ data Chosen {
   burst: Int,
   shows_household: Bool,
   moment: Text?,
-}
-
-type WishKind = own_pictures | moment | count
-
-data UnmetWish {
-  wish: WishKind,
-  moment: Text?,
-  wanted: Int,
-  got: Int,
-  reason: Reason,
-  message: Text,
 }
 
 fn show(caller: SignedIn<Text>, request: Request, id: Str) -> ThankYou {
@@ -80,12 +69,20 @@ fn ranked_moments(state: State, viewer: Viewer) -> List<(Text, KeyMoment)> {
   access.moments(state, viewer).sorted_by(((_, moment)) => (-moment.importance, moment.starts))
 }
 
+// Where in the pool each picture that's sent is.
+spec fn positions(sent: [Chosen], pictures: [Picture]) -> [Int] {
+  sent.map(one => pictures.find_where(picture => picture.id == one.id) else 0)
+}
+
 fn thank(
   pictures: [Picture],
   moments: [(Text, KeyMoment)],
   id: Str,
   household: Household,
 ) -> ThankYou {
+  proved require pictures.all_distinct(picture => picture.id)
+  claim result.household == id
+
   // These carry the selection's rules through to the reply.
   claim result.pictures.size <= household.count
   claim every j in 0..result.pictures.size {
@@ -96,6 +93,7 @@ fn thank(
     any picture in pictures {
       picture.id == sent.id
         and picture.burst == sent.burst
+        and picture.moment == sent.moment
         and not picture.is_hidden
         and picture.households.has(id) == sent.shows_household
     }
@@ -103,6 +101,19 @@ fn thank(
 
   claim if any picture in pictures { not picture.is_hidden and picture.households.has(id) } {
     any sent in result.pictures { sent.shows_household }
+  }
+
+  claim result.unmet is some(listed)
+    and unmet.is_full_account(
+      listed,
+      pictures,
+      positions(result.pictures, pictures),
+      id,
+      household,
+      moments,
+    )
+  claim result.unmet is some(listed) and every entry in listed {
+    if entry.reason is :selection_full { result.pictures.size == household.count }
   }
 
   Household { name, count, own_pictures } = household
@@ -114,40 +125,17 @@ fn thank(
   }
 
   chosen = selection.assemble(pictures, id, count, balance.propose(pictures, wishes)).sorted()
-
-  var wished: List<Wish> = [Wish { subject: :household(id), name, wanted: own_pictures }]
-  for (moment_id, moment) in moments {
-    wished.push(Wish { subject: :moment(moment_id), name: moment.name, wanted: 1 })
-  }
-
-  wished.push(Wish { subject: :anything, name: "the party", wanted: count })
+  sent = chosen.map(at => view(pictures[at], id))
+  prove positions(sent, pictures) == chosen
   ThankYou {
     household: id,
     name,
-    pictures: chosen.map(at => view(pictures[at], id)),
-    unmet: wished.filter_map(wish => explain(pictures, chosen, wish)),
+    pictures: sent,
+    unmet: unmet.list(pictures, chosen, id, household, moments),
   }
 }
 
 fn view(picture: Picture, household: Str) -> Chosen {
   Picture { id, taken_at, rating, burst, moment, households, .. } = picture
   Chosen { id, taken_at, rating, burst, moment, shows_household: households.has(household) }
-}
-
-data Wish { subject: Subject, name: Text, wanted: Int }
-
-fn explain(pictures: [Picture], chosen: [Size], wish: Wish) -> UnmetWish? {
-  short = try unmet.shortfall(pictures, chosen, wish.subject, wish.wanted)
-  UnmetWish {
-    wish: match wish.subject {
-      :household(_) => :own_pictures
-      :moment(_) => :moment
-      :anything => :count
-    },
-    moment: if wish.subject is :moment(id) { id } else { none },
-    wanted: short.wanted,
-    got: short.got,
-    reason: short.reason,
-    message: short.sentence("of {wish.name}"),
-  }
 }

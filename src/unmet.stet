@@ -1,8 +1,9 @@
 // Finds the wishes that a selection doesn't meet, and why.
 import ./pool { Picture }
+import ./state { Household, KeyMoment }
 
 // What a wish asks for pictures of.
-pub type Subject = household(Text) | moment(Text) | anything
+type Subject = household(Text) | moment(Text) | anything
 
 fn Subject.is_in(self, picture: Picture) -> Bool {
   match self {
@@ -14,7 +15,7 @@ fn Subject.is_in(self, picture: Picture) -> Bool {
 
 pub type Reason = not_enough_photos | hidden | same_burst | selection_full
 
-pub data Shortfall { wanted: Int, got: Int, reason: Reason }
+data Shortfall { wanted: Int, got: Int, reason: Reason }
 
 spec fn shows(picture: Picture, subject: Subject) -> Bool {
   subject is :anything
@@ -22,39 +23,49 @@ spec fn shows(picture: Picture, subject: Subject) -> Bool {
     or (subject is :moment(moment) and picture.moment == moment)
 }
 
-spec fn is_left_out(pool: [Picture], chosen: [Size], subject: Subject, at: Int) -> Bool {
+spec fn pictures_of(pool: [Picture], chosen: [Int], subject: Subject) -> Int {
+  chosen.count(at => 0 <= at < pool.size and shows(pool[at], subject))
+}
+
+spec fn is_left_out(pool: [Picture], chosen: [Int], subject: Subject, at: Int) -> Bool {
   0 <= at < pool.size and shows(pool[at], subject) and not chosen.has(at)
 }
 
-spec fn is_spare(pool: [Picture], chosen: [Size], subject: Subject, at: Int) -> Bool {
+spec fn is_spare(pool: [Picture], chosen: [Int], subject: Subject, at: Int) -> Bool {
   is_left_out(pool, chosen, subject, at) and not pool[at].is_hidden
 }
 
-spec fn uses_burst(pool: [Picture], chosen: [Size], burst: Int) -> Bool {
-  any at in chosen { at < pool.size and pool[at].burst == burst }
+spec fn uses_burst(pool: [Picture], chosen: [Int], burst: Int) -> Bool {
+  any at in chosen { 0 <= at < pool.size and pool[at].burst == burst }
 }
 
-// Returns none if `chosen` has the wanted number of pictures of the subject. Each reason is about
-// the subject's pictures that were left out. If one of those could have gone in, the selection is
-// full, as `selection.assemble` claims.
-pub fn shortfall(pool: [Picture], chosen: [Size], subject: Subject, wanted: Int) -> Shortfall? {
-  require chosen.all(at => at < pool.size)
-  claim (result is none) == (chosen.count(at => shows(pool[at], subject)) >= wanted)
-  claim if result is some(short) {
-    match short.reason {
-      :not_enough_photos => every at in 0..pool.size { not is_left_out(pool, chosen, subject, at) }
-      :hidden => (any at in 0..pool.size { is_left_out(pool, chosen, subject, at) })
-        and every at in 0..pool.size {
-          if is_left_out(pool, chosen, subject, at) { pool[at].is_hidden }
-        }
-      :same_burst => (any at in 0..pool.size { is_spare(pool, chosen, subject, at) })
-        and every at in 0..pool.size {
-          if is_spare(pool, chosen, subject, at) { uses_burst(pool, chosen, pool[at].burst) }
-        }
-      :selection_full => any at in 0..pool.size {
-        is_spare(pool, chosen, subject, at) and not uses_burst(pool, chosen, pool[at].burst)
+// Each reason is about the subject's pictures that were left out. If one of those could have gone
+// in, the selection is full, as `thanks.thank` claims.
+spec fn is_true(reason: Reason, pool: [Picture], chosen: [Int], subject: Subject) -> Bool {
+  match reason {
+    :not_enough_photos => every at in 0..pool.size { not is_left_out(pool, chosen, subject, at) }
+    :hidden => (any at in 0..pool.size { is_left_out(pool, chosen, subject, at) })
+      and every at in 0..pool.size {
+        if is_left_out(pool, chosen, subject, at) { pool[at].is_hidden }
       }
+    :same_burst => (any at in 0..pool.size { is_spare(pool, chosen, subject, at) })
+      and every at in 0..pool.size {
+        if is_spare(pool, chosen, subject, at) { uses_burst(pool, chosen, pool[at].burst) }
+      }
+    :selection_full => any at in 0..pool.size {
+      is_spare(pool, chosen, subject, at) and not uses_burst(pool, chosen, pool[at].burst)
     }
+  }
+}
+
+// Returns none if `chosen` has the wanted number of pictures of the subject.
+fn shortfall(pool: [Picture], chosen: [Size], subject: Subject, wanted: Int) -> Shortfall? {
+  require chosen.all(at => at < pool.size)
+  claim (result is none) == (pictures_of(pool, chosen, subject) >= wanted)
+  claim if result is some(short) {
+    short.wanted == wanted
+      and short.got == pictures_of(pool, chosen, subject)
+      and is_true(short.reason, pool, chosen, subject)
   }
 
   got = chosen.count(at => subject.is_in(pool[at]))
@@ -62,6 +73,19 @@ pub fn shortfall(pool: [Picture], chosen: [Size], subject: Subject, wanted: Int)
 
   var reason = Reason.not_enough_photos
   for at, picture in pool {
+    invariant match reason {
+      :not_enough_photos => every i in 0..at { not is_left_out(pool, chosen, subject, i) }
+      :hidden => any i in 0..at { is_left_out(pool, chosen, subject, i) }
+      :same_burst => any i in 0..at { is_spare(pool, chosen, subject, i) }
+      :selection_full => false
+    }
+
+    invariant every i in 0..at {
+      if is_spare(pool, chosen, subject, i) {
+        reason is :same_burst and uses_burst(pool, chosen, pool[i].burst)
+      }
+    }
+
     if not subject.is_in(picture) or chosen.has(at) { continue }
     if picture.is_hidden {
       if reason is :not_enough_photos { reason = :hidden }
@@ -76,7 +100,7 @@ pub fn shortfall(pool: [Picture], chosen: [Size], subject: Subject, wanted: Int)
 }
 
 // `of` names the subject, as in "of Doljabi".
-pub fn Shortfall.sentence(self, of: Str) -> Text {
+fn Shortfall.sentence(self, of: Str) -> Text {
   other = if @got == 0 { "" } else { " other" }
   match @reason {
     :not_enough_photos => "The pool has no{other} picture {of}."
@@ -84,5 +108,126 @@ pub fn Shortfall.sentence(self, of: Str) -> Text {
     :same_burst =>
       "Every{other} picture {of} that isn't hidden shares a burst with one that was chosen."
     :selection_full => "The selection is full, with no room for {if @got == 0 { "a" } else { "another" }} picture {of}."
+  }
+}
+
+pub type WishKind = own_pictures | moment | count
+
+pub data UnmetWish {
+  wish: WishKind,
+  moment: Text?,
+  wanted: Int,
+  got: Int,
+  reason: Reason,
+  message: Text,
+}
+
+// Whether the entry names a wish for pictures of the subject.
+spec fn UnmetWish.is_about(self, subject: Subject) -> Bool {
+  match subject {
+    :household(_) => @wish is :own_pictures and @moment is none
+    :moment(id) => @wish is :moment and @moment == id
+    :anything => @wish is :count and @moment is none
+  }
+}
+
+// Whether this wish was missed, by as much as the entry says and for its reason.
+spec fn UnmetWish.tells_of(
+  self,
+  pool: [Picture],
+  chosen: [Int],
+  subject: Subject,
+  wanted: Int,
+) -> Bool {
+  @is_about(subject)
+    and @wanted == wanted
+    and @got == pictures_of(pool, chosen, subject)
+    and @got < wanted
+    and is_true(@reason, pool, chosen, subject)
+}
+
+spec fn is_met_or_listed(
+  listed: [UnmetWish],
+  pool: [Picture],
+  chosen: [Int],
+  subject: Subject,
+  wanted: Int,
+) -> Bool {
+  pictures_of(pool, chosen, subject) >= wanted or any entry in listed { entry.is_about(subject) }
+}
+
+// Whether every wish that `chosen` misses is listed, and all that's listed is true.
+pub spec fn is_full_account(
+  listed: [UnmetWish],
+  pool: [Picture],
+  chosen: [Int],
+  id: Str,
+  household: Household,
+  moments: [(Text, KeyMoment)],
+) -> Bool {
+  is_met_or_listed(listed, pool, chosen, :household(id), household.own_pictures)
+    and (every moment in moments { is_met_or_listed(listed, pool, chosen, :moment(moment.0), 1) })
+    and is_met_or_listed(listed, pool, chosen, :anything, household.count)
+    and every entry in listed {
+      entry.tells_of(pool, chosen, :household(id), household.own_pictures)
+        or (any moment in moments { entry.tells_of(pool, chosen, :moment(moment.0), 1) })
+        or entry.tells_of(pool, chosen, :anything, household.count)
+    }
+}
+
+// The wishes that a household's selection misses: for its own pictures, for each moment in the
+// order given, and for its count.
+pub fn list(
+  pool: [Picture],
+  chosen: [Size],
+  id: Str,
+  household: Household,
+  moments: [(Text, KeyMoment)],
+) -> List<UnmetWish> {
+  require chosen.all(at => at < pool.size)
+  claim is_full_account(result, pool, chosen, id, household, moments)
+
+  var listed = List<UnmetWish>()
+  if explain(pool, chosen, :household(id), household.name, household.own_pictures) is some(entry) {
+    listed.push(entry)
+  }
+
+  listed.extend(
+    moments.filter_map(
+      ((moment_id, moment)) => explain(pool, chosen, :moment(moment_id), moment.name, 1)
+    )
+  )
+  if explain(pool, chosen, :anything, "the party", household.count) is some(entry) {
+    listed.push(entry)
+  }
+
+  listed
+}
+
+fn explain(
+  pool: [Picture],
+  chosen: [Size],
+  subject: Subject,
+  name: Str,
+  wanted: Int,
+) -> UnmetWish? {
+  require chosen.all(at => at < pool.size)
+  claim match result {
+    some(entry) => entry.tells_of(pool, chosen, subject, wanted)
+    none => pictures_of(pool, chosen, subject) >= wanted
+  }
+
+  short = try shortfall(pool, chosen, subject, wanted)
+  UnmetWish {
+    wish: match subject {
+      :household(_) => :own_pictures
+      :moment(_) => :moment
+      :anything => :count
+    },
+    moment: if subject is :moment(id) { id } else { none },
+    wanted: short.wanted,
+    got: short.got,
+    reason: short.reason,
+    message: short.sentence("of {name}"),
   }
 }

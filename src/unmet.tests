@@ -25,3 +25,28 @@ test "a wish that's partly met says how far" {
   expect short?.sentence("of Kim") == "The pool has no other picture of Kim."
   expect shortfall(pool, [0, 1], :anything, 2) is none
 }
+
+test "the household's wish is listed first, then each moment's, and the count's last" {
+  pool = pool_of([Shot { burst: 1, shows_kim: true }, Shot { burst: 2, shows_kim: true }])
+  cake = KeyMoment {
+    name: "Cake",
+    starts: Moment.epoch(),
+    ends: Moment.epoch() + 1s,
+    importance: 3,
+  }
+
+  kim = Household { name: "Kim", count: 3, own_pictures: 3 }
+  expect list(pool, [0, 1], "kim", kim, [("cake", cake)])
+      .map(entry => (entry.wish, entry.wanted, entry.got))
+    == [(:own_pictures, 3, 2), (:moment, 1, 0), (:count, 3, 2)]
+}
+
+test "a full selection that has some pictures of the household has no room for another" {
+  pool = pool_of([
+    Shot { burst: 1, shows_kim: true },
+    Shot { burst: 2, moment: "cake" },
+    Shot { burst: 3, shows_kim: true },
+  ])
+  expect shortfall(pool, [0, 1], :household("kim"), 2)?.sentence("of Kim")
+    == "The selection is full, with no room for another picture of Kim."
+}
