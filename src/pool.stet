@@ -46,7 +46,7 @@ pub spec fn is_as_stored(state: State, viewer: Viewer, picture: Picture) -> Bool
     }
 }
 
-spec fn is_rapid(state: State, viewer: Viewer, earlier: Moment, later: Moment) -> Bool {
+pub spec fn is_rapid(state: State, viewer: Viewer, earlier: Moment, later: Moment) -> Bool {
   seconds = access.stored_settings(state, viewer)?.burst_seconds else 2
   later.micros() - earlier.micros() <= seconds * 1_000_000
 }

@@ -31,27 +31,130 @@ data Chosen {
   moment: Text?,
 }
 
-fn show(caller: SignedIn<Text>, request: Request, id: Str) -> ThankYou {
-  database.read(request, state => {
-    viewer = access.viewer_for(state, caller)
-    household = access.household(state, viewer, id)
-    var thanks = thank(pool.load(state, viewer), ranked_moments(state, viewer), id, household)
+// Whether the selection keeps the spec's rules for the stored rows. `pictures` is the party's pool.
+spec fn keeps_rules(state: State, viewer: Viewer, thanks: ThankYou, pictures: [Picture]) -> Bool {
+  household = access.stored_household(state, viewer, thanks.household) else return false
+  thanks.pictures.size <= household.count
+    and (every sent in thanks.pictures {
+      access.stored_photo(state, viewer, sent.id) is not none
+        and not access.is_stored_as_hidden(state, viewer, sent.id)
+        and any picture in pictures {
+          picture.id == sent.id
+            and picture.taken_at == sent.taken_at
+            and picture.burst == sent.burst
+        }
+    })
+    and (every j in 0..thanks.pictures.size {
+      every i in 0..j {
+        are_apart(state, viewer, thanks.pictures[i], thanks.pictures[j])
+      }
+    })
+    and if any id: Text {
+      shows(state, viewer, id, thanks.household)
+        and not access.is_stored_as_hidden(state, viewer, id)
+    } {
+      any sent in thanks.pictures { shows(state, viewer, sent.id, thanks.household) }
+    }
+}
 
-    // The explanations would tell a guest that the parents hid the pictures of them.
-    if viewer.is_guest() { thanks.unmet = none }
-    thanks
-  })
+spec fn shows(state: State, viewer: Viewer, photo_id: Str, household: Str) -> Bool {
+  access.stored_photo(state, viewer, photo_id) is some(photo) and pool.is_pictured(photo, household)
+}
+
+// Two pictures of a selection are of different bursts, so they're never the same photo, or two
+// rapid shots.
+spec fn are_apart(state: State, viewer: Viewer, one: Chosen, other: Chosen) -> Bool {
+  one.burst != other.burst
+    and one.id != other.id
+    and not pool.is_rapid(
+      state,
+      viewer,
+      min(one.taken_at, other.taken_at),
+      max(one.taken_at, other.taken_at),
+    )
+}
+
+// Whether it has every wish that the household misses among the party's photos, and only those.
+spec fn is_explained(
+  state: State,
+  viewer: Viewer,
+  thanks: ThankYou,
+  pictures: [Picture],
+  moments: [(Text, KeyMoment)],
+) -> Bool {
+  household = access.stored_household(state, viewer, thanks.household) else return false
+  listed = thanks.unmet else return false
+  unmet.is_full_account(
+    listed,
+    pictures,
+    positions(thanks.pictures, pictures),
+    thanks.household,
+    household,
+    moments,
+  )
+    and every entry in listed {
+      if entry.reason is :selection_full { thanks.pictures.size == household.count }
+    }
+}
+
+fn show(caller: SignedIn<Text>, request: Request, id: Str) -> ThankYou {
+  database.read(request, state => selection_for(state, access.viewer_for(state, caller), id))
+}
+
+fn selection_for(state: State, viewer: Viewer, id: Str) -> ThankYou {
+  claim fails
+    == (not state.households.has(viewer.key(id)) or (viewer.is_guest() and viewer.sender() != id))
+  claim if succeeds {
+    result.household == id and keeps_rules(state, viewer, result, pool.load(state, viewer))
+  }
+
+  claim if succeeds {
+    if viewer.is_guest() {
+      result.unmet is none
+    } else {
+      is_explained(state, viewer, result, pool.load(state, viewer), ranked_moments(state, viewer))
+    }
+  }
+
+  household = access.household(state, viewer, id)
+  var thanks = thank(pool.load(state, viewer), ranked_moments(state, viewer), id, household)
+
+  // The explanations would tell a guest that the parents hid the pictures of them.
+  if viewer.is_guest() { thanks.unmet = none }
+  thanks
 }
 
 data ThankYouList is Json { selections: List<ThankYou> }
 
 fn list(caller: SignedIn<Text>, request: Request) -> ThankYouList {
-  database.read(request, state => {
-    viewer = access.viewer_for(state, caller)
-    (pictures, moments) = (pool.load(state, viewer), ranked_moments(state, viewer))
-    selections = access.households(state, viewer)
-      .map(((id, household)) => thank(pictures, moments, id, household))
-    ThankYouList { selections }
+  database.read(request, state => ThankYouList {
+    selections: all_selections(state, access.viewer_for(state, caller)),
+  })
+}
+
+fn all_selections(state: State, viewer: Viewer) -> List<ThankYou> {
+  claim every thanks in result { keeps_rules(state, viewer, thanks, pool.load(state, viewer)) }
+  claim every thanks in result {
+    is_explained(state, viewer, thanks, pool.load(state, viewer), ranked_moments(state, viewer))
+  }
+
+  claim every id: Text {
+    if state.households.row(viewer.key(id)) is not none {
+      any thanks in result { thanks.household == id }
+    }
+  }
+
+  (pictures, moments) = (pool.load(state, viewer), ranked_moments(state, viewer))
+  access.households(state, viewer).map(((id, household)) => {
+    thanks = thank(pictures, moments, id, household)
+    prove every j in 0..thanks.pictures.size {
+      every i in 0..j {
+        are_apart(state, viewer, thanks.pictures[i], thanks.pictures[j])
+      }
+    }
+
+    prove keeps_rules(state, viewer, thanks, pictures)
+    thanks
   })
 }
 
@@ -92,6 +195,7 @@ fn thank(
   claim every sent in result.pictures {
     any picture in pictures {
       picture.id == sent.id
+        and picture.taken_at == sent.taken_at
         and picture.burst == sent.burst
         and picture.moment == sent.moment
         and not picture.is_hidden
