@@ -70,6 +70,10 @@ fn Viewer.open<T>(self, stored: Private<T>) -> read T {
   stored.read(@reader) else panic("a row under a party's key belongs to that party")
 }
 
+spec fn is_in_order_of_id<T: Exact>(rows: [(Text, T)]) -> Bool {
+  rows.strictly_sorted((one, other) => one.0 < other.0)
+}
+
 // Each of the party's rows, once, with its id.
 fn Viewer.rows<T: store.Row + Copy + Owned>(self, rows: PartyTable<T>) -> List<(Text, T)> {
   claim every (id, row) in result {
@@ -84,14 +88,13 @@ fn Viewer.rows<T: store.Row + Copy + Owned>(self, rows: PartyTable<T>) -> List<(
     }
   }
 
-  claim result.all_distinct(found => found.0)
+  claim is_in_order_of_id(result)
 
   listed = rows.all().under(@party()).to_list()
   prove every (key, row) in listed {
     key.0 == @reader.owner and identical(rows.row((@reader.owner, key.1)), some(row))
   }
 
-  prove listed.all_distinct(found => found.0)
   listed.map((((_, id), stored)) => (id, @open(stored)))
 }
 
@@ -133,6 +136,7 @@ pub fn household(state: State, viewer: Viewer, id: Str) -> Household {
 
 // The party's households and their ids, oldest first. Guests need them to say who is in a photo.
 pub fn households(state: State, viewer: Viewer) -> List<(Text, Household)> {
+  claim is_in_order_of_id(result)
   claim every (id, household) in result { stored_household(state, viewer, id) == household }
   claim every id: Text {
     if state.households.row(viewer.key(id)) is not none {
@@ -144,6 +148,7 @@ pub fn households(state: State, viewer: Viewer) -> List<(Text, Household)> {
 }
 
 pub fn moments(state: State, viewer: Viewer) -> List<(Text, KeyMoment)> {
+  claim is_in_order_of_id(result)
   claim every (id, moment) in result { stored_moment(state, viewer, id) == moment }
   claim every id: Text {
     if state.moments.row(viewer.key(id)) is not none {
@@ -162,6 +167,7 @@ pub fn photo(state: State, viewer: Viewer, id: Str) -> Photo? {
 
 // The party's photos and their ids, including those that are hidden.
 pub fn photos(state: State, viewer: Viewer) -> List<(Text, Photo)> {
+  claim is_in_order_of_id(result)
   claim every (id, photo) in result { identical(stored_photo(state, viewer, id), some(photo)) }
   claim result.all_distinct(found => found.0)
   claim every id: Text {

@@ -6,7 +6,7 @@ import server/auth
 import server/http { Created, Reply, Request, Response, SignedIn }
 import server/verbs { Verbs }
 import ./access { Viewer }
-import ./state { database, Count, Guest, Household, Name }
+import ./state { database, Count, Guest, Household, Name, State }
 
 pub fn add_routes(edit router: http.Router<Text>) {
   router.with(access.open_to_guests, group => group.read("GET /households", list))
@@ -28,8 +28,14 @@ fn HouseholdForm.household(self) -> Household {
 }
 
 // Guests are shown only the id and the name, so that none can compare their share with another's.
-data HouseholdView is Json { id: Text, name: Text, count: Int? = none, own_pictures: Int? = none }
-data HouseholdList is Json { households: List<HouseholdView> }
+pub data HouseholdView is Json {
+  id: Text,
+  name: Text,
+  count: Int? = none,
+  own_pictures: Int? = none,
+}
+
+pub data HouseholdList is Json { households: List<HouseholdView> }
 
 fn view(viewer: Viewer, id: Str, household: Household) -> HouseholdView {
   Household { name, count, own_pictures } = household
@@ -38,11 +44,12 @@ fn view(viewer: Viewer, id: Str, household: Household) -> HouseholdView {
 }
 
 fn list(caller: SignedIn<Text>, request: Request) -> HouseholdList {
-  database.read(request, state => {
-    viewer = access.viewer_for(state, caller)
-    households = access.households(state, viewer)
-    HouseholdList { households: households.map(((id, household)) => view(viewer, id, household)) }
-  })
+  database.read(request, state => list_for(state, access.viewer_for(state, caller)))
+}
+
+pub fn list_for(state: State, viewer: Viewer) -> HouseholdList {
+  households = access.households(state, viewer)
+  HouseholdList { households: households.map(((id, household)) => view(viewer, id, household)) }
 }
 
 fn create(caller: SignedIn<Text>, request: Request, form: HouseholdForm) -> Response {

@@ -18,6 +18,7 @@ import ./households
 import ./moments
 import ./party
 import ./photos
+import ./privacy
 import ./state { database }
 import ./thanks
 

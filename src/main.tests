@@ -70,6 +70,24 @@ test "nobody else can tell which files Ann has" with scenarios {
   })
 }
 
+test "a guest can't tell how large another household's share is" with scenarios {
+  two_worlds.run(with_server, worlds => {
+    ann = sign_up("ann")
+    (kim, lee) = (add_household(ann, "Kim"), add_household(ann, "Lee"))
+    guest = invite(ann, kim)
+    for seconds in [0, 60] {
+      _ = upload(guest, "shot {seconds}", seconds, households: [kim, lee])
+    }
+
+    _ = worlds.secretly_either(
+      owner: ann,
+      outsiders: [guest],
+      () => ann.put("/households/{lee}", `{"name":"Lee","count":1}`),
+      () => ann.put("/households/{lee}", `{"name":"Lee","count":20}`),
+    )
+  })
+}
+
 test "an old session needs the password to delete the account" with scenarios {
   with_server(() => {
     ann = sign_up("ann")

@@ -23,8 +23,8 @@ fn MomentForm.key_moment(self) -> KeyMoment {
   KeyMoment { name: @name, starts: @starts, ends: @ends, importance: @importance }
 }
 
-data MomentView is Json { id: Text, name: Text, starts: Moment, ends: Moment, importance: Int }
-data MomentList is Json { moments: List<MomentView> }
+pub data MomentView is Json { id: Text, name: Text, starts: Moment, ends: Moment, importance: Int }
+pub data MomentList is Json { moments: List<MomentView> }
 
 fn view(id: Str, moment: KeyMoment) -> MomentView {
   KeyMoment { name, starts, ends, importance } = moment
@@ -32,12 +32,12 @@ fn view(id: Str, moment: KeyMoment) -> MomentView {
 }
 
 fn list(caller: SignedIn<Text>, request: Request) -> MomentList {
-  database.read(request, state => {
-    moments = access.moments(state, access.viewer_for(state, caller))
-    MomentList {
-      moments: moments.map(((id, moment)) => view(id, moment)).sorted_by(moment => moment.starts),
-    }
-  })
+  database.read(request, state => list_for(state, access.viewer_for(state, caller)))
+}
+
+pub fn list_for(state: State, viewer: Viewer) -> MomentList {
+  moments = access.moments(state, viewer).map(((id, moment)) => view(id, moment))
+  MomentList { moments: moments.sorted_by(moment => moment.starts) }
 }
 
 fn create(caller: SignedIn<Text>, request: Request, form: MomentForm) -> Response {

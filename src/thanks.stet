@@ -15,14 +15,14 @@ pub fn add_routes(edit router: http.Router<Text>) {
   router.read("GET /selections", list)
 }
 
-data ThankYou is Json {
+pub data ThankYou is Json {
   household: Text,
   name: Text,
   pictures: List<Chosen>,
   unmet: List<UnmetWish>?,
 }
 
-data Chosen {
+pub data Chosen {
   id: Text,
   taken_at: Moment,
   rating: Rating,
@@ -101,7 +101,7 @@ fn show(caller: SignedIn<Text>, request: Request, id: Str) -> ThankYou {
   database.read(request, state => selection_for(state, access.viewer_for(state, caller), id))
 }
 
-fn selection_for(state: State, viewer: Viewer, id: Str) -> ThankYou {
+pub fn selection_for(state: State, viewer: Viewer, id: Str) -> ThankYou {
   claim fails
     == (not state.households.has(viewer.key(id)) or (viewer.is_guest() and viewer.sender() != id))
   claim if succeeds {
@@ -132,7 +132,7 @@ fn list(caller: SignedIn<Text>, request: Request) -> ThankYouList {
   })
 }
 
-fn all_selections(state: State, viewer: Viewer) -> List<ThankYou> {
+pub fn all_selections(state: State, viewer: Viewer) -> List<ThankYou> {
   claim every thanks in result { keeps_rules(state, viewer, thanks, pool.load(state, viewer)) }
   claim every thanks in result {
     is_explained(state, viewer, thanks, pool.load(state, viewer), ranked_moments(state, viewer))

@@ -1,0 +1,132 @@
+// Proves that no GET gives away what its caller may not see: anything of another party, or to a
+// guest, another household's share. Nothing calls this code.
+//
+// Each function makes one route's reply from two States that differ only in such secrets, and
+// claims that the replies are the same. Add one for each new GET.
+import error
+import ./access { Viewer }
+import ./households
+import ./moments
+import ./pool
+import ./state { State }
+import ./thanks
+
+// Whether the States agree on all that the viewer may learn of. They may differ in anything else.
+spec fn look_alike(a: State, b: State, viewer: Viewer) -> Bool {
+  party = viewer.party()
+  identical(a.settings.row(party), b.settings.row(party))
+    and (every id: Text {
+      identical(a.photos.row((party, id)), b.photos.row((party, id)))
+    })
+    and (every id: Text {
+      identical(a.hidden.row((party, id)), b.hidden.row((party, id)))
+    })
+    and (every id: Text {
+      identical(a.moments.row((party, id)), b.moments.row((party, id)))
+    })
+    and every id: Text {
+      if viewer.is_guest() and viewer.sender() != id {
+        a.households.has((party, id)) == b.households.has((party, id))
+          and access.stored_household(a, viewer, id)?.name
+            == access.stored_household(b, viewer, id)?.name
+      } else {
+        identical(a.households.row((party, id)), b.households.row((party, id)))
+      }
+    }
+}
+
+type Outcome<T> = replied(T) | refused(error.Error)
+
+fn outcome<T>(reply: fn() -> T fails error.Error) -> Outcome<T> {
+  :replied(reply() catch refusal { return :refused(refusal) })
+}
+
+pub fn get_settings(a: State, b: State, viewer: Viewer) -> ProofOnly<Bool> fails nothing {
+  proved require look_alike(a, b, viewer)
+  claim result
+
+  (one, other) = (access.settings(a, viewer), access.settings(b, viewer))
+  proof_only(identical(one, other))
+}
+
+pub fn get_photo(a: State, b: State, viewer: Viewer, id: Str) -> ProofOnly<Bool> fails nothing {
+  proved require look_alike(a, b, viewer)
+  claim result
+
+  one = outcome(() => access.photo_to_send(a, viewer, id))
+  other = outcome(() => access.photo_to_send(b, viewer, id))
+  proof_only(identical(one, other))
+}
+
+pub fn get_moments(a: State, b: State, viewer: Viewer) -> ProofOnly<Bool> fails nothing {
+  proved require look_alike(a, b, viewer)
+  claim result
+
+  rows_agree(a, b, viewer)
+  (one, other) = (moments.list_for(a, viewer), moments.list_for(b, viewer))
+  proof_only(identical(one, other))
+}
+
+pub fn get_households(a: State, b: State, viewer: Viewer) -> ProofOnly<Bool> fails nothing {
+  proved require look_alike(a, b, viewer)
+  claim result
+
+  rows_agree(a, b, viewer)
+  (one, other) = (households.list_for(a, viewer), households.list_for(b, viewer))
+  proof_only(identical(one, other))
+}
+
+pub fn get_photos(a: State, b: State, viewer: Viewer) -> ProofOnly<Bool> fails nothing {
+  proved require look_alike(a, b, viewer)
+  claim result
+
+  rows_agree(a, b, viewer)
+  (one, other) = (pool.load(a, viewer), pool.load(b, viewer))
+  proof_only(identical(one, other))
+}
+
+pub fn get_selection(a: State, b: State, viewer: Viewer, id: Str) -> ProofOnly<Bool> fails nothing {
+  proved require look_alike(a, b, viewer)
+  claim result
+
+  rows_agree(a, b, viewer)
+  one = outcome(() => thanks.selection_for(a, viewer, id))
+  other = outcome(() => thanks.selection_for(b, viewer, id))
+  proof_only(identical(one, other))
+}
+
+// Guests can't use this route.
+pub fn get_selections(a: State, b: State, viewer: Viewer) -> ProofOnly<Bool> fails nothing {
+  proved require look_alike(a, b, viewer) and not viewer.is_guest()
+  claim result
+
+  rows_agree(a, b, viewer)
+  (one, other) = (thanks.all_selections(a, viewer), thanks.all_selections(b, viewer))
+  proof_only(identical(one, other))
+}
+
+// A walk of either State finds the same rows in the same order.
+fn rows_agree(a: State, b: State, viewer: Viewer) {
+  proved require look_alike(a, b, viewer)
+  claim identical(access.photos(a, viewer), access.photos(b, viewer))
+  claim identical(access.moments(a, viewer), access.moments(b, viewer))
+  claim identical(
+    access.households(a, viewer).map(found => found.0),
+    access.households(b, viewer).map(found => found.0),
+  )
+  claim viewer.is_guest() or identical(access.households(a, viewer), access.households(b, viewer))
+  claim identical(pool.load(a, viewer), pool.load(b, viewer))
+
+  (photos_a, photos_b) = (access.photos(a, viewer), access.photos(b, viewer))
+  proof same_members_sorted(photos_a, photos_b, (one, other) => one.0 < other.0)
+  (moments_a, moments_b) = (access.moments(a, viewer), access.moments(b, viewer))
+  proof same_members_sorted(moments_a, moments_b, (one, other) => one.0 < other.0)
+  ids_a = access.households(a, viewer).map(found => found.0)
+  ids_b = access.households(b, viewer).map(found => found.0)
+  proof same_members_sorted(ids_a, ids_b, (one, other) => one < other)
+  (sources_a, sources_b) = (pool.gather(a, viewer), pool.gather(b, viewer))
+  prove identical(sources_a.photos, sources_b.photos)
+  prove identical(sources_a.hidden, sources_b.hidden)
+  prove identical(sources_a, sources_b)
+  _ = (pool.load(a, viewer), pool.load(b, viewer))
+}
