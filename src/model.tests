@@ -1,0 +1,227 @@
+// Runs generated parties on the server and on a plain model, which is written from SPEC.md and
+// NOTES.md and shares no code with it. This checks what the proofs leave out: that each route hands
+// on what it was sent, and sends back what the proved functions return.
+import codec
+import json { Json }
+import sha256
+import server/scenarios { TestClient, kill, start }
+import ./scenes { add_household, add_moment, invite, party_time, sign_up, upload, with_server }
+
+// There are few of each thing, so that actions often meet.
+type File = cake | thread | tears | bow
+type Family = kim | lee
+type Pictured = nobody | one(Family) | both
+type Seconds = Int where 0 <= it <= 9
+type Stars = Int where 1 <= it <= 5
+
+// The parents sent it if `sender` is none.
+data Upload { sender: Family?, file: File, seconds: Seconds, stars: Stars, pictured: Pictured }
+data Correction { file: File, seconds: Seconds?, pictured: Pictured? }
+
+type Action =
+  | upload(Upload)
+  | correct(Correction)
+  | hide(File)
+  | show(File)
+  | delete(File)
+  | set_gap(Seconds)
+  | crash
+
+type Uploads = List<Upload> where it.size <= 6
+type Actions = List<Action> where it.size <= 10
+
+fn Pictured.has(self, family: Family) -> Bool { self is :both or self == :one(family) }
+
+fn File.id(self) -> Text { codec.hex(sha256.sha256(@name)) }
+
+// The model merges nothing. It keeps what was sent, and works out the rest when it's asked.
+data Model {
+  uploads: List<Upload> = [],
+  corrections: List<Correction> = [],
+  hidden: List<File> = [],
+  gap: Int = 2,
+}
+
+fn Model.copies(self, file: File) -> List<Upload> { @uploads.filter(sent => sent.file == file) }
+
+fn Model.files(self) -> List<File> { File.all.filter(file => not @copies(file).is_empty()) }
+
+fn Model.correction(self, file: File) -> Correction? {
+  @corrections.last_where(made => made.file == file)
+}
+
+fn Model.seconds(self, file: File) -> Int {
+  @correction(file)?.seconds
+    else @copies(file).map(sent => sent.seconds).min()
+    else panic("it has a copy")
+}
+
+fn Model.shows(self, file: File, family: Family) -> Bool {
+  if @correction(file)?.pictured is some(pictured) { return pictured.has(family) }
+  @copies(file).any(sent => sent.pictured.has(family))
+}
+
+fn Model.votes(self, file: File) -> List<Int> {
+  senders: List<Family?> = [none, Family.kim, Family.lee]
+  senders.filter_map(sender => @copies(file).last_where(sent => sent.sender == sender)?.stars)
+}
+
+// How many bursts have begun by the time of this file.
+fn Model.burst(self, file: File) -> Int {
+  times = Set.of(@files().map(other => @seconds(other))).keys()
+  times.count(
+    time => time <= @seconds(file) and not times.any(earlier => time - @gap <= earlier < time)
+  )
+}
+
+// Returns the status that the server should answer with.
+fn Model.apply(edit self, action: Action) -> Int {
+  had = @files()
+  match action {
+    :upload(sent) => {
+      @uploads.push(sent)
+      return if had.has(sent.file) { 200 } else { 201 }
+    }
+    :correct(made) if had.has(made.file) => @corrections.push(made)
+    :hide(file) if had.has(file) => @hidden.push(file)
+    :show(file) if had.has(file) or @hidden.has(file) => @hidden.retain(other => other != file)
+    :delete(file) if had.has(file) => {
+      @uploads.retain(sent => sent.file != file)
+      @corrections.retain(made => made.file != file)
+    }
+    :correct(_) | :hide(_) | :show(_) | :delete(_) => return 404
+    :set_gap(gap) => {
+      @gap = gap
+      return 200
+    }
+    :crash => return 200
+  }
+
+  204
+}
+
+// The Kims' count is 1 and the Lees' is 3. The one key moment is from second 3 up to second 6.
+data Party { parents: TestClient, households: List<Text>, guests: List<TestClient>, moment: Text }
+
+const counts = [1, 3]
+
+fn hold_party() -> Party {
+  parents = sign_up("ann")
+  households = Family.all.map(family => add_household(parents, family.name, counts[Int(family)]))
+  guests = Family.all.map(family => invite(parents, households[Int(family)], family.name))
+  Party { parents, households, guests, moment: add_moment(parents, "Doljabi", 3, 6) }
+}
+
+fn Party.ids(self, is_in: fn(Family) -> Bool) -> List<Text> {
+  Family.all.filter(is_in).map(family => @households[Int(family)])
+}
+
+data CorrectionForm is Json { taken_at: Moment?, households: List<Text>? }
+
+// Returns the reply's status.
+fn Party.send(self, action: Action) -> Int {
+  reply = match action {
+    :upload(sent) => {
+      client = if sent.sender is some(family) { @guests[Int(family)] } else { @parents }
+      upload(
+        client,
+        sent.file.name,
+        sent.seconds,
+        sent.stars,
+        @ids(family => sent.pictured.has(family)),
+      )
+    }
+    :correct(made) => @parents.put(
+      "/photos/{made.file.id()}/correction",
+      json.encode(CorrectionForm {
+        taken_at: made.seconds.map(seconds => party_time(seconds)),
+        households: made.pictured.map(pictured => @ids(family => pictured.has(family))),
+      }),
+    )
+    :hide(file) => @parents.put("/photos/{file.id()}/hidden", "")
+    :show(file) => @parents.delete("/photos/{file.id()}/hidden")
+    :delete(file) => @parents.delete("/photos/{file.id()}")
+    :set_gap(gap) => @parents.put("/settings", json.object().put("burst_seconds", gap).finish())
+    :crash => {
+      kill()
+      start([])
+      @parents.get("/healthz")
+    }
+  }
+
+  reply.status()
+}
+
+data Listed {
+  id: Text,
+  taken_at: Moment,
+  rating: F64,
+  households: Set<Text>,
+  senders: Int,
+  burst: Int,
+  moment: Text?,
+  is_hidden: Bool,
+}
+
+data Pool is Json { photos: List<Listed> }
+
+fn check_pool(party: Party, model: Model) {
+  expected = model.files().map(file => {
+    (seconds, votes) = (model.seconds(file), model.votes(file))
+    Listed {
+      id: file.id(),
+      taken_at: party_time(seconds),
+      rating: (F64(votes.sum() * 100) / F64(votes.size)).round() / 100.0,
+      households: Set.of(party.ids(family => model.shows(file, family))),
+      senders: votes.size,
+      burst: model.burst(file),
+      moment: if 3 <= seconds < 6 { party.moment } else { none },
+      is_hidden: model.hidden.has(file),
+    }
+  })
+
+  listed = json.decode<Pool>(party.parents.get("/photos").body).photos
+  expect listed == expected.sorted_by(photo => (photo.taken_at, photo.id))
+}
+
+data Sent { id: Text, shows_household: Bool }
+data Selection is Json { pictures: List<Sent> }
+
+// Checks what a household's guests can get.
+fn check_guest(party: Party, model: Model, family: Family) {
+  guest = party.guests[Int(family)]
+  eligible = model.files().filter(file => not model.hidden.has(file))
+  for file in File.all {
+    reply = guest.get("/photos/{file.id()}")
+    expect if eligible.has(file) { reply.body == file.name } else { reply.status() == 404 }
+  }
+
+  path = "/households/{party.households[Int(family)]}/selection"
+  sent = json.decode<Selection>(guest.get(path).body).pictures
+  files = sent.filter_map(picture => eligible.first_where(file => file.id() == picture.id))
+  expect files.size == sent.size
+  expect sent.map(picture => picture.shows_household)
+    == files.map(file => model.shows(file, family))
+
+  // It has one picture from each of as many bursts as it has room for, in order of time.
+  bursts = files.map(file => model.burst(file))
+  expect bursts == Set.of(bursts).keys().sorted()
+  expect files.size
+    == min(counts[Int(family)], Set.of(eligible.map(file => model.burst(file))).size)
+  expect files.any(file => model.shows(file, family))
+    == eligible.any(file => model.shows(file, family))
+}
+
+test "the server agrees with a plain record of what was sent" (first: Uploads, then: Actions)
+    with scenarios {
+  set_time_limit(2m)
+  with_server(() => {
+    party = hold_party()
+    var model = Model {}
+    for action in first.map(sent => Action.upload(sent)) + then {
+      expect party.send(action) == model.apply(action)
+      check_pool(party, model)
+      for family in Family.all { check_guest(party, model, family) }
+    }
+  })
+}
