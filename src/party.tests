@@ -26,6 +26,7 @@ test "the pool lists a forwarded photo once, with what all of its senders said" 
 
     expect parents.delete("/households/{kim}").status() == 204
     expect pictures(parents)[0].households.keys() == [lee]
+    expect pictures(parents)[0].rating == 4.50
   })
 }
 

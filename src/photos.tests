@@ -130,3 +130,53 @@ test "hiding a file at one party doesn't hide it at another" {
     expect scenes.upload(sign_up("bo"), "tears").json_at("is_hidden") == "false"
   })
 }
+
+test "a file is served as a picture only if one of its senders said that it is one" {
+  with_server(() => {
+    parents = sign_up("ann")
+    guest = invite(parents, add_household(parents, "Kim"))
+    for (sent_as, served_as) in [
+      ("text/html", "application/octet-stream"),
+      ("IMAGE/PNG", "image/png"),
+      ("image/gif", "image/png"),
+      ("text/html", "image/png"),
+    ] {
+      id = scenes.upload(guest.with_header("content-type", sent_as), "cake").text_at("id")
+      expect guest.get("/photos/{id}").header("content-type") == served_as
+    }
+  })
+}
+
+test "an upload that races the end of its key is saved just if it's acknowledged" {
+  with_server(() => {
+    parents = sign_up("ann")
+    kim = add_household(parents, "Kim")
+    guest = invite(parents, kim)
+    statuses = simulate(only: [], () => tasks.map_index(2, i => {
+      if i == 0 {
+        scenes.upload(guest, "cake").status()
+      } else {
+        parents.delete("/households/{kim}").status()
+      }
+    }))
+
+    saved = parents.get("/photos").int_at("photos.size")
+    expect (statuses, saved) == ([201, 204], 1) or (statuses, saved) == ([401, 204], 0)
+  })
+}
+
+test "no vote is lost when several guests rate one file at once" {
+  with_server(() => {
+    parents = sign_up("ann")
+    ids = ["Kim", "Lee", "Park"].map(name => add_household(parents, name))
+    guests = ids.map(id => invite(parents, id, id))
+    _ = simulate(
+      only: [],
+      () => tasks.map_index(3, i => scenes.upload(guests[i], "cake", stars: 1 + i * 2, households: [
+        ids[i],
+      ])),
+    )
+    pool = parents.get("/photos")
+    expect pool.int_at("photos.0.senders") == 3 and pool.int_at("photos.0.households.size") == 3
+  })
+}
