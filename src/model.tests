@@ -3,6 +3,7 @@
 // on what it was sent, and sends back what the proved functions return.
 import codec
 import json { Json }
+import random
 import sha256
 import server/scenarios { TestClient, kill, start }
 import ./scenes { add_household, add_moment, invite, party_time, sign_up, upload, with_server }
@@ -212,16 +213,51 @@ fn check_guest(party: Party, model: Model, family: Family) {
     == eligible.any(file => model.shows(file, family))
 }
 
-test "the server agrees with a plain record of what was sent" (first: Uploads, then: Actions)
-    with scenarios {
-  set_time_limit(2m)
+fn play(actions: [Action]) {
   with_server(() => {
     party = hold_party()
     var model = Model {}
-    for action in first.map(sent => Action.upload(sent)) + then {
+    for action in actions {
       expect party.send(action) == model.apply(action)
       check_pool(party, model)
       for family in Family.all { check_guest(party, model, family) }
     }
   })
+}
+
+test "the server agrees with a plain record of what was sent" (first: Uploads, then: Actions)
+    with scenarios {
+  set_time_limit(2m)
+  play(first.map(sent => Action.upload(sent)) + then)
+}
+
+fn random_action(edit rng: random.Rng) -> Action {
+  (file, seconds) = (File.all[rng.below(4)], rng.below(10))
+  choices: List<Pictured> = [:nobody, :one(:kim), :one(:lee), :both]
+  pictured = choices[rng.below(4)]
+  match rng.below(12) {
+    0..=4 => :upload(Upload {
+      sender: Family.all.get(rng.below(3)),
+      file,
+      seconds,
+      stars: 1 + rng.below(5),
+      pictured,
+    })
+    5..=7 => :correct(Correction {
+      file,
+      seconds: if rng.below(2) == 0 { seconds } else { none },
+      pictured: if rng.below(2) == 0 { pictured } else { none },
+    })
+    8 => :hide(file)
+    9 => :show(file)
+    10 => :delete(file)
+    else => :set_gap(rng.below(4))
+  }
+}
+
+// Generated parties are short, and seldom correct one photo twice.
+test "it still agrees through a long party" with scenarios {
+  set_time_limit(2m)
+  var rng = random.new(1)
+  play(List.filled_by(400, _ => random_action(edit rng)))
 }
