@@ -13,12 +13,16 @@ pub const open_to_guests = http.Options { caller_kinds: ["_", "team_key"] }
 // can't test a role or read a row themselves.
 pub check Viewer { reader: Reader, household: Text? }
 
-// Whether this is the Viewer of whoever signs in as `caller_id`.
+// Whether this is the Viewer of whoever signs in as `caller_id`. Other claims rely on its methods,
+// so this says what they return too.
 spec fn Viewer.is_for(self, state: State, caller_id: Str) -> Bool {
-  match state.guests.row(caller_id) {
-    some(guest) => @reader.owner == guest.party and @household == guest.household
-    none => @reader.owner == caller_id and @household is none
-  }
+  guest = state.guests.row(caller_id)
+  party = guest?.party else caller_id
+  @reader.owner == party
+    and @household == guest?.household
+    and @party() == party
+    and @is_guest() == (guest is not none)
+    and @sender() == (guest?.household else party)
 }
 
 pub fn viewer_for(state: State, caller: http.SignedIn<Text>) -> Viewer {
@@ -183,10 +187,10 @@ pub fn is_hidden(state: State, viewer: Viewer, id: Str) -> Bool { state.hidden.h
 
 // A photo whose file the viewer may have. To a guest, a hidden one doesn't exist.
 pub fn photo_to_send(state: State, viewer: Viewer, id: Str) -> Photo {
-  claim if viewer.household is not none
-      and state.hidden.row((viewer.reader.owner, id)) is not none {
-    fails
-  }
+  claim fails
+    == (stored_photo(state, viewer, id) is none
+      or (viewer.household is not none and is_stored_as_hidden(state, viewer, id)))
+  claim if succeeds { identical(stored_photo(state, viewer, id), some(result)) }
 
   if viewer.is_guest() and is_hidden(state, viewer, id) { fail error.not_found() }
   error.found(photo(state, viewer, id))
