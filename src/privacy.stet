@@ -124,9 +124,11 @@ fn rows_agree(a: State, b: State, viewer: Viewer) {
   ids_a = access.households(a, viewer).map(found => found.0)
   ids_b = access.households(b, viewer).map(found => found.0)
   proof same_members_sorted(ids_a, ids_b, (one, other) => one < other)
+
+  // The pools agree because all that they're made from does.
   (sources_a, sources_b) = (pool.gather(a, viewer), pool.gather(b, viewer))
   prove identical(sources_a.photos, sources_b.photos)
   prove identical(sources_a.hidden, sources_b.hidden)
-  prove identical(sources_a, sources_b)
+  prove identical(sources_a, sources_b)  // The other fields follow from the walks above.
   _ = (pool.load(a, viewer), pool.load(b, viewer))
 }
