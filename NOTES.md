@@ -5,6 +5,7 @@
 - **What makes a picture eligible?** Here, that it isn't hidden. A low rating makes a picture a last choice, but never rules it out.
 - **What is a wish?** Here a selection has three kinds: a number of pictures of the household, a picture of each key moment, and its full count.
 - **Is a copy that a messenger has recompressed the same photo?** Here it isn't: copies are identical only if their bytes are, so that one has to be hidden too.
+- **May a guest's copy change a photo that's already there?** Here it counts as adding: it can make the time earlier, name more households, cast its household's vote, and give a type to a file that had none. The parents' correction outweighs the first two.
 - **Who may start a party?** Here anyone who can reach the server, and each party may store 20 GiB. On an open network, put a gate in front of `POST /join`.
 
 ## Rules that must always hold
@@ -14,7 +15,8 @@
 4. A photo that the parents hide reaches no guest, whoever uploads it again, until the parents show it again.
 5. The same file is in the pool once, however many guests send it.
 6. Every wish that a selection misses is listed, with a reason that's true.
-7. Nobody outside a party sees or changes anything of it, and its guests can only add photos.
+7. Nobody outside a party sees or changes anything of it, and its guests can only add photos. No guest replaces a file, or changes a correction or another household's vote.
+8. A party's key moments never overlap.
 
 ## Other rules
 - Copies merge to the earliest time, every household that any copy names, and the average rating.
@@ -22,7 +24,7 @@
 - A burst goes on while each shot is within the gap of the one before. Hidden shots still count, and deleted ones don't.
 - A hidden file stays hidden after its photo is deleted. One that was only deleted can be uploaded again.
 - The parents can still list and download a hidden photo. Whoever uploads a copy is told that it's hidden.
-- A photo is of a key moment if it was taken from the moment's start up to, but not at, its end. Moments can't overlap.
+- A photo is of a key moment if it was taken from the moment's start up to, but not at, its end.
 - Of two equally important moments the earlier goes first, and one with no picture to offer takes no turn.
 - Of two equally rated pictures the earlier is preferred. A selection lists its pictures in order of time.
 - Selections and burst numbers are worked out for each request, so a later upload can change them.

@@ -83,23 +83,55 @@ could have met it and were left out:
 
 ## What's proved, and what isn't
 
-**Proved,** for every pool, taking the store library at its word:
-- A selection never exceeds its count, never has two pictures from one burst, and has no hidden one.
-- A household gets a picture of itself whenever the pool has one that isn't hidden.
-- A selection is short only if nothing more could go in.
-- The pool has every stored photo, marks just the hidden files as hidden, and never puts two shots
-  that are within the burst gap in different bursts.
-- Adding a file to the pool touches only the photo with its hash, and never changes what's hidden.
-  The lookup behind a download refuses a guest any hidden photo.
-- A wish that's examined is found unmet just if it is, and its reason is true.
+The numbers are those of the rules in NOTES.md. The proofs take the store library at its word, and
+say nothing of a request that panics.
 
-**Checked on every change:** only the parents arrange a party or hide, show and remove its photos,
-only its own people add any, and a party keeps within its limits.
+**Proved of each selection,** from whatever rows are stored to the value that a route replies with:
+- It never has two pictures from one burst, and never exceeds its household's count (1, 2).
+- The household gets a picture of itself whenever a stored photo that isn't hidden shows it, going
+  by the parents' correction if there is one (3).
+- It has only stored photos, and no hidden one (4).
+- The parents are told every wish that it misses, and none that it meets. Each has the right
+  `wanted` and `got`, and a true `reason`, and `selection_full` means that it has its whole count
+  (6). A guest is told none.
+- It's refused only if the household doesn't exist, or a guest asks for another's. `GET /selections`
+  leaves no household out.
+
+**Proved of the pool:**
+- It lists each stored photo once and nothing else, in order of time (5). Each has its corrected
+  time and households, less any that were removed, and is marked hidden just if its file is. It has
+  a key moment just if it was taken during one.
+- A burst ends just where the pause between two shots is longer than the parents allow.
+- Adding a file touches only the photo with its hash, and leaves its correction and what's hidden
+  alone. The photo then has the earliest time, every household that was named, and the sender's vote.
+- The lookup behind a download refuses just a photo that isn't stored, or to a guest one that's
+  hidden (4).
+- Key moments are ranked by importance, and then by which starts first.
+
+**Proved of every change,** by any route or background task. These are checked again as each change
+is saved, on the rows that it touches:
+- Only a party's parents change its households, keys, key moments and settings, or what's hidden,
+  and only they and their guests change its photos (4, 7).
+- A guest never removes a photo, makes or changes a correction, changes another's vote, drops a
+  household from a photo or makes its time later (7).
+- A photo is added under the hash of its file, and that file is never replaced (4, 5).
+- No key moment is saved that overlaps another (8).
+
+**Proved of secrets,** in src/privacy.stet: no reply to a GET of a party's data, and no refusal of
+one, depends on another party's rows. A guest's doesn't depend on another household's `count` or
+`own_pictures` either (7). This covers the seven routes that are listed there, and not writes or how
+long a reply takes.
+
+**Checked on every change, and not proved:** that a party keeps within its limits.
 
 **Only tested:**
+- That each handler signs its caller in, hands what was sent to the proved functions, and sends back
+  what they return. src/model.tests compares the whole server with a plain record of what was sent.
+- That the parents' GETs are closed to guests, and that a write's reply gives nothing away.
+- That a file stays hidden when the parents delete its photo, and that only showing it again ends
+  that (4).
 - That no allowed selection meets the wishes better, against a full search on 20,000 small parties.
-- That every wish is examined, the wording of the explanations, and how ratings are used.
-- That a photo's time, households and rating, and the burst gap, are the ones that were sent, merged
-  or corrected, and which moment a photo is in.
-- That the routes use the proved functions, keep parties apart, and lose no acknowledged photo in a
-  crash or a race. test/run.stet runs the largest party through the built server.
+- The average rating and how ratings are used, the order of a selection's pictures and unmet wishes,
+  the wording of the explanations, and the type that a file is served as.
+- That no acknowledged photo or vote is lost in a crash or a race. test/run.stet runs the largest
+  party through the built server.
