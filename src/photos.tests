@@ -147,6 +147,18 @@ test "a file is served as a picture only if one of its senders said that it is o
   })
 }
 
+test "a file's type counts even if it's sent with a parameter" {
+  with_server(() => {
+    parents = sign_up("ann")
+    for sent_as in ["image/jpeg; charset=binary", `Image/JPEG;name="cake.jpg"`] {
+      id = scenes.upload(parents.with_header("content-type", sent_as), sent_as).text_at("id")
+      download = parents.get("/photos/{id}")
+      expect download.header("content-type") == "image/jpeg"
+      expect download.header("content-disposition").contains("{id}.jpg")
+    }
+  })
+}
+
 test "an upload that races the end of its key is saved just if it's acknowledged" {
   with_server(() => {
     parents = sign_up("ann")
