@@ -26,18 +26,11 @@ pub fn add_routes(edit router: http.Router<Text>) {
 }
 
 data UploadQuery is http.Query { taken_at: SentTime, rating: Stars, household: List<Text> = [] }
-data UploadHeaders is http.Header { content_type: Text = "" }
 data Receipt is Json { id: Text, is_copy: Bool, is_hidden: Bool }
 
-fn upload(
-  caller: SignedIn<Text>,
-  edit out: http.Stream,
-  request: Request,
-  query: UploadQuery,
-  headers: UploadHeaders,
-) {
-  format = Format.all.first_where(known => known.media_type == headers.content_type.lower_ascii())
-    else :other
+fn upload(caller: SignedIn<Text>, edit out: http.Stream, request: Request, query: UploadQuery) {
+  sent_as = request.media_type() else ""
+  format = Format.all.first_where(known => known.media_type == sent_as) else :other
   attachments.receive(
     request,
     rules.caller(caller),
