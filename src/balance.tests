@@ -60,6 +60,18 @@ test "a moment leaves its first and last bursts to its neighbors" {
   expect selected(pool, kim_wishes(3, 1, ["doljabi", "cake", "song"])) == [0, 2, 4]
 }
 
+test "a moment gets its best picture if its neighbor can do without the burst they share" {
+  pool = pool_of([
+    Shot { burst: 1, moment: "doljabi", stars: 1 },
+    Shot { burst: 2, moment: "doljabi", stars: 5 },
+    Shot { burst: 2, moment: "cake", stars: 1, shows_kim: true },
+    Shot { burst: 3, moment: "cake", stars: 5 },
+    Shot { burst: 4, stars: 5, shows_kim: true },
+  ])
+
+  expect selected(pool, kim_wishes(3, 1, ["doljabi", "cake"])) == [1, 3, 4]
+}
+
 // The model lists every selection that the rules allow. Then each wish in turn throws out those
 // that miss it, unless they all do.
 fn best_selections(pool: [Picture], wishes: Wishes) -> List<List<Size>> {
