@@ -104,7 +104,36 @@ fn prefer(edit left: List<List<Size>>, meets: fn([Size]) -> Bool) {
   if left.any(chosen => meets(chosen)) { left.retain(chosen => meets(chosen)) }
 }
 
-test "no allowed selection meets the wishes better" {
+// Of the selections that meet the wishes best, the one that the ratings choose. Each moment in turn
+// picks a picture, then the household picks its own, and the rest fill the room that's left.
+fn best_rated_selection(pool: [Picture], wishes: Wishes) -> List<Size> {
+  var left = best_selections(pool, wishes), picked = Set<Size>()
+  by_rating = List.filled_by(pool.size, at => Size(at)).sorted_by(at => -pool[at].rating)
+  of_kim = by_rating.filter(at => pool[at].households.has("kim"))
+  for id in wishes.moments {
+    for at in by_rating.filter(at => pool[at].moment == id) {
+      prefer(edit left, chosen => chosen.has(at))
+      if left[0].has(at) {
+        picked.add(at)
+        break
+      }
+    }
+  }
+
+  for at in of_kim {
+    if of_kim.count(own => picked.has(own)) >= wishes.own_pictures { break }
+    prefer(edit left, chosen => chosen.has(at))
+    if left[0].has(at) { picked.add(at) }
+  }
+
+  wished_for = by_rating.filter(at => of_kim.has(at) or pool[at].moment is not none)
+  for at in wished_for + by_rating { prefer(edit left, chosen => chosen.has(at)) }
+
+  expect left.size == 1
+  left[0]
+}
+
+test "no allowed selection meets the wishes better, or as well with better rated pictures" {
   var rng = random.new(1)
   for _ in 0..20_000 {
     steps = List.filled_by(rng.below(13), _ => Step {
@@ -119,6 +148,6 @@ test "no allowed selection meets the wishes better" {
     rng.shuffle(edit moments)
     count = 1 + rng.below(6)
     (pool, wishes) = (party_of(steps), kim_wishes(count, 1 + rng.below(count), moments))
-    expect best_selections(pool, wishes).has(selected(pool, wishes))
+    expect selected(pool, wishes) == best_rated_selection(pool, wishes)
   }
 }
