@@ -68,8 +68,9 @@ counting deleted ones. A file may have 50 MiB, and a count is from 1 to 200.
 
 Wishes take turns: a picture of the household, the most important moment, another picture of the
 household, the next moment, and so on. A wish is granted if any selection could meet it along with
-those before it, and one picture can meet two. Ratings choose among the pictures that would do. Room
-that's left goes to the best rated pictures of the household or a moment, and then to any others.
+those before it, and one picture can meet two. Ratings choose among the pictures that would do: for
+each moment in order of importance, and then for the household. Room that's left goes to the best
+rated pictures of the household or a moment, and then to any others.
 
 An unmet `wish` is `own_pictures`, `moment` or `count`. Its `reason` is about the pictures that
 could have met it and were left out:
@@ -130,8 +131,9 @@ long a reply takes.
 - That the parents' GETs are closed to guests, and that a write's reply gives nothing away.
 - That a file stays hidden when the parents delete its photo, and that only showing it again ends
   that (4).
-- That no allowed selection meets the wishes better, against a full search on 20,000 small parties.
-- The average rating and how ratings are used, the order of a selection's pictures and unmet wishes,
-  the wording of the explanations, and the type that a file is served as.
+- That no allowed selection meets the wishes better, and that ratings choose as described above,
+  against a full search on 20,000 small parties.
+- The average rating, the order of a selection's pictures and unmet wishes, the wording of the
+  explanations, and the type that a file is served as.
 - That no acknowledged photo or vote is lost in a crash or a race. test/run.stet runs the largest
   party through the built server.

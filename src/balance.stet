@@ -77,19 +77,18 @@ fn best_rated_first(pool: [Picture], household: Str) -> List<Candidate> {
   candidates.sorted_by(candidate => -pool[candidate.at].rating)
 }
 
-// How many pictures of the household were granted, the candidates of each moment that was, and a
-// cover of those moments that shows it can be done.
-data Granted { own: Int = 0, moments: List<List<Candidate>> = [], cover: Cover = [] }
+// How many pictures of the household were granted, and the candidates of each moment that was.
+data Granted { own: Int = 0, moments: List<List<Candidate>> = [] }
 
 fn take_turns(room: Room, own_wanted: Int, of_moments: [List<Candidate>]) -> Granted {
-  var granted = Granted {}, shortlists = List<List<Candidate>>()
+  var granted = Granted {}, shortlists = List<List<Candidate>>(), so_far: Cover = []
   for turn in 0..max(own_wanted, of_moments.size) {
-    if turn < own_wanted and room.fits(granted.cover, granted.own + 1) { granted.own += 1 }
+    if turn < own_wanted and room.fits(so_far, granted.own + 1) { granted.own += 1 }
 
     of_moment = of_moments.get(turn) else continue
     with_this = shortlists + [shortlist(of_moment)]
     if cheapest_cover(with_this) is some(cover) and room.fits(cover, granted.own) {
-      granted.cover = cover
+      so_far = cover
       granted.moments.push(of_moment)
       shortlists = with_this
     }
@@ -98,11 +97,16 @@ fn take_turns(room: Room, own_wanted: Int, of_moments: [List<Candidate>]) -> Gra
   granted
 }
 
-// A moment's three most helpful candidates from different bursts. Other moments can share only its
-// first burst and its last, so one of three is always free, and a fourth is never needed.
+// A moment's most helpful candidates.
 fn shortlist(of_moment: [Candidate]) -> List<Candidate> {
+  first_three_bursts(of_moment.sorted_by(candidate => Int(candidate.effect)))
+}
+
+// The first three of a moment's candidates that are from different bursts. Other moments can share
+// only its first burst and its last, so one of three is always free, and a fourth is never needed.
+fn first_three_bursts(candidates: [Candidate]) -> List<Candidate> {
   var listed = List<Candidate>()
-  for candidate in of_moment.sorted_by(candidate => Int(candidate.effect)) {
+  for candidate in candidates {
     if listed.size == 3 { break }
     if listed.all(other => other.burst != candidate.burst) { listed.push(candidate) }
   }
@@ -134,18 +138,27 @@ fn cost(cover: Cover) -> (Int, Int) {
   )
 }
 
-// Gives each moment in turn its best rated picture that leaves every granted wish possible.
+// Gives each moment in turn its best rated picture that leaves every granted wish possible. The
+// moments after it aren't settled yet, so they can still give way.
 fn with_better_ratings(room: Room, granted: Granted) -> Cover {
-  var cover = granted.cover
-  for of_moment in granted.moments {
-    others = cover.filter(candidate => not of_moment.has(candidate))
-    best = of_moment.first_where(candidate => {
-      others.all(other => other.burst != candidate.burst)
-        and room.fits(copy others + [candidate], granted.own)
+  var shortlists = granted.moments.map(of_moment => shortlist(of_moment))
+  for turn, of_moment in granted.moments {
+    best = contenders(of_moment).first_where(candidate => {
+      var with_this = copy shortlists
+      with_this[turn] = [candidate]
+      cheapest_cover(with_this) is some(cover) and room.fits(cover, granted.own)
     })
 
-    cover = others + [best else panic("the picture that the moment had still fits")]
+    shortlists[turn] = [best else panic("a moment that was granted has a picture that fits")]
   }
 
-  cover
+  shortlists.map(settled => settled[0])
+}
+
+// The few of a moment's candidates that could be the best rated one that fits, in the same order.
+fn contenders(of_moment: [Candidate]) -> List<Candidate> {
+  listed = Effect.all.flat_map(
+    effect => first_three_bursts(of_moment.filter(candidate => candidate.effect == effect))
+  )
+  of_moment.filter(candidate => listed.has(candidate))
 }
