@@ -38,7 +38,8 @@ fn upload(api: web.Client, file: [u8], seconds: Int, households: [Text]) -> web.
   api.post(path, :bytes("image/jpeg", file))
 }
 
-// Everyone is in every small photo, and each two of those make a burst. Returns the households.
+// Everyone is in every small photo, as its sender says and so does a correction. Each two of those
+// photos make a burst. Returns the households.
 fn hold_party(api: web.Client) -> List<Text> {
   var households = List<Text>()
   for i in 0..household_count {
@@ -56,11 +57,15 @@ fn hold_party(api: web.Client) -> List<Text> {
     _ = api.post_json<Saved>("/moments", form)
   }
 
-  _ = tasks.map_index(
-    photo_count - 1,
-    16,
-    i => upload(api, "photo {i}", i * 2 - i % 2, households).status,
-  )
+  correction = json.object().put("households", households).finish()
+  _ = tasks.map_index(photo_count - 1, 16, i => {
+    id = upload(api, "photo {i}", i * 2 - i % 2, households).parse_json<Saved>().id
+    api.request("/photos/{id}/correction", web.Request {
+      method: "PUT",
+      body: :json(correction),
+    }).status
+  })
+
   households
 }
 
