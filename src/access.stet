@@ -169,18 +169,16 @@ pub fn photo(state: State, viewer: Viewer, id: Str) -> Photo? {
   viewer.open(try state.photos.get(viewer.key(id)))
 }
 
-// The party's photos and their ids, including those that are hidden.
-pub fn photos(state: State, viewer: Viewer) -> List<(Text, Photo)> {
-  claim is_in_order_of_id(result)
-  claim every (id, photo) in result { identical(stored_photo(state, viewer, id), some(photo)) }
-  claim result.all_distinct(found => found.0)
+// The ids of the party's photos, including those that are hidden. Read the photos one at a time,
+// since together they can be larger than a request's memory.
+pub fn photo_ids(state: State, viewer: Viewer) -> List<Text> {
+  claim result.strictly_sorted((one, other) => one < other)
+  claim every id in result { state.photos.row(viewer.key(id)) is not none }
   claim every id: Text {
-    if state.photos.row(viewer.key(id)) is not none {
-      any found in result { found.0 == id }
-    }
+    if state.photos.row(viewer.key(id)) is not none { result.has(id) }
   }
 
-  viewer.rows(state.photos)
+  state.photos.all().under(viewer.party()).keys().map(((_, id)) => id)
 }
 
 pub fn is_hidden(state: State, viewer: Viewer, id: Str) -> Bool { state.hidden.has(viewer.key(id)) }

@@ -4,7 +4,7 @@ import json { Json }
 import ./access { Viewer }
 import ./bursts
 import ./details { Rating }
-import ./state { KeyMoment, Photo, State }
+import ./state { BurstSeconds, KeyMoment, Photo, State }
 
 // `senders` is how many households sent a copy, counting the parents as one.
 pub data Picture is Json {
@@ -78,91 +78,47 @@ pub fn load(state: State, viewer: Viewer) -> List<Picture> {
     }
   }
 
-  sources = gather(state, viewer)
-  pictures = arrange(sources)
-  prove every at in 0..pictures.size {
-    identical(access.stored_photo(state, viewer, pictures[at].id), some(sources.photos[at].1))
-  }
-
-  prove every id: Text {
-    sources.household_ids.has(id) == (access.stored_household(state, viewer, id) is not none)
-  }
-
-  prove every at in 0..pictures.size { is_as_stored(state, viewer, pictures[at]) }
-  pictures
+  in_bursts(describe_all(state, viewer), access.settings(state, viewer).burst_seconds)
 }
 
-// All that a pool is made from. It's apart from the State so that privacy.stet can prove that the
-// pool depends on no other rows. `photos` is in order of time, and `hidden` has a flag for each.
-pub data Sources {
-  photos: List<(Text, Photo)>,
-  hidden: List<Bool>,
-  gap: Duration,
-  household_ids: List<Text>,
-  moments: List<(Text, KeyMoment)>,
-} where hidden.size == photos.size
-
-pub fn gather(state: State, viewer: Viewer) -> Sources {
-  var photos = access.photos(state, viewer)
-  photos.sort_by(((_, photo)) => photo.taken_at())
-  hidden = photos.map(((id, _)) => access.is_hidden(state, viewer, id))
-  Sources {
-    photos,
-    hidden,
-    gap: Duration.from_seconds(access.settings(state, viewer).burst_seconds),
-    household_ids: access.households(state, viewer).map(((id, _)) => id),
-    moments: access.moments(state, viewer),
-  }
-}
-
-fn arrange(sources: Sources) -> List<Picture> {
-  times = sources.photos.map(((_, photo)) => photo.taken_at())
-  describe(sources, bursts.number(times, sources.gap))
-}
-
-fn describe(sources: Sources, numbers: [Int]) -> List<Picture> {
-  require numbers.size == sources.photos.size
-  claim result.size == sources.photos.size
-  claim every at, picture in result {
-    picture.id == sources.photos[at].0
-      and picture.taken_at == sources.photos[at].1.taken_at()
-      and picture.burst == numbers[at]
-      and picture.is_hidden == sources.hidden[at]
-  }
-
-  claim every at, picture in result {
-    every id: Text {
-      picture.households.has(id)
-        == (is_pictured(sources.photos[at].1, id) and sources.household_ids.has(id))
-    }
-  }
-
-  claim every picture in result {
-    match picture.moment {
-      some(id) => any (found, moment) in sources.moments {
-        found == id and moment.starts <= picture.taken_at < moment.ends
-      }
-      none => every (_, moment) in sources.moments {
-        not (moment.starts <= picture.taken_at < moment.ends)
-      }
-    }
-  }
-
-  invited = Set.of(sources.household_ids)
-  List.filled_by(numbers.size, at => {
-    (id, photo) = sources.photos[at]
-    taken_at = photo.taken_at()
-    Picture {
-      id,
-      taken_at,
-      rating: photo.details.rating(),
-      households: photo.households().intersection(invited),
-      senders: photo.details.stars.size,
-      burst: numbers[at],
-      moment: sources.moments
-        .first_where(((_, moment)) => moment.starts <= taken_at < moment.ends)
-        .map(found => found.0),
-      is_hidden: sources.hidden[at],
-    }
+// The party's pictures in order of id, with no bursts yet.
+pub fn describe_all(state: State, viewer: Viewer) -> List<Picture> {
+  invited = Set.of(access.households(state, viewer).map(((id, _)) => id))
+  moments = access.moments(state, viewer)
+  access.photo_ids(state, viewer).map(id => {
+    photo = access.photo(state, viewer, id) else panic("a photo that was just listed is stored")
+    describe(id, photo, access.is_hidden(state, viewer, id), invited, moments)
   })
+}
+
+fn describe(
+  id: Str,
+  photo: Photo,
+  is_hidden: Bool,
+  invited: Set<Text>,
+  moments: [(Text, KeyMoment)],
+) -> Picture {
+  taken_at = photo.taken_at()
+  Picture {
+    id,
+    taken_at,
+    rating: photo.details.rating(),
+    households: photo.households().intersection(invited),
+    senders: photo.details.stars.size,
+    burst: 0,
+    moment: moments
+      .first_where(((_, moment)) => moment.starts <= taken_at < moment.ends)
+      .map(found => found.0),
+    is_hidden,
+  }
+}
+
+// Puts the pictures in order of time, and numbers their bursts.
+fn in_bursts(take pictures: List<Picture>, burst_seconds: BurstSeconds) -> List<Picture> {
+  pictures.sort_by(picture => picture.taken_at)
+  times = pictures.map(picture => picture.taken_at)
+  numbers = bursts.number(times, Duration.from_seconds(burst_seconds))
+  for at, edit picture in pictures { picture.burst = numbers[at] }
+
+  pictures
 }

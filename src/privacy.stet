@@ -108,7 +108,6 @@ pub fn get_selections(a: State, b: State, viewer: Viewer) -> ProofOnly<Bool> fai
 // A walk of either State finds the same rows in the same order.
 fn rows_agree(a: State, b: State, viewer: Viewer) {
   proved require look_alike(a, b, viewer)
-  claim identical(access.photos(a, viewer), access.photos(b, viewer))
   claim identical(access.moments(a, viewer), access.moments(b, viewer))
   claim identical(
     access.households(a, viewer).map(found => found.0),
@@ -117,8 +116,8 @@ fn rows_agree(a: State, b: State, viewer: Viewer) {
   claim viewer.is_guest() or identical(access.households(a, viewer), access.households(b, viewer))
   claim identical(pool.load(a, viewer), pool.load(b, viewer))
 
-  (photos_a, photos_b) = (access.photos(a, viewer), access.photos(b, viewer))
-  proof same_members_sorted(photos_a, photos_b, (one, other) => one.0 < other.0)
+  (photos_a, photos_b) = (access.photo_ids(a, viewer), access.photo_ids(b, viewer))
+  proof same_members_sorted(photos_a, photos_b, (one, other) => one < other)
   (moments_a, moments_b) = (access.moments(a, viewer), access.moments(b, viewer))
   proof same_members_sorted(moments_a, moments_b, (one, other) => one.0 < other.0)
   ids_a = access.households(a, viewer).map(found => found.0)
@@ -126,9 +125,8 @@ fn rows_agree(a: State, b: State, viewer: Viewer) {
   proof same_members_sorted(ids_a, ids_b, (one, other) => one < other)
 
   // The pools agree because all that they're made from does.
-  (sources_a, sources_b) = (pool.gather(a, viewer), pool.gather(b, viewer))
-  prove identical(sources_a.photos, sources_b.photos)
-  prove identical(sources_a.hidden, sources_b.hidden)
-  prove identical(sources_a, sources_b)  // The other fields follow from the walks above.
+  (pictures_a, pictures_b) = (pool.describe_all(a, viewer), pool.describe_all(b, viewer))
+  prove every at in 0..pictures_a.size { identical(pictures_a[at], pictures_b[at]) }
+  prove identical(pictures_a, pictures_b)
   _ = (pool.load(a, viewer), pool.load(b, viewer))
 }
