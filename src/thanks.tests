@@ -49,6 +49,37 @@ test "each household is thanked with itself and the key moments, and what's miss
   })
 }
 
+test "a household's wish to be pictured sets how much room is left for key moments" {
+  with_server(() => {
+    parents = sign_up("ann")
+    kim = add_household(parents, "Kim")
+    _ = add_moment(parents, "Doljabi", 100, 200, importance: 5)
+    _ = add_moment(parents, "Cake", 300, 400)
+    _ = upload(parents, "kims arrive", 0, households: [kim])
+    _ = upload(parents, "the thread", 150)
+    _ = upload(parents, "cake", 350)
+    _ = upload(parents, "kims leave", 900, households: [kim])
+
+    _ = parents.put("/households/{kim}", `{"name":"Kim","count":3,"own_pictures":1}`)
+    expect files_of(parents, kim) == ["kims arrive", "the thread", "cake"]
+    _ = parents.put("/households/{kim}", `{"name":"Kim","count":3,"own_pictures":2}`)
+    expect files_of(parents, kim) == ["kims arrive", "the thread", "kims leave"]
+  })
+}
+
+test "a selection has its household's name, and each picture's average rating" {
+  with_server(() => {
+    parents = sign_up("ann")
+    kim = add_household(parents, "the Kims")
+    guest = invite(parents, kim)
+    _ = upload(parents, "cake", stars: 4)
+    _ = upload(guest, "cake", stars: 5)
+    thanks = selection_of(guest, kim)
+    expect thanks.name == "the Kims"
+    expect thanks.pictures.map(picture => picture.rating) == [Rating.units(450)]
+  })
+}
+
 test "a household's only picture wins its burst from a key moment" {
   with_server(() => {
     parents = sign_up("ann")
