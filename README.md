@@ -58,7 +58,7 @@ Guests may use the routes marked *. Times are RFC 3339, and a failure has `error
 | `GET /photos` | The whole pool in order of time, with each photo's burst and moment |
 | `GET /photos/:id` *, `DELETE /photos/:id` | Downloads or deletes a photo. Its id is its SHA-256 |
 | `PUT /photos/:id/hidden`, `DELETE /photos/:id/hidden` | Hides a photo, or shows it again |
-| `PUT /photos/:id/correction` | `taken_at`, `households` or both, in place of what the senders said. `{}` withdraws it |
+| `PUT /photos/:id/correction` | `taken_at`, `households` or both, in place of what the senders said. It replaces the last correction, so `{}` withdraws it |
 | `GET /households/:id/selection` *, `GET /selections` | One household's selection, or everyone's |
 
 A party may have 200 households, 50 key moments, 5,000 photos and 20 GiB, and may hide 20,000 files,
@@ -103,11 +103,13 @@ say nothing of a request that panics.
   time and households, less any that were removed, and is marked hidden just if its file is. It has
   a key moment just if it was taken during one.
 - A burst ends just where the pause between two shots is longer than the parents allow.
-- Adding a file touches only the photo with its hash, and leaves its correction and what's hidden
-  alone. The photo then has the earliest time, every household that was named, and the sender's vote.
+- Adding a file changes no photo but the one with its hash, and leaves its correction and what's
+  hidden alone. The photo then has the earliest time, every household that was named, and the
+  sender's vote. That a copy from the parents keeps the other votes is only tested.
 - The lookup behind a download refuses just a photo that isn't stored, or to a guest one that's
   hidden (4).
-- Key moments are ranked by importance, and then by which starts first.
+- Key moments are ranked by importance, and then by which starts first. That selections follow that
+  order is only tested.
 
 **Proved of every change,** by any route or background task. These are checked again as each change
 is saved, on the rows that it touches:
@@ -133,7 +135,8 @@ long a reply takes.
   that (4).
 - That no allowed selection meets the wishes better, and that ratings choose as described above,
   against a full search on 20,000 small parties.
-- The average rating, the order of a selection's pictures and unmet wishes, the wording of the
-  explanations, and the type that a file is served as.
-- That no acknowledged photo or vote is lost in a crash or a race. test/run.stet runs the largest
-  party through the built server.
+- The average rating and the number of senders, a selection's `name`, the order of its pictures and
+  unmet wishes, the wording of the explanations, and the type that a file is served as.
+- That no acknowledged photo or vote is lost in a crash or a race.
+- That the largest party can be read. test/run.stet runs one through the built server, with one vote
+  on each photo and one reader. src/pool.tests checks that more votes take a read no more memory.
