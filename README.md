@@ -12,7 +12,12 @@ explains each wish that it couldn't meet.
 
 It listens on `HOST` and `PORT` (127.0.0.1 and 8080), and keeps its data in the folder `DATA`
 (data/). An account is one party. The parents share it, and give each household a key, so guests
-need no account. This walk through a party uses curl and jq:
+need no account.
+
+Anyone who can reach the server may start a party, and each party may store 20 GiB. On an open
+network, put a gate in front of `POST /join`.
+
+This walk through a party uses curl and jq:
 
 ```sh
 url=http://127.0.0.1:8080
@@ -63,6 +68,15 @@ Guests may use the routes marked *. Times are RFC 3339, and a failure has `error
 
 A party may have 200 households, 50 key moments, 5,000 photos and 20 GiB, and may hide 20,000 files,
 counting deleted ones. A file may have 50 MiB, and a count is from 1 to 200.
+
+## Copies and bursts
+
+Copies are identical only if their bytes are. **A copy that a messenger has recompressed is another
+photo, and has to be hidden separately.**
+
+Bursts go by time alone, whoever sent the shots. So steady shooting can join a long stretch of the
+party into one burst, from which a selection takes only one picture. A smaller `burst_seconds` parts
+it, and so does deleting photos. Hiding them doesn't.
 
 ## How pictures are chosen
 
