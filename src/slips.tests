@@ -1,0 +1,96 @@
+// One guest's slip mustn't spoil the pool. Each scene is a party with the Kims, the Lees and the
+// doljabi.
+import json { Json }
+import time
+import server/scenarios { Reply, TestClient }
+import ./pool { Picture }
+import ./scenes { add_household, invite, sign_up, with_server }
+import ./thanks { ThankYou }
+
+with scenarios
+
+data Family { id: Text, client: TestClient }
+data Party { parents: TestClient, kim: Family, lee: Family, doljabi: Text }
+
+fn at(text: Str) -> Moment { time.parse(text) else panic("a test's time is RFC 3339") }
+
+fn add_family(parents: TestClient, name: Str) -> Family {
+  id = add_household(parents, name)
+  Family { id, client: invite(parents, id, name) }
+}
+
+fn with_party(scene: fn(Party)) {
+  with_server(() => {
+    parents = sign_up("ann")
+    (kim, lee) = (add_family(parents, "Kim"), add_family(parents, "Lee"))
+    form = `{"name":"the doljabi","starts":"2027-01-02T03:30:00Z","ends":"2027-01-02T03:40:00Z"}`
+    scene(Party { parents, kim, lee, doljabi: parents.post("/moments", form).text_at("id") })
+  })
+}
+
+// `more` is the rest of the query.
+fn Family.send(self, file: Str, taken_at: Str, rating: Int = 3, more: Str = "") -> Reply {
+  query = "taken_at={taken_at.percent_encode()}&rating={rating}{more}"
+  @client.call_with_bytes("POST", "/photos?{query}", file)
+}
+
+data Pool is Json { photos: List<Picture> }
+data Selections is Json { selections: List<ThankYou> }
+
+fn Party.photos(self) -> List<Picture> { json.decode<Pool>(@parents.get("/photos").body).photos }
+
+fn Party.only_photo(self) -> Picture {
+  [photo] = @photos() else panic("there should be one photo")
+  photo
+}
+
+test "a copy with no real date leaves a photo in its key moment, whichever comes first" {
+  order = each([0, 1], [1, 0])
+  with_party(party => {
+    statuses = order.map(sender => if sender == 0 {
+      party.kim.send("A", "2027-01-02T03:35:00Z", rating: 5).status()
+    } else {
+      party.lee.send("A", "1970-01-01T00:00:00Z", more: "&household={party.lee.id}").status()
+    })
+
+    expect statuses == [201, 200]
+
+    photo = party.only_photo()
+    expect photo.taken_at == at("2027-01-02T03:35:00Z") and photo.moment == party.doljabi
+    expect photo.households.keys() == [party.lee.id] and photo.rating == 4.00 and photo.senders == 2
+
+    selections = json.decode<Selections>(party.parents.get("/selections").body).selections
+    expect selections.size == 2
+    for thanks in selections {
+      expect thanks.unmet is some(wishes) and not wishes.any(unmet => unmet.wish is :moment)
+    }
+  })
+}
+
+test "a photo has its earliest time from 2010 on, or else the earliest of all" {
+  with_party(party => {
+    for (sent, listed) in [
+      ("2009-12-31T23:59:59Z", "2009-12-31T23:59:59Z"),
+      ("1970-01-01T00:00:00Z", "1970-01-01T00:00:00Z"),
+      ("2027-01-02T03:05:00Z", "2027-01-02T03:05:00Z"),
+      ("2010-01-01T08:59:59+09:00", "2027-01-02T03:05:00Z"),
+      ("2010-01-01T00:00:00Z", "2010-01-01T00:00:00Z"),
+    ] {
+      expect party.kim.send("A", sent).status() is 200 | 201
+      expect party.only_photo().taken_at == at(listed)
+    }
+  })
+}
+
+test "a correction outweighs every sender, whatever its year" {
+  with_party(party => {
+    path = "/photos/{party.kim.send("A", "1970-01-01T00:00:00Z").text_at("id")}/correction"
+    expect party.parents.put(path, `{"taken_at":"1992-05-01T00:00:00Z"}`).status() == 204
+    expect party.lee.send("A", "2027-01-02T03:35:00Z").status() == 200
+    expect party.only_photo().taken_at == at("1992-05-01T00:00:00Z")
+
+    expect party.parents.put(path, `{}`).status() == 204
+    photo = party.only_photo()
+    expect photo.taken_at == at("2027-01-02T03:35:00Z") and photo.moment == party.doljabi
+  })
+}
