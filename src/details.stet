@@ -9,6 +9,11 @@ pub data Report { sender: Text, taken_at: Moment, stars: Stars, households: List
 pub data Details { taken_at: Moment, households: Set<Text>, stars: Map<Text, Stars> }
   where stars.size > 0
 
+const start_of_2010 = Moment.from_seconds(1_262_304_000)
+
+// An older time is taken to come from a clock that was reset, or from a file that lost its date.
+pub fn is_real_date(time: Moment) -> Bool { time >= start_of_2010 }
+
 pub fn Details.new(report: Report) -> Details {
   var stars = Map<Text, Stars>()
   stars[report.sender] = report.stars
@@ -39,4 +44,33 @@ pub fn Details.adds_to(self, earlier: Details, sender: Str) -> Bool {
 pub fn Details.rating(self) -> Rating {
   Rating.from_ratio(@stars.values().sum(), @stars.size, :half_even)
     else panic("an average of 1 to 5 stars fits")
+}
+
+spec fn is_from_2010(time: Moment) -> Bool { time.micros() >= 1_262_304_000_000_000 }
+
+// Whether `time` is the earliest that was sent from 2010 on, or the earliest of all if none was.
+pub spec fn is_time_of(time: Moment, sent: [Moment]) -> Bool {
+  sent.has(time) and every other in sent {
+    if is_from_2010(other) == is_from_2010(time) { time <= other } else { is_from_2010(time) }
+  }
+}
+
+// A photo's time once these copies have arrived, in this order. Only the proof below calls it.
+fn time_after(copies: [Report]) -> Moment {
+  require not copies.is_empty()
+  claim is_time_of(result, copies.map(report => report.taken_at))
+
+  var details = Details(copies[0])
+  for at in 1..copies.size {
+    invariant is_time_of(details.taken_at, copies[..at].map(report => report.taken_at))
+
+    details.merge(copies[at])
+  }
+
+  details.taken_at
+}
+
+pub proof fn order_never_changes_the_time(one: [Report], other: [Report]) {
+  require not one.is_empty(), is_permutation(one, other)
+  claim time_after(one) == time_after(other)
 }

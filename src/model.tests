@@ -15,8 +15,22 @@ type Pictured = nobody | one(Family) | both
 type Seconds = Int where 0 <= it <= 9
 type Stars = Int where 1 <= it <= 5
 
+// What a wrong clock reads as the party starts, in seconds since 1970.
+table WrongClock | reads: Int {
+  reset          | 0
+  nearly_2010    | 1_262_303_995  // It reaches 2010 at second 5.
+}
+
 // The parents sent it if `sender` is none.
-data Upload { sender: Family?, file: File, seconds: Seconds, stars: Stars, pictured: Pictured }
+data Upload {
+  sender: Family?,
+  file: File,
+  seconds: Seconds,
+  clock: WrongClock?,
+  stars: Stars,
+  pictured: Pictured,
+}
+
 data Correction { file: File, seconds: Seconds?, pictured: Pictured? }
 
 type Action =
@@ -32,6 +46,12 @@ type Uploads = List<Upload> where it.size <= 6
 type Actions = List<Action> where it.size <= 10
 
 fn Pictured.has(self, family: Family) -> Bool { self is :both or self == :one(family) }
+
+// The time that's sent, in seconds from the party's start.
+fn Upload.dated(self) -> Int {
+  clock = @clock else return @seconds
+  clock.reads + @seconds - party_time(0).seconds()
+}
 
 fn File.id(self) -> Text { codec.hex(sha256.sha256(@name)) }
 
@@ -52,8 +72,10 @@ fn Model.correction(self, file: File) -> Correction? {
 }
 
 fn Model.seconds(self, file: File) -> Int {
+  times = @copies(file).map(sent => sent.dated())
   @correction(file)?.seconds
-    else @copies(file).map(sent => sent.seconds).min()
+    else times.filter(seconds => "{party_time(seconds)}" >= "2010").min()
+    else times.min()
     else panic("it has a copy")
 }
 
@@ -127,7 +149,7 @@ fn Party.send(self, action: Action) -> Int {
       upload(
         client,
         sent.file.name,
-        sent.seconds,
+        sent.dated(),
         sent.stars,
         @ids(family => sent.pictured.has(family)),
       )
@@ -240,6 +262,7 @@ fn random_action(edit rng: random.Rng) -> Action {
       sender: Family.all.get(rng.below(3)),
       file,
       seconds,
+      clock: WrongClock.all.get(rng.below(8)),
       stars: 1 + rng.below(5),
       pictured,
     })

@@ -7,7 +7,7 @@ import server/attachments
 import server/private_rows { Private, Reader }
 import server/saved_state { Tx }
 import server/store
-import ./details { Details }
+import ./details { Details, is_real_date }
 
 pub const max_households = 200
 pub const max_moments = 50
@@ -220,6 +220,16 @@ pub State is saved_state.Stored {
     kept_by_hash =
       tx.keeps_rule("a photo is added under the hash of its file, and keeps that file", by_hash)
     proved require kept_by_hash
+
+    // This is about what the senders said, so a correction may have any year.
+    stays_dated = photos.all_changes(before.photos, (_, was, now) => {
+      photo = (now else return true).read(reader) else return false
+      earlier = (was else return true).read(reader) else return false
+      is_real_date(photo.details.taken_at) or not is_real_date(earlier.details.taken_at)
+    })
+
+    kept_dated = tx.keeps_rule("a photo that was sent with a real date keeps one", stays_dated)
+    proved require kept_dated
 
     // The balancing needs each moment's pictures to be together in the pool.
     apart = moments.all_changes(before.moments, ((_, id), _, now) => {

@@ -5,6 +5,10 @@
 fn is_allowed(user_id: Str, make_edit: fn(edit State)) -> Bool {
   var before = State {}
   add_party(edit before, "ann")
+  is_allowed_from(before, user_id, make_edit)
+}
+
+fn is_allowed_from(before: State, user_id: Str, make_edit: fn(edit State)) -> Bool {
   var after = copy before, tx = saved_state.fake_tx(user_id, Moment.epoch())
   make_edit(edit after)
   saved_state.run_rules(before, after, edit tx)
@@ -94,6 +98,24 @@ test "a guest's copy may add a vote, a household and an earlier time to a photo"
   var photo = cake()
   photo.details.merge(report_by("0", 10, ["kim"]))
   expect is_allowed("key:ann", state => put_photo(edit state, "ann", photo))
+}
+
+const new_year_2010 = Moment.from_seconds(1_262_304_000)
+
+// Whether the rules let `user_id` move the time that a photo's senders gave it.
+fn may_redate(user_id: Str, from: Moment, to: Moment) -> Bool {
+  var before = State {}, photo = cake()
+  add_party(edit before, "ann")
+  photo.details.taken_at = from
+  put_photo(edit before, "ann", photo)
+  photo.details.taken_at = to
+  is_allowed_from(before, user_id, state => put_photo(edit state, "ann", photo))
+}
+
+test "nobody's copy takes a photo's real date away" {
+  user = each("ann", "key:ann")
+  expect may_redate(user, new_year_2010 + 1s, new_year_2010)
+  expect not may_redate(user, new_year_2010, each(new_year_2010 - 1us, Moment.epoch()))
 }
 
 type Rewrite =
