@@ -74,6 +74,11 @@ counting deleted ones. A file may have 50 MiB, and a count is from 1 to 200.
 Copies are identical only if their bytes are. **A copy that a messenger has recompressed is another
 photo, and has to be hidden separately.**
 
+A photo's time is the earliest that was sent for it from 2010-01-01T00:00:00Z on, or the earliest of
+all if there's none. So a copy that's dated 1970 does no harm, and a photo that's listed in 1970 is
+put right by sending it again with its true time. A wrong time from 2010 on that's earlier than the
+true one still needs the parents' correction, which outweighs every sender, whatever its year.
+
 Bursts go by time alone, whoever sent the shots. So steady shooting can join a long stretch of the
 party into one burst, from which a selection takes only one picture. A smaller `burst_seconds` parts
 it, and so does deleting photos. Hiding them doesn't.
@@ -118,8 +123,10 @@ say nothing of a request that panics.
   a key moment just if it was taken during one.
 - A burst ends just where the pause between two shots is longer than the parents allow.
 - Adding a file changes no photo but the one with its hash, and leaves its correction and what's
-  hidden alone. The photo then has the earliest time, every household that was named, and the
-  sender's vote. That a copy from the parents keeps the other votes is only tested.
+  hidden alone. The photo then has every household that was named, and the sender's vote. That a
+  copy from the parents keeps the other votes is only tested.
+- Merging any copies, in any order, gives the earliest of their times from 2010 on, or the earliest
+  of all if there's none. Adding a file chooses between its time and the stored one that way (9).
 - The lookup behind a download refuses just a photo that isn't stored, or to a guest one that's
   hidden (4).
 - Key moments are ranked by importance, and then by which starts first. That selections follow that
@@ -129,8 +136,9 @@ say nothing of a request that panics.
 is saved, on the rows that it touches:
 - Only a party's parents change its households, keys, key moments and settings, or what's hidden,
   and only they and their guests change its photos (4, 7).
-- A guest never removes a photo, makes or changes a correction, changes another's vote, drops a
-  household from a photo or makes its time later (7).
+- A guest never removes a photo, makes or changes a correction, changes another's vote or drops a
+  household from a photo. They make its time later only from before 2010 to 2010 or after (7).
+- Once a photo has a sender's time from 2010 on, no older one replaces it, except as a correction (9).
 - A photo is added under the hash of its file, and that file is never replaced (4, 5).
 - No key moment is saved that overlaps another (8).
 

@@ -20,22 +20,29 @@ pub fn Details.new(report: Report) -> Details {
   Details { taken_at: report.taken_at, households: Set.of(report.households), stars }
 }
 
-// The earliest time wins, because a forwarded copy is often dated by when it was saved. Each sender
-// has one vote, so sending a photo again can change a rating but can't add weight to it.
+// A real date wins over one that isn't. Otherwise the earlier time does, because a forwarded copy
+// is often dated by when it was saved.
+fn better_time(one: Moment, other: Moment) -> Moment {
+  if is_real_date(one) == is_real_date(other) { return min(one, other) }
+  if is_real_date(one) { one } else { other }
+}
+
+// Each sender has one vote, so a second copy can change their rating but can't add weight to it.
 pub fn Details.merge(edit self, report: Report) {
-  claim @taken_at == min(old @taken_at, report.taken_at)
+  claim is_time_of(@taken_at, [old @taken_at, report.taken_at])
   claim every id: Text {
     @households.has(id) == ((old @households).has(id) or report.households.has(id))
   }
 
-  @taken_at = min(@taken_at, report.taken_at)
+  @taken_at = better_time(@taken_at, report.taken_at)
   @households.extend(report.households)
   @stars[report.sender] = report.stars
 }
 
 // Whether these details keep all that was known `earlier`, and differ in no vote but `sender`'s.
 pub fn Details.adds_to(self, earlier: Details, sender: Str) -> Bool {
-  @taken_at <= earlier.taken_at
+  gains_real_date = is_real_date(@taken_at) and not is_real_date(earlier.taken_at)
+  (@taken_at <= earlier.taken_at or gains_real_date)
     and @households.has_all(earlier.households)
     and @stars.all((voter, stars) => voter == sender or earlier.stars.get(voter) == stars)
     and earlier.stars.all((voter, _) => @stars.has(voter))

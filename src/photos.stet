@@ -6,7 +6,7 @@ import server/http { Request, Response, SignedIn }
 import server/rules
 import server/verbs { Verbs }
 import ./access { Viewer }
-import ./details { Details, Report, Stars }
+import ./details { Details, is_time_of, Report, Stars }
 import ./state { Correction, database, Format, Hidden, Photo, SentTime, State }
 
 const max_photo_bytes = 50 << 20
@@ -68,9 +68,9 @@ fn check_households(state: State, viewer: Viewer, ids: [Text]) {
   }
 }
 
-// Whether the details have the earliest time that was sent, everyone who was named, and this vote.
+// Whether the details have the right one of the two times, everyone who was named, and this vote.
 spec fn is_merged(details: Details, earlier: Details?, report: Report) -> Bool {
-  details.taken_at == min(report.taken_at, earlier?.taken_at else report.taken_at)
+  is_time_of(details.taken_at, [earlier?.taken_at else report.taken_at, report.taken_at])
     and details.stars.get(report.sender) == report.stars
     and every id: Text {
       details.households.has(id)

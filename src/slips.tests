@@ -1,6 +1,7 @@
 // One guest's slip mustn't spoil the pool. Each scene is a party with the Kims, the Lees and the
 // doljabi.
 import json { Json }
+import tasks
 import time
 import server/scenarios { Reply, TestClient }
 import ./pool { Picture }
@@ -79,6 +80,15 @@ test "a photo has its earliest time from 2010 on, or else the earliest of all" {
       expect party.kim.send("A", sent).status() is 200 | 201
       expect party.only_photo().taken_at == at(listed)
     }
+  })
+}
+
+test "copies that arrive at once give the same time, whichever is saved first" {
+  with_party(party => {
+    times = ["1970-01-01T00:00:00Z", "2027-01-02T03:35:00Z", "2027-01-02T04:00:00Z"]
+    families = [party.kim, party.lee]
+    _ = simulate(only: [], () => tasks.map_index(3, i => families[i % 2].send("A", times[i])))
+    expect party.only_photo().taken_at == at("2027-01-02T03:35:00Z")
   })
 }
 

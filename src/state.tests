@@ -118,6 +118,12 @@ test "nobody's copy takes a photo's real date away" {
   expect not may_redate(user, new_year_2010, each(new_year_2010 - 1us, Moment.epoch()))
 }
 
+test "a guest's copy makes a time later only from before 2010 to 2010 or after" {
+  expect may_redate("key:ann", new_year_2010 - 1us, new_year_2010)
+  expect not may_redate("key:ann", Moment.epoch(), new_year_2010 - 1us)
+  expect not may_redate("key:ann", new_year_2010, new_year_2010 + 1us)
+}
+
 type Rewrite =
   | format
   | corrected_time
