@@ -104,3 +104,33 @@ test "a correction outweighs every sender, whatever its year" {
     expect photo.taken_at == at("2027-01-02T03:35:00Z") and photo.moment == party.doljabi
   })
 }
+
+fn is_unknown_name(reply: Reply, field: Str) -> Bool {
+  reply.status() == 400
+    and reply.text_at("error") == "unknown_name"
+    and reply.text_at("field") == field
+}
+
+test "an upload with a misspelt field is refused, and works once it's spelt right" {
+  with_party(party => {
+    misspelt = party.kim.send("A", "2027-01-02T03:05:00Z", more: "&households={party.kim.id}")
+    expect is_unknown_name(misspelt, "households")
+    expect party.photos().is_empty()
+
+    mended = party.kim.send("A", "2027-01-02T03:05:00Z", more: "&household={party.kim.id}")
+    expect mended.status() == 201
+    expect party.only_photo().households.keys() == [party.kim.id]
+  })
+}
+
+test "a copy with an unknown field leaves its photo as it was" {
+  with_party(party => {
+    expect party.kim.send("A", "2027-01-02T03:35:00Z", rating: 5).status() == 201
+    more = "&household={party.lee.id}&caption=hi"
+    expect is_unknown_name(party.lee.send("A", "2027-01-02T03:05:00Z", 1, more), "caption")
+
+    photo = party.only_photo()
+    expect photo.taken_at == at("2027-01-02T03:35:00Z") and photo.households.is_empty()
+    expect photo.rating == 5.00 and photo.senders == 1
+  })
+}
