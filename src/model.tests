@@ -5,7 +5,7 @@ import codec
 import json { Json }
 import random
 import sha256
-import server/scenarios { TestClient, kill, start }
+import server/scenarios { Reply, TestClient, kill, start }
 import ./scenes { add_household, add_moment, invite, party_time, sign_up, upload, with_server }
 
 // There are few of each thing, so that actions often meet.
@@ -33,8 +33,12 @@ data Upload {
 
 data Correction { file: File, seconds: Seconds?, pictured: Pictured? }
 
+// What's wrong with an upload that's otherwise good.
+type Slip = unknown_field | unknown_household | no_stars | empty_file
+
 type Action =
   | upload(Upload)
+  | slip(Upload, Slip)
   | correct(Correction)
   | hide(File)
   | show(File)
@@ -105,6 +109,7 @@ fn Model.apply(edit self, action: Action) -> Int {
       @uploads.push(sent)
       return if had.has(sent.file) { 200 } else { 201 }
     }
+    :slip(_, _) => return 400
     :correct(made) if had.has(made.file) => @corrections.push(made)
     :hide(file) if had.has(file) => @hidden.push(file)
     :show(file) if had.has(file) or @hidden.has(file) => @hidden.retain(other => other != file)
@@ -141,19 +146,24 @@ fn Party.ids(self, is_in: fn(Family) -> Bool) -> List<Text> {
 
 data CorrectionForm is Json { taken_at: Moment?, households: List<Text>? }
 
+fn Party.upload(self, sent: Upload, slip: Slip? = none) -> Reply {
+  client = if sent.sender is some(family) { @guests[Int(family)] } else { @parents }
+  file = if slip is some(:empty_file) { "" } else { sent.file.name }
+  stars = if slip is some(:no_stars) { 0 } else { Int(sent.stars) }
+  more = match slip {
+    some(:unknown_field) => "&caption=hi"
+    some(:unknown_household) => "&household=nobody"
+    else => ""
+  }
+
+  upload(client, file, sent.dated(), stars, @ids(family => sent.pictured.has(family)), more)
+}
+
 // Returns the reply's status.
 fn Party.send(self, action: Action) -> Int {
   reply = match action {
-    :upload(sent) => {
-      client = if sent.sender is some(family) { @guests[Int(family)] } else { @parents }
-      upload(
-        client,
-        sent.file.name,
-        sent.dated(),
-        sent.stars,
-        @ids(family => sent.pictured.has(family)),
-      )
-    }
+    :upload(sent) => @upload(sent)
+    :slip(sent, slip) => @upload(sent, slip)
     :correct(made) => @parents.put(
       "/photos/{made.file.id()}/correction",
       json.encode(CorrectionForm {
@@ -257,15 +267,17 @@ fn random_action(edit rng: random.Rng) -> Action {
   (file, seconds) = (File.all[rng.below(4)], rng.below(10))
   choices: List<Pictured> = [:nobody, :one(:kim), :one(:lee), :both]
   pictured = choices[rng.below(4)]
-  match rng.below(12) {
-    0..=4 => :upload(Upload {
-      sender: Family.all.get(rng.below(3)),
-      file,
-      seconds,
-      clock: WrongClock.all.get(rng.below(8)),
-      stars: 1 + rng.below(5),
-      pictured,
-    })
+  sent = Upload {
+    sender: Family.all.get(rng.below(3)),
+    file,
+    seconds,
+    clock: WrongClock.all.get(rng.below(8)),
+    stars: 1 + rng.below(5),
+    pictured,
+  }
+
+  match rng.below(14) {
+    0..=4 => :upload(sent)
     5..=7 => :correct(Correction {
       file,
       seconds: if rng.below(2) == 0 { seconds } else { none },
@@ -274,6 +286,7 @@ fn random_action(edit rng: random.Rng) -> Action {
     8 => :hide(file)
     9 => :show(file)
     10 => :delete(file)
+    11 | 12 => :slip(sent, Slip.all[rng.below(4)])
     else => :set_gap(rng.below(4))
   }
 }
@@ -282,5 +295,5 @@ fn random_action(edit rng: random.Rng) -> Action {
 test "it still agrees through a long party" with scenarios {
   set_time_limit(2m)
   var rng = random.new(1)
-  play(List.filled_by(400, _ => random_action(edit rng)))
+  play(List.filled_by(500, _ => random_action(edit rng)))
 }

@@ -30,11 +30,12 @@ pub fn upload(
   seconds: Int = 0,
   stars: Int = 3,
   households: [Text] = [],
+  more_query: Str = "",
 ) -> Reply {
   pictured = households.map(id => "&household={id}").join("")
   client.call_with_bytes(
     "POST",
-    "/photos?taken_at={party_time(seconds)}&rating={stars}{pictured}",
+    "/photos?taken_at={party_time(seconds)}&rating={stars}{pictured}{more_query}",
     file,
   )
 }

@@ -134,3 +134,50 @@ test "a copy with an unknown field leaves its photo as it was" {
     expect photo.rating == 5.00 and photo.senders == 1
   })
 }
+
+type Field = taken_at | rating | household
+type Spelling = any_other(Text) | lengthened(Field, Text) | cut_short(Field) | capitals(Field)
+
+fn Spelling.written(self) -> Text {
+  match self {
+    :any_other(name) => name
+    :lengthened(field, ending) => "{field.name}{ending}"
+    :cut_short(field) => field.name.first_bytes(field.name.size - 1)
+    :capitals(field) => field.name.upper_ascii()
+  }
+}
+
+// The stray field comes before `next`, or else last, and may be there in place of a real one.
+data Stray { spelling: Spelling, value: Text?, next: Field?, replaces: Field? }
+
+fn Stray.in_upload(self, household: Str) -> Text {
+  var pairs: List<Text> = ["taken_at=2027-01-02T03:05:00Z", "rating=3", "household={household}"]
+  if @replaces is some(field) { pairs[Int(field)] = "" }
+  value = @value.map(text => "={text.percent_encode()}") else ""
+  place = @next.map(field => Int(field)) else pairs.size
+  pairs.insert(place, "{@spelling.written().percent_encode()}{value}")
+  pairs.filter(pair => not pair.is_empty()).join("&")
+}
+
+test "no field of an upload is passed over in silence" (strays: List<Stray>) {
+  with_party(party => {
+    for stray in strays {
+      name = stray.spelling.written()
+      if name.is_empty() or Field.from_name(name) is not none { continue }
+      path = "/photos?{stray.in_upload(party.kim.id)}"
+      expect is_unknown_name(party.kim.client.call_with_bytes("POST", path, "A"), name)
+    }
+
+    expect party.photos().is_empty()
+  })
+}
+
+test "a value with no name is refused, but not an escaped name or a spare &" {
+  with_party(party => {
+    nameless = party.kim.send("A", "2027-01-02T03:05:00Z", more: "&={party.kim.id}")
+    expect nameless.status() == 400 and nameless.text_at("error") == "unknown_name"
+    escaped = party.kim.send("A", "2027-01-02T03:05:00Z", more: "&&h%6Fusehold={party.kim.id}&")
+    expect escaped.status() == 201
+    expect party.only_photo().households.keys() == [party.kim.id]
+  })
+}
