@@ -66,6 +66,9 @@ Guests may use the routes marked *. Times are RFC 3339, and a failure has `error
 | `PUT /photos/:id/correction` | `taken_at`, `households` or both, in place of what the senders said. It replaces the last correction, so `{}` withdraws it |
 | `GET /households/:id/selection` *, `GET /selections` | One household's selection, or everyone's |
 
+`POST /photos` refuses a query field that it doesn't know, as a JSON body does: 400, with the `error`
+`unknown_name`, and the name in `field`.
+
 A party may have 200 households, 50 key moments, 5,000 photos and 20 GiB, and may hide 20,000 files,
 counting deleted ones. A file may have 50 MiB, and a count is from 1 to 200.
 
@@ -153,6 +156,7 @@ long a reply takes.
 - That each handler signs its caller in, hands what was sent to the proved functions, and sends back
   what they return. src/model.tests compares the whole server with a plain record of what was sent.
 - That the parents' GETs are closed to guests, and that a write's reply gives nothing away.
+- That an unknown query field is refused, and that a refused upload changes nothing (10).
 - That a file stays hidden when the parents delete its photo, and that only showing it again ends
   that (4).
 - That no allowed selection meets the wishes better, and that ratings choose as described above,

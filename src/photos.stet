@@ -7,6 +7,7 @@ import server/rules
 import server/verbs { Verbs }
 import ./access { Viewer }
 import ./details { Details, is_time_of, Report, Stars }
+import ./queries
 import ./state { Correction, database, Format, Hidden, Photo, SentTime, State }
 
 const max_photo_bytes = 50 << 20
@@ -28,7 +29,13 @@ pub fn add_routes(edit router: http.Router<Text>) {
 data UploadQuery is http.Query { taken_at: SentTime, rating: Stars, household: List<Text> = [] }
 data Receipt is Json { id: Text, is_copy: Bool, is_hidden: Bool }
 
-fn upload(caller: SignedIn<Text>, edit out: http.Stream, request: Request, query: UploadQuery) {
+fn upload(
+  caller: SignedIn<Text>,
+  edit out: http.Stream,
+  request: Request,
+  sent: http.Later<UploadQuery>,
+) {
+  query = queries.read_strictly(request, sent)
   sent_as = request.media_type() else ""
   format = Format.all.first_where(known => known.media_type == sent_as) else :other
   attachments.receive(
