@@ -33,6 +33,8 @@ None.
 - A guest sees only their own household's selection, without the explanations, and only the households' names. They can't browse the pool, but can download any photo that isn't hidden if they know its id.
 - A PUT replaces the whole household or key moment, so a field that's left out goes back to its default.
 - Removing a household ends its key, and keeps the photos and ratings that it sent.
+- In `GET /photos`, a blank `sender=` lists nothing, and two senders get 400. The id of the parents' own account lists what they sent.
+- Routes that read no query ignore one.
 - Households have no separate limit on uploads, so one can use up the party's.
 - Anyone who can reach the server may start a party.
 - Closing the account deletes the party and ends its keys a moment later, in the background.

@@ -61,13 +61,14 @@ Guests may use the routes marked *. Times are RFC 3339, and a failure has `error
 | `GET /settings`, `PUT /settings` | `burst_seconds`, the longest pause within a burst, from 0 to 600 (2) |
 | `POST /photos` * | The body is the file. The query has `taken_at`, a `rating` from 1 to 5, and a `household` for each one pictured. A new photo gets 201, and a copy 200 |
 | `GET /photos` | The whole pool in order of time, with each photo's burst and moment |
+| `GET /photos?sender=ID` | Just those entries of which that household sent a copy, hidden ones too. A removed household's id still works |
 | `GET /photos/:id` *, `DELETE /photos/:id` | Downloads or deletes a photo. Its id is its SHA-256 |
 | `PUT /photos/:id/hidden`, `DELETE /photos/:id/hidden` | Hides a photo, or shows it again |
 | `PUT /photos/:id/correction` | `taken_at`, `households` or both, in place of what the senders said. It replaces the last correction, so `{}` withdraws it |
 | `GET /households/:id/selection` *, `GET /selections` | One household's selection, or everyone's |
 
-`POST /photos` refuses a query field that it doesn't know, as a JSON body does: 400, with the `error`
-`unknown_name`, and the name in `field`.
+`POST /photos` and `GET /photos` refuse a query field that they don't know, as a JSON body does:
+400, with the `error` `unknown_name`, and the name in `field`.
 
 A party may have 200 households, 50 key moments, 5,000 photos and 20 GiB, and may hide 20,000 files,
 counting deleted ones. A file may have 50 MiB, and a count is from 1 to 200.
@@ -124,6 +125,9 @@ say nothing of a request that panics.
 - It lists each stored photo once and nothing else, in order of time (5). Each has its corrected
   time and households, less any that were removed, and is marked hidden just if its file is. It has
   a key moment just if it was taken during one.
+- The lookup behind `GET /photos` refuses just guests. With a `sender` it gives just the entries
+  whose photos have that sender's vote, unchanged and in the same order (11). That those are all the
+  photos that they ever sent, and no others, is only tested.
 - A burst ends just where the pause between two shots is longer than the parents allow.
 - Adding a file changes no photo but the one with its hash, and leaves its correction and what's
   hidden alone. The photo then has every household that was named, and the sender's vote. That a
@@ -141,7 +145,8 @@ is saved, on the rows that it touches:
   and only they and their guests change its photos (4, 7).
 - A guest never removes a photo, makes or changes a correction, changes another's vote or drops a
   household from a photo. They make its time later only from before 2010 to 2010 or after (7).
-- Once a photo has a sender's time from 2010 on, no older one replaces it, except as a correction (9).
+- Once a photo has a sender's time from 2010 on, none from before 2010 replaces it, except as a
+  correction (9).
 - A photo is added under the hash of its file, and that file is never replaced (4, 5).
 - No key moment is saved that overlaps another (8).
 
@@ -155,7 +160,7 @@ long a reply takes.
 **Only tested:**
 - That each handler signs its caller in, hands what was sent to the proved functions, and sends back
   what they return. src/model.tests compares the whole server with a plain record of what was sent.
-- That the parents' GETs are closed to guests, and that a write's reply gives nothing away.
+- That the parents' other GETs are closed to guests, and that a write's reply gives nothing away.
 - That an unknown query field is refused, and that a refused upload changes nothing (10).
 - That a file stays hidden when the parents delete its photo, and that only showing it again ends
   that (4).

@@ -39,12 +39,16 @@ pub fn writer_for(state: State, tx: Tx) -> Viewer {
   look_up(state, tx.user_id)
 }
 
-// Like `writer_for`, for a change that guests may not make. The router has turned them away
-// already, unless the route was opened to them by mistake.
+// Like `writer_for`, for a change that guests may not make.
 pub fn parents_for(state: State, tx: Tx) -> Viewer {
   viewer = writer_for(state, tx)
-  if viewer.is_guest() { fail error.forbidden(code: "parents_only") }
+  refuse_guests(viewer)
   viewer
+}
+
+// The router has turned them away already, unless the route was opened to them by mistake.
+pub fn refuse_guests(viewer: Viewer) {
+  if viewer.is_guest() { fail error.forbidden(code: "parents_only") }
 }
 
 fn look_up(state: State, caller_id: Str) -> Viewer {

@@ -48,6 +48,9 @@ pub fn Details.adds_to(self, earlier: Details, sender: Str) -> Bool {
     and earlier.stars.all((voter, _) => @stars.has(voter))
 }
 
+// Every copy comes with a vote, which stays even if its household is removed.
+pub fn Details.was_sent_by(self, sender: Str) -> Bool { @stars.has(sender) }
+
 pub fn Details.rating(self) -> Rating {
   Rating.from_ratio(@stars.values().sum(), @stars.size, :half_even)
     else panic("an average of 1 to 5 stars fits")

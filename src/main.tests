@@ -18,6 +18,7 @@ fn set_up_party(name: Str) -> Customer {
   _ = add_moment(parents, "{name}'s doljabi", 0, 60)
   photo = upload(guest, "{name}'s cake", households: [kim]).text_at("id")
   _ = leaver.get("/photos/{photo}")
+  _ = parents.get("/photos?sender={kim}")
   Customer {
     people: [parents, guest],
     refused: [(guest, "POST PUT DELETE /* except /join /login /photos")],

@@ -215,6 +215,12 @@ fn check_pool(party: Party, model: Model) {
 
   listed = json.decode<Pool>(party.parents.get("/photos").body).photos
   expect listed == expected.sorted_by(photo => (photo.taken_at, photo.id))
+
+  for family in Family.all {
+    ids = model.uploads.filter(sent => sent.sender == family).map(sent => sent.file.id())
+    reply = party.parents.get("/photos?sender={party.households[Int(family)]}")
+    expect json.decode<Pool>(reply.body).photos == listed.filter(photo => ids.has(photo.id))
+  }
 }
 
 data Sent { id: Text, shows_household: Bool }

@@ -7,6 +7,7 @@ import error
 import ./access { Viewer }
 import ./households
 import ./moments
+import ./party { photos_for }
 import ./pool
 import ./state { State }
 import ./thanks
@@ -76,12 +77,14 @@ pub fn get_households(a: State, b: State, viewer: Viewer) -> ProofOnly<Bool> fai
   proof_only(identical(one, other))
 }
 
-pub fn get_photos(a: State, b: State, viewer: Viewer) -> ProofOnly<Bool> fails nothing {
+pub fn get_photos(a: State, b: State, viewer: Viewer, sender: Text?) -> ProofOnly<Bool>
+    fails nothing {
   proved require look_alike(a, b, viewer)
   claim result
 
   rows_agree(a, b, viewer)
-  (one, other) = (pool.load(a, viewer), pool.load(b, viewer))
+  one = outcome(() => photos_for(a, viewer, sender))
+  other = outcome(() => photos_for(b, viewer, sender))
   proof_only(identical(one, other))
 }
 

@@ -38,7 +38,15 @@ fn Family.send(self, file: Str, taken_at: Str, rating: Int = 3, more: Str = "") 
 data Pool is Json { photos: List<Picture> }
 data Selections is Json { selections: List<ThankYou> }
 
-fn Party.photos(self) -> List<Picture> { json.decode<Pool>(@parents.get("/photos").body).photos }
+fn list(parents: TestClient, path: Str) -> List<Picture> {
+  reply = parents.get(path)
+  expect reply.status() == 200
+  json.decode<Pool>(reply.body).photos
+}
+
+fn Party.photos(self) -> List<Picture> { list(@parents, "/photos") }
+
+fn Party.sent_by(self, id: Str) -> List<Picture> { list(@parents, "/photos?sender={id}") }
 
 fn Party.only_photo(self) -> Picture {
   [photo] = @photos() else panic("there should be one photo")
@@ -179,5 +187,46 @@ test "a value with no name is refused, but not an escaped name or a spare &" {
     escaped = party.kim.send("A", "2027-01-02T03:05:00Z", more: "&&h%6Fusehold={party.kim.id}&")
     expect escaped.status() == 201
     expect party.only_photo().households.keys() == [party.kim.id]
+  })
+}
+
+test "the parents see what one household sent, even if it's hidden or they're removed" {
+  with_party(party => {
+    a = party.kim.send("A", "2027-01-02T03:00:00Z").text_at("id")
+    b = party.lee.send("B", "2027-01-02T03:00:10Z").text_at("id")
+    c = party.kim.send("C", "2027-01-02T03:00:20Z").text_at("id")
+    expect party.lee.send("C", "2027-01-02T03:00:20Z").status() == 200
+    expect party.parents.put("/photos/{b}/hidden", "").status() == 204
+
+    whole = party.photos()
+    expect whole.map(photo => (photo.id, photo.burst, photo.is_hidden, photo.senders))
+      == [(a, 1, false, 1), (b, 2, true, 1), (c, 3, false, 2)]
+    expect party.sent_by(party.lee.id) == [whole[1], whole[2]]
+    expect party.sent_by(party.kim.id) == [whole[0], whole[2]]
+
+    expect party.parents.delete("/households/{party.lee.id}").status() == 204
+    expect party.sent_by(party.lee.id) == [whole[1], whole[2]]
+  })
+}
+
+test "a slip in asking what a household sent never lists the whole pool" {
+  with_party(party => {
+    expect party.kim.send("A", "2027-01-02T03:00:00Z").status() == 201
+    for id in ["nobody", ""] { expect party.sent_by(id).is_empty() }
+    expect is_unknown_name(party.parents.get("/photos?senders={party.kim.id}"), "senders")
+    expect party.parents.get("/photos?sender={party.kim.id}&sender={party.lee.id}").status() == 400
+  })
+}
+
+test "only a party's own parents can list what a household sent" {
+  with_party(party => {
+    expect party.kim.send("A", "2027-01-02T03:00:00Z").status() == 201
+    path = "/photos?sender={party.kim.id}"
+    expect party.kim.client.get(path).status() == 401
+
+    others = sign_up("bo")
+    expect list(others, path).is_empty()
+    expect scenes.upload(others, "A").status() == 201
+    expect list(others, path).is_empty()
   })
 }
