@@ -15,6 +15,7 @@ const selection_count = 200
 const largest_file = 50 << 20
 
 data Joined is Json { token: Text }
+data Issued is Json { key: Text }
 data Saved is Json { id: Text }
 data Picture { id: Text, burst: Int, shows_household: Bool }
 data Selection is Json { pictures: List<Picture> }
@@ -38,9 +39,9 @@ fn upload(api: web.Client, file: [u8], seconds: Int, households: [Text]) -> web.
   api.post(path, :bytes("image/jpeg", file))
 }
 
-// Everyone is in every small photo, as its sender says and so does a correction. Each two of those
-// photos make a burst. Returns the households.
-fn hold_party(api: web.Client) -> List<Text> {
+// The first household sends every small photo. Everyone is in each, as they say and so does a
+// correction. Each two of those photos make a burst. Returns the households.
+fn hold_party(api: web.Client, url: Url) -> List<Text> {
   var households = List<Text>()
   for i in 0..household_count {
     form = json.object().put("name", "Household {i}").put("count", selection_count).finish()
@@ -57,9 +58,12 @@ fn hold_party(api: web.Client) -> List<Text> {
     _ = api.post_json<Saved>("/moments", form)
   }
 
+  var guest = copy api
+  key = api.post_json<Issued>("/households/{households[0]}/key", `{}`).key
+  guest.auth = web.bearer_from_secret(key, url)
   correction = json.object().put("households", households).finish()
   _ = tasks.map_index(photo_count - 1, 16, i => {
-    id = upload(api, "photo {i}", i * 2 - i % 2, households).parse_json<Saved>().id
+    id = upload(guest, "photo {i}", i * 2 - i % 2, households).parse_json<Saved>().id
     api.request("/photos/{id}/correction", web.Request {
       method: "PUT",
       body: :json(correction),
@@ -85,7 +89,7 @@ fn main() {
   var api = web.Client { site: web.site(url), timeout: 60s }, server = start()
   login = json.object().put("name", "ann").put("password", "a long password").finish()
   api.auth = web.bearer_from_secret(api.post_json<Joined>("/join", login).token, url)
-  households = hold_party(api)
+  households = hold_party(api, url)
 
   large_file = List.filled(largest_file, u8(7))
   large = upload(api, large_file, 99_999, []).parse_json<Saved>().id
@@ -103,6 +107,11 @@ fn main() {
 
   if api.request("/photos", large_reply).parse_json<Pool>().photos.size != photo_count {
     panic("photos are lost")
+  }
+
+  sent = api.request("/photos?sender={households[0]}", large_reply).parse_json<Pool>().photos
+  if sent.size != photo_count - 1 or sent.any(photo => photo.id == large) {
+    panic("a household's photos aren't listed right")
   }
 
   began = Clock.monotonic()
