@@ -71,11 +71,7 @@ fn time_after(copies: [Report]) -> Moment {
   claim is_time_of(result, copies.map(report => report.taken_at))
 
   var details = Details(copies[0])
-  for at in 1..copies.size {
-    invariant is_time_of(details.taken_at, copies[..at].map(report => report.taken_at))
-
-    details.merge(copies[at])
-  }
+  for at in 1..copies.size { details.merge(copies[at]) }
 
   details.taken_at
 }
