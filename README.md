@@ -79,7 +79,7 @@ Copies are identical only if their bytes are. **A copy that a messenger has reco
 photo, and has to be hidden separately.**
 
 A photo's time is the earliest that was sent for it from 2010-01-01T00:00:00Z on, or the earliest of
-all if there's none. So a copy that's dated 1970 does no harm, and a photo that's listed in 1970 is
+all if there's none. So a copy dated 1970 can't displace a true time, and a photo listed in 1970 is
 put right by sending it again with its true time. A wrong time from 2010 on that's earlier than the
 true one still needs the parents' correction, which outweighs every sender, whatever its year.
 
@@ -126,8 +126,8 @@ say nothing of a request that panics.
   time and households, less any that were removed, and is marked hidden just if its file is. It has
   a key moment just if it was taken during one.
 - The lookup behind `GET /photos` refuses just guests. With a `sender` it gives just the entries
-  whose photos have that sender's vote, unchanged and in the same order (11). That those are all the
-  photos that they ever sent, and no others, is only tested.
+  whose photos have that sender's vote, unchanged and in the same order (11). That a photo has
+  the votes of just those who sent it is only tested.
 - A burst ends just where the pause between two shots is longer than the parents allow.
 - Adding a file changes no photo but the one with its hash, and leaves its correction and what's
   hidden alone. The photo then has every household that was named, and the sender's vote. That a
