@@ -4,7 +4,7 @@ import server/http
 import server/private_rows { Private, Reader }
 import server/saved_state { Tx }
 import server/store
-import ./state { Household, KeyMoment, PartyTable, Photo, Settings, State }
+import ./state { Household, KeyMoment, PartyTable, Photo, Picks, Settings, State }
 
 // The options of the routes that guests may use too. Any other route gives a guest's key 401.
 pub const open_to_guests = http.Options { caller_kinds: ["_", "team_key"] }
@@ -116,6 +116,11 @@ pub spec fn stored_household(state: State, viewer: Viewer, id: Str) -> Household
   (try state.households.row((viewer.reader.owner, id))).read(viewer.reader)
 }
 
+pub spec fn stored_picks(state: State, viewer: Viewer, id: Str) -> Picks {
+  stored = state.picks.row((viewer.reader.owner, id)) else return Picks {}
+  stored.read(viewer.reader) else Picks {}
+}
+
 pub spec fn stored_moment(state: State, viewer: Viewer, id: Str) -> KeyMoment? {
   (try state.moments.row((viewer.reader.owner, id))).read(viewer.reader)
 }
@@ -153,6 +158,13 @@ pub fn households(state: State, viewer: Viewer) -> List<(Text, Household)> {
   }
 
   viewer.rows(state.households)
+}
+
+// A guest's own picks decide what they get, but mustn't be shown to them.
+pub fn picks(state: State, viewer: Viewer, id: Str) -> Picks {
+  claim identical(result, stored_picks(state, viewer, id))
+
+  viewer.open(state.picks.get(viewer.key(id)) else return Picks {})
 }
 
 pub fn moments(state: State, viewer: Viewer) -> List<(Text, KeyMoment)> {

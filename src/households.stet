@@ -78,6 +78,7 @@ fn delete(caller: SignedIn<Text>, request: Request, id: Str) -> Response {
     _ = access.household(state, viewer, id)
     state.revoke_key(edit tx, viewer.party(), id)
     state.households.remove(viewer.key(id))
+    state.picks.remove(viewer.key(id))
     http.empty(204)
   })
 }

@@ -18,6 +18,7 @@ import ./households
 import ./moments
 import ./party
 import ./photos
+import ./picks
 import ./privacy
 import ./state { database }
 import ./thanks
@@ -38,6 +39,7 @@ fn add_routes(edit router: http.Router<Text>) {
   moments.add_routes(edit router)
   party.add_routes(edit router)
   photos.add_routes(edit router)
+  picks.add_routes(edit router)
   thanks.add_routes(edit router)
   router.health("/healthz", () => true)
 }

@@ -1,5 +1,6 @@
 // Tests of the whole server, on a simulated network, disk and clock. Each feature's own scenes are
 // beside its routes.
+import json
 import server/access_test { Customer }
 import server/request_search
 import server/scenarios { TestClient, anonymous, as_user, day, wait }
@@ -19,6 +20,9 @@ fn set_up_party(name: Str) -> Customer {
   photo = upload(guest, "{name}'s cake", households: [kim]).text_at("id")
   _ = leaver.get("/photos/{photo}")
   _ = parents.get("/photos?sender={kim}")
+  shots = List.filled_by(4, i => upload(parents, "{name}'s shot {i}", i * 60).text_at("id"))
+  lists = json.object().put("pinned", shots[..2]).put("vetoed", shots[2..]).finish()
+  _ = parents.put("/households/{kim}/picks", lists)
   Customer {
     people: [parents, guest],
     refused: [(guest, "POST PUT DELETE /* except /join /login /photos")],

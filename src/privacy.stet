@@ -8,11 +8,13 @@ import ./access { Viewer }
 import ./households
 import ./moments
 import ./party { photos_for }
+import ./picks { picks_for }
 import ./pool
 import ./state { State }
 import ./thanks
 
-// Whether the States agree on all that the viewer may learn of. They may differ in anything else.
+// Whether the States agree on all that the viewer may learn of, apart from picks. They may differ
+// in anything else.
 spec fn look_alike(a: State, b: State, viewer: Viewer) -> Bool {
   party = viewer.party()
   identical(a.settings.row(party), b.settings.row(party))
@@ -34,6 +36,10 @@ spec fn look_alike(a: State, b: State, viewer: Viewer) -> Bool {
         identical(a.households.row((party, id)), b.households.row((party, id)))
       }
     }
+}
+
+spec fn picks_alike(a: State, b: State, viewer: Viewer, household: Str) -> Bool {
+  identical(a.picks.row((viewer.party(), household)), b.picks.row((viewer.party(), household)))
 }
 
 type Outcome<T> = replied(T) | refused(error.Error)
@@ -74,6 +80,15 @@ pub fn get_households(a: State, b: State, viewer: Viewer) -> ProofOnly<Bool> fai
 
   rows_agree(a, b, viewer)
   (one, other) = (households.list_for(a, viewer), households.list_for(b, viewer))
+  proof_only(identical(one, other))
+}
+
+pub fn get_picks(a: State, b: State, viewer: Viewer, id: Str) -> ProofOnly<Bool> fails nothing {
+  proved require look_alike(a, b, viewer) and (viewer.is_guest() or picks_alike(a, b, viewer, id))
+  claim result
+
+  one = outcome(() => picks_for(a, viewer, id))
+  other = outcome(() => picks_for(b, viewer, id))
   proof_only(identical(one, other))
 }
 

@@ -13,6 +13,7 @@ pub const max_households = 200
 pub const max_moments = 50
 pub const max_photos = 5_000
 pub const max_hidden = 20_000
+pub const max_picks = 200
 
 pub type Name = Text
   where not it.is_blank() and it.char_count() <= 100, "must be 1 to 100 characters, and not blank"
@@ -29,6 +30,11 @@ pub type Count = Int where 1 <= it <= 200
 // `count` is the most pictures that its selection may have, and `own_pictures` is how many of them
 // should show the household.
 pub data Household { name: Name, count: Count, own_pictures: Count } where own_pictures <= count
+
+// The photos that the parents want in a household's selection, the most wanted first, and those
+// that it mustn't get. An id stays here when its photo is deleted.
+pub data Picks { pinned: List<Text> = [], vetoed: Set<Text> = Set() }
+  where pinned.size <= max_picks and vetoed.size <= max_picks
 
 pub type Importance = Int where 1 <= it <= 5
 
@@ -82,6 +88,8 @@ pub GuestIndexes is store.Indexes<Text, Guest> {
 pub type State {
   pub settings: store.Table<Text, Private<Settings>> = store.Table(),
   pub households: PartyTable<Household> = store.Table(),
+  // By the household's id. One that has no row has no picks.
+  pub picks: PartyTable<Picks> = store.Table(),
   pub moments: PartyTable<KeyMoment> = store.Table(),
   // By the SHA-256 of the file, so identical copies share a row.
   pub photos: PartyTable<Photo> = store.Table(),
@@ -108,8 +116,9 @@ pub fn State.remove_member(edit self, edit tx: Tx, _member_id: Str) {
   if @guests.has(party) { panic("a guest's key has no account to close") }
 
   // A new table won't compile until it's listed here.
-  State { settings: _, households: _, moments: _, photos: _, hidden: _, guests: _ } = self
+  State { settings: _, households: _, picks: _, moments: _, photos: _, hidden: _, guests: _ } = self
   @settings.remove(party)
+  _ = @picks.remove_range(:under(party))
   _ = @moments.remove_range(:under(party))
   _ = @photos.remove_range(:under(party))
   _ = @hidden.remove_range(:under(party))
@@ -178,9 +187,10 @@ pub State is saved_state.Stored {
 
   fn rules(before: State, after: State, edit tx: Tx) {
     // A new table won't compile until it's listed here.
-    State { settings, households, moments, photos, hidden, guests } = after
+    State { settings, households, picks, moments, photos, hidden, guests } = after
 
     by_parents = changed_within(tx.user_id, before.households, households)
+      and changed_within(tx.user_id, before.picks, picks)
       and changed_within(tx.user_id, before.moments, moments)
       and changed_within(tx.user_id, before.hidden, hidden)
       and settings.all_changes(before.settings, (owner, _, _) => owner == tx.user_id)
@@ -189,6 +199,19 @@ pub State is saved_state.Stored {
       and guests.all_new_values(before.guests, guest => guest.party, owner => owner == tx.user_id)
     kept_by_parents = tx.keeps_rule("only its parents arrange a party", by_parents)
     proved require kept_by_parents
+
+    // So no change lifts a household's vetoes by dropping their row, or leaves them behind.
+    with_household = picks.all_changes(
+      before.picks,
+      (key, _, _) => picks.has(key) == households.has(key),
+    )
+      and households.all_changes(
+        before.households,
+        (key, _, _) => households.has(key) or not picks.has(key),
+      )
+    kept_with_household =
+      tx.keeps_rule("picks last just as long as their household", with_household)
+    proved require kept_with_household
 
     party = before.guests.get(tx.user_id)?.party else tx.user_id
     by_members = changed_within(party, before.photos, photos)

@@ -19,6 +19,7 @@ fn is_allowed_from(before: State, user_id: Str, make_edit: fn(edit State)) -> Bo
 fn add_party(edit state: State, party: Str) {
   state.settings.put(party, Private(party, Settings {}))
   add_household(edit state, party, 0)
+  veto_cake(edit state, party, "0")
   add_moment(edit state, party, 0)
   put_photo(edit state, party, cake())
   hide(edit state, party, 0)
@@ -29,6 +30,10 @@ const kim = Household { name: "Kim", count: 2, own_pictures: 1 }
 
 fn add_household(edit state: State, party: Str, number: Int) {
   state.households.put((party, "{number}"), Private(party, kim))
+}
+
+fn veto_cake(edit state: State, party: Str, household: Str) {
+  state.picks.put((party, household), Private(party, Picks { vetoed: Set.of([cake_id()]) }))
 }
 
 fn add_moment(edit state: State, party: Str, number: Int) {
@@ -178,9 +183,27 @@ test "a party has at most 5,000 photos" {
 }
 
 test "only its parents change a party's households" {
-  expect is_allowed("ann", state => state.households.remove(("ann", "0")))
-  expect not is_allowed("bo", state => state.households.remove(("ann", "0")))
+  var before = State {}
+  add_household(edit before, "ann", 0)
+  expect is_allowed_from(before, "ann", state => state.households.remove(("ann", "0")))
+  expect not is_allowed_from(before, "bo", state => state.households.remove(("ann", "0")))
   expect not is_allowed("bo", state => add_household(edit state, "ann", 1))
+}
+
+test "only its parents change a party's picks" {
+  user = each("ann", "bo", "key:ann", "")
+  expect is_allowed(user, state => state.picks.put(("ann", "0"), Private("ann", Picks {})))
+    == (user == "ann")
+}
+
+test "picks need a household, and are removed just when it is" {
+  expect not is_allowed("ann", state => veto_cake(edit state, "ann", "1"))
+
+  (drops_household, drops_picks) = (each(false, true), each(false, true))
+  expect is_allowed("ann", state => {
+    if drops_household { state.households.remove(("ann", "0")) }
+    if drops_picks { state.picks.remove(("ann", "0")) }
+  }) == (drops_household == drops_picks)
 }
 
 test "only its parents issue and revoke a party's keys" {
@@ -241,6 +264,7 @@ test "a closed account's party is deleted, and no other is" {
   for party in ["ann", "bo"] { add_party(edit state, party) }
   state.remove_member(edit tx, "ann")
   expect state.households.all().keys() == [("bo", "0")]
+  expect state.picks.all().keys() == [("bo", "0")]
   expect state.photos.all().keys() == [("bo", cake_id())]
   expect state.hidden.all().keys() == [("bo", "0")]
   expect state.settings.all().keys() == ["bo"]

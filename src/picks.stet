@@ -1,0 +1,74 @@
+// The routes by which the parents pin and veto pictures for one household.
+import error
+import json { Json }
+import server/http { Request, Response, SignedIn }
+import server/verbs { Verbs }
+import ./access { Viewer }
+import ./state { database, max_picks, Picks, State }
+
+// Room for every id in the largest pool, twice, so that too long a list gets 400 and not 413.
+const max_form_bytes = 1 << 20
+
+pub fn add_routes(edit router: http.Router<Text>) {
+  router.read("GET /households/:id/picks", show)
+  router.with(http.Options { max_body: max_form_bytes }, group => {
+    group.write("PUT /households/:id/picks", update)
+  })
+}
+
+type PhotoIds = List<Text> where it.size <= max_picks
+
+data PicksForm is Json { pinned: PhotoIds = [], vetoed: PhotoIds = [] }
+
+fn view(picks: Picks) -> PicksForm {
+  PicksForm { pinned: picks.pinned, vetoed: picks.vetoed.keys() }
+}
+
+fn show(caller: SignedIn<Text>, request: Request, id: Str) -> PicksForm {
+  database.read(request, state => view(picks_for(state, access.viewer_for(state, caller), id)))
+}
+
+pub fn picks_for(state: State, viewer: Viewer, id: Str) -> Picks {
+  claim fails == (viewer.is_guest() or not state.households.has(viewer.key(id)))
+  claim if succeeds { identical(result, access.stored_picks(state, viewer, id)) }
+
+  access.refuse_guests(viewer)
+  _ = access.household(state, viewer, id)
+  access.picks(state, viewer, id)
+}
+
+fn update(caller: SignedIn<Text>, request: Request, id: Str, form: PicksForm) -> Response {
+  database.write(request, caller, (state, tx) => {
+    viewer = access.parents_for(state, tx)
+    tx.allow_when_full()  // Guests who have filled the disk mustn't keep a photo from being vetoed.
+    save(edit state, viewer, id, form)
+    http.json_of(200, form)
+  })
+}
+
+fn save(edit state: State, viewer: Viewer, id: Str, form: PicksForm) {
+  claim if succeeds {
+    access.stored_picks(state, viewer, id).pinned == form.pinned and every photo: Text {
+      access.stored_picks(state, viewer, id).vetoed.has(photo) == form.vetoed.has(photo)
+    }
+  }
+
+  claim if fails { identical(state, old state) }
+  claim state.picks.differs_only_at(old state.picks, viewer.key(id))
+  claim identical(state, State { ..old state, picks: state.picks })
+
+  earlier = picks_for(state, viewer, id)
+  photos = form.pinned + form.vetoed
+  if Set.of(photos).size < photos.size {
+    fail error.bad_request("A photo can be picked only once.", code: "repeated_photo")
+  }
+
+  // A deleted photo can stay picked, or changing any other pick would lift its veto.
+  were_picked = Set.of(earlier.pinned + earlier.vetoed.keys())
+  if not photos.all(photo => state.photos.has(viewer.key(photo)) or were_picked.has(photo)) {
+    fail error.bad_request("The pool has no such photo.", code: "unknown_photo")
+  }
+
+  picks = Picks { pinned: form.pinned, vetoed: Set.of(form.vetoed) }
+  state.picks.put(viewer.key(id), viewer.own(picks))
+}

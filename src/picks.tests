@@ -1,0 +1,167 @@
+// Each scene is a party with the Kims, whose count is 2, the Lees, whose count is 1, the doljabi
+// and six photos. A photo's file is one letter, so "AD" stands for the ids of two photos.
+import codec
+import sha256
+import server/scenarios { Reply, TestClient, kill, start }
+import ./scenes { add_household, invite, sign_up, with_server }
+
+with scenarios
+
+data Family { id: Text, client: TestClient }
+data Party { parents: TestClient, kim: Family, lee: Family }
+
+fn id_of(file: Str) -> Text { codec.hex(sha256.sha256(file)) }
+
+fn ids_of(letters: Str) -> List<Text> { letters.char_list().map(letter => id_of("{letter}")) }
+
+fn add_family(parents: TestClient, name: Str, count: Int) -> Family {
+  id = add_household(parents, "the {name}s", count)
+  Family { id, client: invite(parents, id, name) }
+}
+
+fn Family.send(self, file: Str, time: Str, rating: Int, shows: [Text] = []) -> Reply {
+  pictured = shows.map(id => "&household={id}").join("")
+  query = "taken_at=2027-01-02T{time}Z&rating={rating}{pictured}"
+  @client.call_with_bytes("POST", "/photos?{query}", file)
+}
+
+fn Family.picks_path(self) -> Text { "/households/{@id}/picks" }
+
+fn with_party(scene: fn(Party)) {
+  with_server(() => {
+    parents = sign_up("ann")
+    (kim, lee) = (add_family(parents, "Kim", 2), add_family(parents, "Lee", 1))
+    form = `{"name":"the doljabi","starts":"2027-01-02T03:30:00Z","ends":"2027-01-02T03:40:00Z"}`
+    expect parents.post("/moments", form).status() == 201
+    _ = lee.send("A", "03:05:00", 5, [kim.id])
+    _ = lee.send("B", "03:05:01", 2)
+    _ = lee.send("C", "03:10:00", 3, [kim.id])
+    _ = lee.send("D", "03:35:00", 5)
+    _ = lee.send("E", "03:36:00", 2)
+    _ = lee.send("F", "03:50:00", 1)
+    scene(Party { parents, kim, lee })
+  })
+}
+
+fn lists(pin: Str = "", veto: Str = "") -> Text {
+  json.object().put("pinned", ids_of(pin)).put("vetoed", ids_of(veto)).finish()
+}
+
+// Replaces the Kims' picks.
+fn Party.pick(self, pin: Str = "", veto: Str = "") {
+  reply = @parents.put(@kim.picks_path(), lists(pin, veto))
+  expect reply.status() == 200 and reply.body == lists(pin, veto)
+}
+
+fn Party.picks(self) -> Text { @parents.get(@kim.picks_path()).body }
+
+fn Party.hide(self, file: Str) {
+  expect @parents.put("/photos/{id_of(file)}/hidden", "").status() == 204
+}
+
+fn Party.delete(self, file: Str) {
+  expect @parents.delete("/photos/{id_of(file)}").status() == 204
+}
+
+fn Party.set_count(self, count: Int) {
+  form = json.object().put("name", "the Kims").put("count", count).put("own_pictures", 1).finish()
+  expect @parents.put("/households/{@kim.id}", form).status() == 200
+}
+
+test "picks are empty at first, and a PUT replaces both lists of one household" {
+  with_party(party => {
+    expect party.picks() == `{"pinned":[],"vetoed":[]}`
+    party.hide("E")
+    party.pick(pin: "FEC", veto: "DA")
+    expect party.picks() == lists(pin: "FEC", veto: "DA")
+    expect party.parents.get(party.lee.picks_path()).body == lists()
+
+    only_vetoes = json.object().put("vetoed", ids_of("AD")).finish()
+    expect party.parents.put(party.kim.picks_path(), only_vetoes).body == lists(veto: "AD")
+    expect party.picks() == lists(veto: "AD")
+    expect party.parents.put(party.kim.picks_path(), `{}`).body == lists()
+    expect party.picks() == lists()
+  })
+}
+
+test "picks that make no sense are refused, and change nothing" {
+  with_party(party => {
+    expect scenes.upload(sign_up("bo"), "Z").status() == 201
+    party.pick(pin: "E")
+    for (body, code) in [
+      (lists(pin: "AA"), "repeated_photo"),
+      (lists(veto: "ABA"), "repeated_photo"),
+      (lists(pin: "A", veto: "A"), "repeated_photo"),
+      (lists(pin: "ZZ"), "repeated_photo"),
+      (lists(veto: "Z"), "unknown_photo"),
+      (lists(pin: "AZ"), "unknown_photo"),
+      (json.object().put("pins", ids_of("A")).finish(), "unknown_name"),
+    ] {
+      reply = party.parents.put(party.kim.picks_path(), body)
+      expect reply.status() == 400 and reply.text_at("error") == code
+      expect party.picks() == lists(pin: "E")
+    }
+  })
+}
+
+test "a list may have 200 ids, whatever the household's count" {
+  with_party(party => {
+    ids = List.filled_by(5_000, i => id_of("{i}"))
+    for i in 0..201 { _ = party.lee.send("{i}", "04:00:00", 3) }
+    for name in ["pinned", "vetoed"] {
+      for (size, status) in [(200, 200), (201, 400), (5_000, 400)] {
+        body = json.object().put(name, ids[..size]).finish()
+        expect party.parents.put(party.kim.picks_path(), body).status() == status
+        expect party.parents.get(party.kim.picks_path()).int_at("{name}.size") == 200
+      }
+    }
+  })
+}
+
+test "only the party's own parents read or change picks" {
+  with_party(party => {
+    party.pick(pin: "E")
+    path = party.kim.picks_path()
+    for (client, status) in [(party.kim.client, 401), (sign_up("bo"), 404)] {
+      expect client.get(path).status() == status
+      expect client.put(path, lists(pin: "A")).status() == status
+      expect client.put(path, `{}`).status() == status
+    }
+
+    expect party.picks() == lists(pin: "E")
+  })
+}
+
+test "picks outlast their photos, an edit, a new key and a crash, but not their household" {
+  with_party(party => {
+    party.pick(pin: "FE", veto: "CD")
+    party.pick(pin: "FE", veto: "DC")
+    for file in ["F", "D"] { party.hide(file) }
+    for file in ["F", "E", "D", "C"] { party.delete(file) }
+    for file in ["E", "C"] { _ = party.lee.send(file, "03:00:00", 3) }
+    party.set_count(1)
+    _ = invite(party.parents, party.kim.id)
+    kill()
+    start([])
+    expect party.picks() == lists(pin: "FE", veto: "DC")
+
+    expect party.parents.delete("/households/{party.kim.id}").status() == 204
+    expect party.parents.get(party.kim.picks_path()).status() == 404
+  })
+}
+
+test "a deleted photo can be picked only while it's among that household's picks" {
+  with_party(party => {
+    party.pick(pin: "F")
+    party.delete("F")
+    party.pick(pin: "F")
+    expect party.parents.put(party.lee.picks_path(), lists(pin: "F")).text_at("error")
+      == "unknown_photo"
+
+    party.pick(veto: "F")
+    party.pick(pin: "F")
+    party.pick()
+    expect party.parents.put(party.kim.picks_path(), lists(pin: "F")).text_at("error")
+      == "unknown_photo"
+  })
+}
