@@ -133,6 +133,10 @@ pub spec fn is_stored_as_hidden(state: State, viewer: Viewer, id: Str) -> Bool {
   state.hidden.row((viewer.reader.owner, id)) is not none
 }
 
+pub spec fn is_stored_as_vetoed(state: State, viewer: Viewer, id: Str, household: Str) -> Bool {
+  stored_picks(state, viewer, household).vetoed.has(id)
+}
+
 pub fn settings(state: State, viewer: Viewer) -> Settings {
   claim result == (stored_settings(state, viewer) else Settings {})
 
@@ -199,13 +203,20 @@ pub fn photo_ids(state: State, viewer: Viewer) -> List<Text> {
 
 pub fn is_hidden(state: State, viewer: Viewer, id: Str) -> Bool { state.hidden.has(viewer.key(id)) }
 
-// A photo whose file the viewer may have. To a guest, a hidden one doesn't exist.
+// A photo whose file the viewer may have. To a guest, one that's hidden or is vetoed for their
+// household doesn't exist.
 pub fn photo_to_send(state: State, viewer: Viewer, id: Str) -> Photo {
   claim fails
     == (stored_photo(state, viewer, id) is none
-      or (viewer.household is not none and is_stored_as_hidden(state, viewer, id)))
+      or (viewer.household is some(own)
+        and (is_stored_as_hidden(state, viewer, id)
+          or is_stored_as_vetoed(state, viewer, id, own))))
   claim if succeeds { identical(stored_photo(state, viewer, id), some(result)) }
 
-  if viewer.is_guest() and is_hidden(state, viewer, id) { fail error.not_found() }
+  if viewer.household is some(own)
+      and (is_hidden(state, viewer, id) or picks(state, viewer, own).vetoed.has(id)) {
+    fail error.not_found()
+  }
+
   error.found(photo(state, viewer, id))
 }

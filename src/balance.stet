@@ -5,16 +5,22 @@
 // with those granted before it. Pictures are settled only afterward, since settling on one early
 // could use up the only burst that has a later moment.
 import ./pool { Picture }
-import ./state { Count }
+import ./state { Count, Picks }
 
 // `moments` has the key moments' ids, the most important first.
-pub data Wishes { household: Text, count: Count, own_pictures: Count, moments: List<Text> }
+pub data Wishes {
+  household: Text,
+  count: Count,
+  own_pictures: Count,
+  moments: List<Text>,
+  picks: Picks,
+}
 
 // What choosing a picture does for the household's wish to be pictured, from best to worst. It
 // blocks the wish if it doesn't show them and another of its burst does.
 type Effect = helps | neutral | blocks
 
-// A picture that isn't hidden. `at` is its position in the pool.
+// An eligible picture. `at` is its position in the pool.
 data Candidate { at: Size, burst: Int, effect: Effect }
 
 // A cover is one picture for each of some moments, with no two from one burst.
@@ -33,7 +39,7 @@ fn Room.fits(self, cover: [Candidate], own: Int) -> Bool {
 // Returns the positions of the pictures that meet the granted wishes. The pool has to be in order
 // of time, so that each burst's pictures are together, and so are each moment's.
 pub fn propose(pool: [Picture], wishes: Wishes) -> List<Size> {
-  candidates = best_rated_first(pool, wishes.household)
+  candidates = best_rated_first(pool, wishes.household, wishes.picks.vetoed)
   of_household = candidates.filter(candidate => candidate.effect is :helps)
   of_moments = wishes.moments
     .map(
@@ -55,14 +61,16 @@ pub fn propose(pool: [Picture], wishes: Wishes) -> List<Size> {
   chosen.map(candidate => candidate.at)
 }
 
-fn best_rated_first(pool: [Picture], household: Str) -> List<Candidate> {
+fn best_rated_first(pool: [Picture], household: Str, vetoed: Set<Text>) -> List<Candidate> {
   var own_bursts = Set<Int>(), candidates = List<Candidate>()
   for picture in pool {
-    if not picture.is_hidden and picture.households.has(household) { own_bursts.add(picture.burst) }
+    if picture.is_eligible(vetoed) and picture.households.has(household) {
+      own_bursts.add(picture.burst)
+    }
   }
 
   for at, picture in pool {
-    if picture.is_hidden { continue }
+    if not picture.is_eligible(vetoed) { continue }
     effect: Effect = if picture.households.has(household) {
       :helps
     } else if own_bursts.has(picture.burst) {

@@ -3,11 +3,17 @@ import ./sample_pools { party_of, pool_of, Shot, Step }
 import ./selection
 
 fn selected(pool: [Picture], wishes: Wishes) -> List<Size> {
-  selection.assemble(pool, wishes.household, wishes.count, propose(pool, wishes)).sorted()
+  selection.assemble(
+    pool,
+    wishes.household,
+    wishes.count,
+    wishes.picks.vetoed,
+    propose(pool, wishes),
+  ).sorted()
 }
 
 fn kim_wishes(count: Count, own_pictures: Count, moments: [Text]) -> Wishes {
-  Wishes { household: "kim", count, own_pictures, moments }
+  Wishes { household: "kim", count, own_pictures, moments, picks: Picks {} }
 }
 
 test "the household and the moments take turns" {
@@ -77,7 +83,7 @@ test "a moment gets its best picture if its neighbor can do without the burst th
 fn best_selections(pool: [Picture], wishes: Wishes) -> List<List<Size>> {
   var left: List<List<Size>> = [[]]
   for at, picture in pool {
-    if picture.is_hidden { continue }
+    if is_ruled_out(picture, wishes) { continue }
     with_room = left.filter(
       chosen => chosen.size < wishes.count
         and chosen.all(other => pool[other].burst != picture.burst)
@@ -85,8 +91,9 @@ fn best_selections(pool: [Picture], wishes: Wishes) -> List<List<Size>> {
     for chosen in with_room { left.push(chosen + [at]) }
   }
 
-  moments =
-    wishes.moments.filter(id => pool.any(picture => picture.moment == id and not picture.is_hidden))
+  moments = wishes.moments.filter(
+    id => pool.any(picture => picture.moment == id and not is_ruled_out(picture, wishes))
+  )
   for turn in 0..wishes.own_pictures + moments.size {
     if turn < wishes.own_pictures {
       prefer(edit left, chosen => chosen.count(at => pool[at].households.has("kim")) > turn)
@@ -98,6 +105,10 @@ fn best_selections(pool: [Picture], wishes: Wishes) -> List<List<Size>> {
   }
 
   left
+}
+
+fn is_ruled_out(picture: Picture, wishes: Wishes) -> Bool {
+  picture.is_hidden or wishes.picks.vetoed.has(picture.id)
 }
 
 fn prefer(edit left: List<List<Size>>, meets: fn([Size]) -> Bool) {
@@ -133,21 +144,34 @@ fn best_rated_selection(pool: [Picture], wishes: Wishes) -> List<Size> {
   left[0]
 }
 
+fn random_party(edit rng: random.Rng) -> (List<Picture>, Wishes) {
+  steps = List.filled_by(rng.below(13), _ => Step {
+    starts_burst: rng.below(2) == 0,
+    starts_stretch: rng.below(3) == 0,
+    shows_kim: rng.below(3) == 0,
+    stars: 1 + rng.below(5),
+    luck: rng.below(4),
+  })
+
+  var moments: List<Text> = ["a", "b", "c", "d"]
+  rng.shuffle(edit moments)
+  count = 1 + rng.below(6)
+  (party_of(steps), kim_wishes(count, 1 + rng.below(count), moments))
+}
+
+// The id after the pool's last stands for a deleted photo.
+fn random_picks(edit rng: random.Rng, pool: [Picture]) -> Picks {
+  var ids = List.filled_by(pool.size + 1, at => "{at}")
+  rng.shuffle(edit ids)
+  Picks { vetoed: Set.of(ids.first_items(rng.below(4))) }
+}
+
 test "no allowed selection meets the wishes better, or as well with better rated pictures" {
+  has_picks = each(false, true)
   var rng = random.new(1)
   for _ in 0..20_000 {
-    steps = List.filled_by(rng.below(13), _ => Step {
-      starts_burst: rng.below(2) == 0,
-      starts_stretch: rng.below(3) == 0,
-      shows_kim: rng.below(3) == 0,
-      stars: 1 + rng.below(5),
-      luck: rng.below(4),
-    })
-
-    var moments: List<Text> = ["a", "b", "c", "d"]
-    rng.shuffle(edit moments)
-    count = 1 + rng.below(6)
-    (pool, wishes) = (party_of(steps), kim_wishes(count, 1 + rng.below(count), moments))
+    (pool, plain) = random_party(edit rng)
+    wishes = if has_picks { Wishes { ..plain, picks: random_picks(edit rng, pool) } } else { plain }
     expect selected(pool, wishes) == best_rated_selection(pool, wishes)
   }
 }

@@ -4,6 +4,7 @@ import codec
 import sha256
 import server/scenarios { Reply, TestClient, kill, start }
 import ./scenes { add_household, invite, sign_up, with_server }
+import ./thanks { ThankYou }
 
 with scenarios
 
@@ -13,6 +14,10 @@ data Party { parents: TestClient, kim: Family, lee: Family }
 fn id_of(file: Str) -> Text { codec.hex(sha256.sha256(file)) }
 
 fn ids_of(letters: Str) -> List<Text> { letters.char_list().map(letter => id_of("{letter}")) }
+
+fn letter_of(id: Str) -> Text {
+  "{"ABCDEFG".char_list().first_where(letter => id_of("{letter}") == id) else panic("it's a letter's")}"
+}
 
 fn add_family(parents: TestClient, name: Str, count: Int) -> Family {
   id = add_household(parents, "the {name}s", count)
@@ -54,6 +59,32 @@ fn Party.pick(self, pin: Str = "", veto: Str = "") {
 }
 
 fn Party.picks(self) -> Text { @parents.get(@kim.picks_path()).body }
+
+fn selection_of(client: TestClient, household: Str) -> ThankYou {
+  json.decode<ThankYou>(client.get("/households/{household}/selection").body)
+}
+
+// The selection, as the household's own key gets it.
+fn Family.gets(self) -> Text {
+  selection = selection_of(@client, @id)
+  expect selection.unmet is none
+  selection.pictures.map(picture => letter_of(picture.id)).join("")
+}
+
+data Selections is Json { selections: List<ThankYou> }
+
+// Each wish that the Kims miss, with the reason.
+fn Party.unmet(self) -> List<Text> {
+  selection = selection_of(@parents, @kim.id)
+  expect selection.pictures == selection_of(@kim.client, @kim.id).pictures
+  expect json.decode<Selections>(@parents.get("/selections").body).selections[0] == selection
+  (selection.unmet else panic("the parents are told what's unmet")).map(entry => {
+    expect entry.wanted == 1 and entry.got == 0
+    "{entry.wish.name} {entry.reason.name}"
+  })
+}
+
+fn download(client: TestClient, file: Str) -> Reply { client.get("/photos/{id_of(file)}") }
 
 fn Party.hide(self, file: Str) {
   expect @parents.put("/photos/{id_of(file)}/hidden", "").status() == 204
@@ -163,5 +194,52 @@ test "a deleted photo can be picked only while it's among that household's picks
     party.pick()
     expect party.parents.put(party.kim.picks_path(), lists(pin: "F")).text_at("error")
       == "unknown_photo"
+  })
+}
+
+test "a veto keeps a photo from one household alone, even if they upload it again" {
+  with_party(party => {
+    Party { parents, kim, lee } = party
+    expect kim.gets() == "AD" and lee.gets() == "D"
+    party.pick(veto: "D")
+    expect kim.gets() == "AE" and party.unmet() == [] and lee.gets() == "D"
+    expect download(kim.client, "D").status() == 404
+    expect download(kim.client, "D").body == download(kim.client, "Z").body
+    expect download(lee.client, "D").body == "D" and download(parents, "D").body == "D"
+
+    party.delete("D")
+    again = kim.send("D", "03:35:00", 5)
+    expect again.status() == 201 and again.json_at("is_hidden") == "false"
+    expect kim.gets() == "AE" and download(kim.client, "D").status() == 404
+
+    party.pick()
+    expect kim.gets() == "AD" and download(kim.client, "D").body == "D"
+  })
+}
+
+test "a moment is missed as vetoed until all of its pictures are hidden" {
+  with_party(party => {
+    party.pick(veto: "DE")
+    expect party.kim.gets() == "AC" and party.unmet() == ["moment vetoed"]
+    party.hide("D")
+    expect party.unmet() == ["moment vetoed"]
+    party.hide("E")
+    expect party.unmet() == ["moment hidden"]
+  })
+}
+
+test "a veto outweighs a household's only pictures" {
+  with_party(party => {
+    party.pick(veto: "AC")
+    expect party.kim.gets() == "DE" and party.unmet() == ["own_pictures vetoed"]
+  })
+}
+
+test "a vetoed photo still holds its burst together" {
+  with_party(party => {
+    _ = party.lee.send("G", "03:05:03", 4)
+    party.set_count(8)
+    party.pick(veto: "B")
+    expect party.kim.gets() == "ACDEF"
   })
 }

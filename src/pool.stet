@@ -18,6 +18,13 @@ pub data Picture is Json {
   is_hidden: Bool,
 }
 
+// Whether it may go to a household that has these vetoes.
+pub fn Picture.is_eligible(self, vetoed: Set<Text>) -> Bool {
+  claim result == not (@is_hidden or vetoed.has(@id))
+
+  not @is_hidden and not vetoed.has(@id)
+}
+
 // The parents' correction outweighs what the senders said.
 pub spec fn is_pictured(photo: Photo, household: Str) -> Bool {
   match photo.correction.households {

@@ -1,5 +1,6 @@
 // Proves that no GET gives away what its caller may not see: anything of another party, or to a
-// guest, another household's share. Nothing calls this code.
+// guest, another household's share. Nor does what a household gets depend on another's picks.
+// Nothing calls this code.
 //
 // Each function makes one route's reply from two States that differ only in such secrets, and
 // claims that the replies are the same. Add one for each new GET.
@@ -58,6 +59,7 @@ pub fn get_settings(a: State, b: State, viewer: Viewer) -> ProofOnly<Bool> fails
 
 pub fn get_photo(a: State, b: State, viewer: Viewer, id: Str) -> ProofOnly<Bool> fails nothing {
   proved require look_alike(a, b, viewer)
+  proved require if viewer.is_guest() { picks_alike(a, b, viewer, viewer.sender()) }
   claim result
 
   one = outcome(() => access.photo_to_send(a, viewer, id))
@@ -105,6 +107,7 @@ pub fn get_photos(a: State, b: State, viewer: Viewer, sender: Text?) -> ProofOnl
 
 pub fn get_selection(a: State, b: State, viewer: Viewer, id: Str) -> ProofOnly<Bool> fails nothing {
   proved require look_alike(a, b, viewer)
+  proved require if not viewer.is_guest() or viewer.sender() == id { picks_alike(a, b, viewer, id) }
   claim result
 
   rows_agree(a, b, viewer)
@@ -116,6 +119,7 @@ pub fn get_selection(a: State, b: State, viewer: Viewer, id: Str) -> ProofOnly<B
 // Guests can't use this route.
 pub fn get_selections(a: State, b: State, viewer: Viewer) -> ProofOnly<Bool> fails nothing {
   proved require look_alike(a, b, viewer) and not viewer.is_guest()
+  proved require every id: Text { picks_alike(a, b, viewer, id) }
   claim result
 
   rows_agree(a, b, viewer)

@@ -7,29 +7,37 @@ import ./state { Count }
 
 // Takes the proposed pictures in order, leaving out any that would break a rule, and then fills
 // the room that's left from the rest of the pool.
-pub fn assemble(pool: [Picture], household: Str, count: Count, proposal: [Size]) -> List<Size> {
+pub fn assemble(
+  pool: [Picture],
+  household: Str,
+  count: Count,
+  vetoed: Set<Text>,
+  proposal: [Size],
+) -> List<Size> {
   require proposal.all(at => at < pool.size)
   claim result.size <= count
-  claim every at in result { at < pool.size and not pool[at].is_hidden }
+  claim every at in result { at < pool.size and pool[at].is_eligible(vetoed) }
   claim every j in 0..result.size {
     every i in 0..j { pool[result[i]].burst != pool[result[j]].burst }
   }
 
-  claim if any picture in pool { not picture.is_hidden and picture.households.has(household) } {
+  claim if any picture in pool {
+    picture.is_eligible(vetoed) and picture.households.has(household)
+  } {
     any at in result { pool[at].households.has(household) }
   }
 
   // It's short only if nothing more could go in.
   claim result.size == count or every picture in pool {
-    picture.is_hidden or any at in result { pool[at].burst == picture.burst }
+    not picture.is_eligible(vetoed) or any at in result { pool[at].burst == picture.burst }
   }
 
-  var order = (proposal + fillers(pool, household)).filter(at => not pool[at].is_hidden)
+  var order = (proposal + fillers(pool, household)).filter(at => pool[at].is_eligible(vetoed))
   if order.first_where(at => pool[at].households.has(household)) is some(own) {
     order = [own] + order
   }
 
-  prove every at, picture in pool { picture.is_hidden or order.has(at) }
+  prove every at, picture in pool { not picture.is_eligible(vetoed) or order.has(at) }
   one_per_burst(pool, order, count)
 }
 

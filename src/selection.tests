@@ -1,6 +1,6 @@
 import ./sample_pools { pool_of, Shot }
 
-expect assemble([], "kim", 3, []) == []
+expect assemble([], "kim", 3, Set(), []) == []
 
 test "a burst gives its best picture that isn't hidden" {
   pool = pool_of([
@@ -10,7 +10,7 @@ test "a burst gives its best picture that isn't hidden" {
     Shot { burst: 1, stars: 4 },
   ])
 
-  expect assemble(pool, "kim", 3, []) == [2]
+  expect assemble(pool, "kim", 3, Set(), []) == [2]
 }
 
 test "a bad proposal breaks no rule" {
@@ -22,7 +22,8 @@ test "a bad proposal breaks no rule" {
     Shot { burst: 4 },
   ])
 
-  expect assemble(pool, "kim", 2, [0, 2, 4, 4, 3]) == [1, 4]
+  expect assemble(pool, "kim", 2, Set(), [0, 2, 4, 4, 3]) == [1, 4]
+  expect assemble(pool, "kim", 2, Set.of<Text>(["1", "4"]), [1, 0, 2, 4, 3]) == [0, 3]
 }
 
 test "pictures of other households fill a selection last" {
@@ -33,5 +34,5 @@ test "pictures of other households fill a selection last" {
     Shot { burst: 4, stars: 3, shows_kim: true },
   ])
 
-  expect assemble(pool, "kim", 9, []) == [3, 2, 1, 0]
+  expect assemble(pool, "kim", 9, Set(), []) == [3, 2, 1, 0]
 }

@@ -7,7 +7,7 @@ import ./balance
 import ./details { Rating }
 import ./pool { Picture }
 import ./selection
-import ./state { database, Household, KeyMoment, State }
+import ./state { database, Household, KeyMoment, Picks, State }
 import ./unmet { UnmetWish }
 
 pub fn add_routes(edit router: http.Router<Text>) {
@@ -37,7 +37,7 @@ spec fn keeps_rules(state: State, viewer: Viewer, thanks: ThankYou, pictures: [P
   thanks.pictures.size <= household.count
     and (every sent in thanks.pictures {
       access.stored_photo(state, viewer, sent.id) is not none
-        and not access.is_stored_as_hidden(state, viewer, sent.id)
+        and may_get(state, viewer, sent.id, thanks.household)
         and any picture in pictures {
           picture.id == sent.id
             and picture.taken_at == sent.taken_at
@@ -50,11 +50,15 @@ spec fn keeps_rules(state: State, viewer: Viewer, thanks: ThankYou, pictures: [P
       }
     })
     and if any id: Text {
-      shows(state, viewer, id, thanks.household)
-        and not access.is_stored_as_hidden(state, viewer, id)
+      shows(state, viewer, id, thanks.household) and may_get(state, viewer, id, thanks.household)
     } {
       any sent in thanks.pictures { shows(state, viewer, sent.id, thanks.household) }
     }
+}
+
+spec fn may_get(state: State, viewer: Viewer, photo_id: Str, household: Str) -> Bool {
+  not access.is_stored_as_hidden(state, viewer, photo_id)
+    and not access.is_stored_as_vetoed(state, viewer, photo_id, household)
 }
 
 spec fn shows(state: State, viewer: Viewer, photo_id: Str, household: Str) -> Bool {
@@ -90,6 +94,7 @@ spec fn is_explained(
     positions(thanks.pictures, pictures),
     thanks.household,
     household,
+    access.stored_picks(state, viewer, thanks.household),
     moments,
   )
     and every entry in listed {
@@ -117,9 +122,10 @@ pub fn selection_for(state: State, viewer: Viewer, id: Str) -> ThankYou {
   }
 
   household = access.household(state, viewer, id)
-  var thanks = thank(pool.load(state, viewer), ranked_moments(state, viewer), id, household)
+  picks = access.picks(state, viewer, id)
+  var thanks = thank(pool.load(state, viewer), ranked_moments(state, viewer), id, household, picks)
 
-  // The explanations would tell a guest that the parents hid the pictures of them.
+  // The explanations would tell a guest that the parents hid or vetoed the pictures of them.
   if viewer.is_guest() { thanks.unmet = none }
   thanks
 }
@@ -146,7 +152,7 @@ pub fn all_selections(state: State, viewer: Viewer) -> List<ThankYou> {
 
   (pictures, moments) = (pool.load(state, viewer), ranked_moments(state, viewer))
   access.households(state, viewer).map(((id, household)) => {
-    thanks = thank(pictures, moments, id, household)
+    thanks = thank(pictures, moments, id, household, access.picks(state, viewer, id))
     prove every j in 0..thanks.pictures.size {
       every i in 0..j {
         are_apart(state, viewer, thanks.pictures[i], thanks.pictures[j])
@@ -182,6 +188,7 @@ fn thank(
   moments: [(Text, KeyMoment)],
   id: Str,
   household: Household,
+  picks: Picks,
 ) -> ThankYou {
   proved require pictures.all_distinct(picture => picture.id)
   claim result.household == id
@@ -198,12 +205,14 @@ fn thank(
         and picture.taken_at == sent.taken_at
         and picture.burst == sent.burst
         and picture.moment == sent.moment
-        and not picture.is_hidden
+        and picture.is_eligible(picks.vetoed)
         and picture.households.has(id) == sent.shows_household
     }
   }
 
-  claim if any picture in pictures { not picture.is_hidden and picture.households.has(id) } {
+  claim if any picture in pictures {
+    picture.is_eligible(picks.vetoed) and picture.households.has(id)
+  } {
     any sent in result.pictures { sent.shows_household }
   }
 
@@ -214,6 +223,7 @@ fn thank(
       positions(result.pictures, pictures),
       id,
       household,
+      picks,
       moments,
     )
   claim result.unmet is some(listed) and every entry in listed {
@@ -226,16 +236,18 @@ fn thank(
     count,
     own_pictures,
     moments: moments.map(moment => moment.0),
+    picks,
   }
 
-  chosen = selection.assemble(pictures, id, count, balance.propose(pictures, wishes)).sorted()
+  proposal = balance.propose(pictures, wishes)
+  chosen = selection.assemble(pictures, id, count, picks.vetoed, proposal).sorted()
   sent = chosen.map(at => view(pictures[at], id))
   prove positions(sent, pictures) == chosen
   ThankYou {
     household: id,
     name,
     pictures: sent,
-    unmet: unmet.list(pictures, chosen, id, household, moments),
+    unmet: unmet.list(pictures, chosen, id, household, picks, moments),
   }
 }
 

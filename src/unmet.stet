@@ -1,6 +1,6 @@
 // Finds the wishes that a selection doesn't meet, and why.
 import ./pool { Picture }
-import ./state { Household, KeyMoment }
+import ./state { Household, KeyMoment, Picks }
 
 // What a wish asks for pictures of.
 type Subject = household(Text) | moment(Text) | anything
@@ -13,9 +13,10 @@ fn Subject.is_in(self, picture: Picture) -> Bool {
   }
 }
 
-pub type Reason = not_enough_photos | hidden | same_burst | selection_full
+pub type Reason = not_enough_photos | hidden | vetoed | same_burst | selection_full
 
-data Shortfall { wanted: Int, got: Int, reason: Reason }
+// `has_vetoes` is whether a veto is part of the reason.
+data Shortfall { wanted: Int, got: Int, reason: Reason, has_vetoes: Bool = false }
 
 spec fn shows(picture: Picture, subject: Subject) -> Bool {
   subject is :anything
@@ -31,8 +32,14 @@ spec fn is_left_out(pool: [Picture], chosen: [Int], subject: Subject, at: Int) -
   0 <= at < pool.size and shows(pool[at], subject) and not chosen.has(at)
 }
 
-spec fn is_spare(pool: [Picture], chosen: [Int], subject: Subject, at: Int) -> Bool {
-  is_left_out(pool, chosen, subject, at) and not pool[at].is_hidden
+spec fn is_spare(
+  pool: [Picture],
+  vetoed: Set<Text>,
+  chosen: [Int],
+  subject: Subject,
+  at: Int,
+) -> Bool {
+  is_left_out(pool, chosen, subject, at) and not pool[at].is_hidden and not vetoed.has(pool[at].id)
 }
 
 spec fn uses_burst(pool: [Picture], chosen: [Int], burst: Int) -> Bool {
@@ -41,47 +48,68 @@ spec fn uses_burst(pool: [Picture], chosen: [Int], burst: Int) -> Bool {
 
 // Each reason is about the subject's pictures that were left out. If one of those could have gone
 // in, the selection is full, as `thanks.thank` claims.
-spec fn is_true(reason: Reason, pool: [Picture], chosen: [Int], subject: Subject) -> Bool {
+spec fn is_true(
+  reason: Reason,
+  pool: [Picture],
+  vetoed: Set<Text>,
+  chosen: [Int],
+  subject: Subject,
+) -> Bool {
   match reason {
     :not_enough_photos => every at in 0..pool.size { not is_left_out(pool, chosen, subject, at) }
     :hidden => (any at in 0..pool.size { is_left_out(pool, chosen, subject, at) })
       and every at in 0..pool.size {
         if is_left_out(pool, chosen, subject, at) { pool[at].is_hidden }
       }
-    :same_burst => (any at in 0..pool.size { is_spare(pool, chosen, subject, at) })
+    :vetoed => (any at in 0..pool.size {
+      is_left_out(pool, chosen, subject, at) and not pool[at].is_hidden
+    })
       and every at in 0..pool.size {
-        if is_spare(pool, chosen, subject, at) { uses_burst(pool, chosen, pool[at].burst) }
+        if is_left_out(pool, chosen, subject, at) { pool[at].is_hidden or vetoed.has(pool[at].id) }
+      }
+    :same_burst => (any at in 0..pool.size { is_spare(pool, vetoed, chosen, subject, at) })
+      and every at in 0..pool.size {
+        if is_spare(pool, vetoed, chosen, subject, at) { uses_burst(pool, chosen, pool[at].burst) }
       }
     :selection_full => any at in 0..pool.size {
-      is_spare(pool, chosen, subject, at) and not uses_burst(pool, chosen, pool[at].burst)
+      is_spare(pool, vetoed, chosen, subject, at) and not uses_burst(pool, chosen, pool[at].burst)
     }
   }
 }
 
 // Returns none if `chosen` has the wanted number of pictures of the subject.
-fn shortfall(pool: [Picture], chosen: [Size], subject: Subject, wanted: Int) -> Shortfall? {
+fn shortfall(
+  pool: [Picture],
+  vetoed: Set<Text>,
+  chosen: [Size],
+  subject: Subject,
+  wanted: Int,
+) -> Shortfall? {
   require chosen.all(at => at < pool.size)
   claim (result is none) == (pictures_of(pool, chosen, subject) >= wanted)
   claim if result is some(short) {
     short.wanted == wanted
       and short.got == pictures_of(pool, chosen, subject)
-      and is_true(short.reason, pool, chosen, subject)
+      and is_true(short.reason, pool, vetoed, chosen, subject)
   }
 
   got = chosen.count(at => subject.is_in(pool[at]))
   if got >= wanted { return none }
 
-  var reason = Reason.not_enough_photos
+  var reason = Reason.not_enough_photos, has_vetoes = false
   for at, picture in pool {
     invariant match reason {
       :not_enough_photos => every i in 0..at { not is_left_out(pool, chosen, subject, i) }
       :hidden => any i in 0..at { is_left_out(pool, chosen, subject, i) }
-      :same_burst => any i in 0..at { is_spare(pool, chosen, subject, i) }
+      :vetoed => any i in 0..at {
+        is_left_out(pool, chosen, subject, i) and not pool[i].is_hidden
+      }
+      :same_burst => any i in 0..at { is_spare(pool, vetoed, chosen, subject, i) }
       :selection_full => false
     }
 
     invariant every i in 0..at {
-      if is_spare(pool, chosen, subject, i) {
+      if is_spare(pool, vetoed, chosen, subject, i) {
         reason is :same_burst and uses_burst(pool, chosen, pool[i].burst)
       }
     }
@@ -89,6 +117,9 @@ fn shortfall(pool: [Picture], chosen: [Size], subject: Subject, wanted: Int) -> 
     if not subject.is_in(picture) or chosen.has(at) { continue }
     if picture.is_hidden {
       if reason is :not_enough_photos { reason = :hidden }
+    } else if vetoed.has(picture.id) {
+      has_vetoes = true
+      if reason is not :same_burst { reason = :vetoed }
     } else if chosen.any(other => pool[other].burst == picture.burst) {
       reason = :same_burst
     } else {
@@ -96,17 +127,18 @@ fn shortfall(pool: [Picture], chosen: [Size], subject: Subject, wanted: Int) -> 
     }
   }
 
-  Shortfall { wanted, got, reason }
+  Shortfall { wanted, got, reason, has_vetoes }
 }
 
 // `of` names the subject, as in "of Doljabi".
 fn Shortfall.sentence(self, of: Str) -> Text {
   other = if @got == 0 { "" } else { " other" }
+  ruled_out = if @has_vetoes { "hidden or vetoed" } else { "hidden" }
   match @reason {
     :not_enough_photos => "The pool has no{other} picture {of}."
-    :hidden => "Every{other} picture {of} is hidden."
+    :hidden | :vetoed => "Every{other} picture {of} is {ruled_out}."
     :same_burst =>
-      "Every{other} picture {of} that isn't hidden shares a burst with one that was chosen."
+      "Every{other} picture {of} that isn't {ruled_out} shares a burst with one that was chosen."
     :selection_full => "The selection is full, with no room for {if @got == 0 { "a" } else { "another" }} picture {of}."
   }
 }
@@ -135,6 +167,7 @@ spec fn UnmetWish.is_about(self, subject: Subject) -> Bool {
 spec fn UnmetWish.tells_of(
   self,
   pool: [Picture],
+  vetoed: Set<Text>,
   chosen: [Int],
   subject: Subject,
   wanted: Int,
@@ -143,7 +176,7 @@ spec fn UnmetWish.tells_of(
     and @wanted == wanted
     and @got == pictures_of(pool, chosen, subject)
     and @got < wanted
-    and is_true(@reason, pool, chosen, subject)
+    and is_true(@reason, pool, vetoed, chosen, subject)
 }
 
 spec fn is_met_or_listed(
@@ -163,15 +196,17 @@ pub spec fn is_full_account(
   chosen: [Int],
   id: Str,
   household: Household,
+  picks: Picks,
   moments: [(Text, KeyMoment)],
 ) -> Bool {
+  vetoed = picks.vetoed
   is_met_or_listed(listed, pool, chosen, :household(id), household.own_pictures)
     and (every moment in moments { is_met_or_listed(listed, pool, chosen, :moment(moment.0), 1) })
     and is_met_or_listed(listed, pool, chosen, :anything, household.count)
     and every entry in listed {
-      entry.tells_of(pool, chosen, :household(id), household.own_pictures)
-        or (any moment in moments { entry.tells_of(pool, chosen, :moment(moment.0), 1) })
-        or entry.tells_of(pool, chosen, :anything, household.count)
+      entry.tells_of(pool, vetoed, chosen, :household(id), household.own_pictures)
+        or (any moment in moments { entry.tells_of(pool, vetoed, chosen, :moment(moment.0), 1) })
+        or entry.tells_of(pool, vetoed, chosen, :anything, household.count)
     }
 }
 
@@ -182,22 +217,25 @@ pub fn list(
   chosen: [Size],
   id: Str,
   household: Household,
+  picks: Picks,
   moments: [(Text, KeyMoment)],
 ) -> List<UnmetWish> {
   require chosen.all(at => at < pool.size)
-  claim is_full_account(result, pool, chosen, id, household, moments)
+  claim is_full_account(result, pool, chosen, id, household, picks, moments)
 
+  vetoed = picks.vetoed
   var listed = List<UnmetWish>()
-  if explain(pool, chosen, :household(id), household.name, household.own_pictures) is some(entry) {
+  if explain(pool, vetoed, chosen, :household(id), household.name, household.own_pictures)
+      is some(entry) {
     listed.push(entry)
   }
 
   listed.extend(
     moments.filter_map(
-      ((moment_id, moment)) => explain(pool, chosen, :moment(moment_id), moment.name, 1)
+      ((moment_id, moment)) => explain(pool, vetoed, chosen, :moment(moment_id), moment.name, 1)
     )
   )
-  if explain(pool, chosen, :anything, "the party", household.count) is some(entry) {
+  if explain(pool, vetoed, chosen, :anything, "the party", household.count) is some(entry) {
     listed.push(entry)
   }
 
@@ -206,6 +244,7 @@ pub fn list(
 
 fn explain(
   pool: [Picture],
+  vetoed: Set<Text>,
   chosen: [Size],
   subject: Subject,
   name: Str,
@@ -213,11 +252,11 @@ fn explain(
 ) -> UnmetWish? {
   require chosen.all(at => at < pool.size)
   claim match result {
-    some(entry) => entry.tells_of(pool, chosen, subject, wanted)
+    some(entry) => entry.tells_of(pool, vetoed, chosen, subject, wanted)
     none => pictures_of(pool, chosen, subject) >= wanted
   }
 
-  short = try shortfall(pool, chosen, subject, wanted)
+  short = try shortfall(pool, vetoed, chosen, subject, wanted)
   UnmetWish {
     wish: match subject {
       :household(_) => :own_pictures

@@ -1,8 +1,8 @@
 import ./sample_pools { pool_of, Shot }
 
 // Why a selection of just the first shot has no picture of the cake.
-fn why_no_cake(shots: [Shot]) -> Text? {
-  shortfall(pool_of(shots), [0], :moment("cake"), 1)?.sentence("of the cake")
+fn why_no_cake(shots: [Shot], vetoed: [Text] = []) -> Text? {
+  shortfall(pool_of(shots), Set.of(vetoed), [0], :moment("cake"), 1)?.sentence("of the cake")
 }
 
 test "a missed moment is explained by the picture that came closest to going in" {
@@ -18,12 +18,25 @@ test "a missed moment is explained by the picture that came closest to going in"
     == "The selection is full, with no room for a picture of the cake."
 }
 
+test "a veto is mentioned only if it kept out a picture that could have met the wish" {
+  kim = Shot { burst: 1, shows_kim: true }
+  hidden = Shot { burst: 2, moment: "cake", is_hidden: true }
+  (beside_kim, later) = (Shot { burst: 1, moment: "cake" }, Shot { burst: 3, moment: "cake" })
+  expect why_no_cake([kim, hidden], ["1"]) == "Every picture of the cake is hidden."
+  expect why_no_cake([kim, beside_kim, hidden], ["1"])
+    == "Every picture of the cake is hidden or vetoed."
+  expect why_no_cake([kim, beside_kim, later], ["2"])
+    == "Every picture of the cake that isn't hidden or vetoed shares a burst with one that was chosen."
+  expect why_no_cake([kim, beside_kim, Shot { burst: 2 }], ["2"]) == why_no_cake([kim, beside_kim])
+  expect why_no_cake([kim, beside_kim, later], ["1"]) == why_no_cake([kim, later])
+}
+
 test "a wish that's partly met says how far" {
   pool = pool_of([Shot { burst: 1, shows_kim: true }, Shot { burst: 2 }])
-  short = shortfall(pool, [0, 1], :household("kim"), 3)
+  short = shortfall(pool, Set(), [0, 1], :household("kim"), 3)
   expect short == Shortfall { wanted: 3, got: 1, reason: :not_enough_photos }
   expect short?.sentence("of Kim") == "The pool has no other picture of Kim."
-  expect shortfall(pool, [0, 1], :anything, 2) is none
+  expect shortfall(pool, Set(), [0, 1], :anything, 2) is none
 }
 
 test "the household's wish is listed first, then each moment's, and the count's last" {
@@ -36,7 +49,7 @@ test "the household's wish is listed first, then each moment's, and the count's 
   }
 
   kim = Household { name: "Kim", count: 3, own_pictures: 3 }
-  expect list(pool, [0, 1], "kim", kim, [("cake", cake)])
+  expect list(pool, [0, 1], "kim", kim, Picks {}, [("cake", cake)])
       .map(entry => (entry.wish, entry.wanted, entry.got))
     == [(:own_pictures, 3, 2), (:moment, 1, 0), (:count, 3, 2)]
 }
@@ -47,6 +60,6 @@ test "a full selection that has some pictures of the household has no room for a
     Shot { burst: 2, moment: "cake" },
     Shot { burst: 3, shows_kim: true },
   ])
-  expect shortfall(pool, [0, 1], :household("kim"), 2)?.sentence("of Kim")
+  expect shortfall(pool, Set(), [0, 1], :household("kim"), 2)?.sentence("of Kim")
     == "The selection is full, with no room for another picture of Kim."
 }
