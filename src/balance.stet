@@ -1,9 +1,9 @@
 // Balances pictures of a household against the party's key moments.
 //
-// Wishes take turns: a picture of the household, the most important moment, another picture of the
-// household, the next moment, and so on. A wish is granted if any selection could meet it along
-// with those granted before it. Pictures are settled only afterward, since settling on one early
-// could use up the only burst that has a later moment.
+// Wishes take turns: a picture of the household, each pin, the most important moment, another
+// picture of the household, the next moment, and so on. A wish is granted if any selection could
+// meet it along with those granted before it. Pictures other than pins are settled only afterward,
+// since settling on one early could use up the only burst that has a later moment.
 import ./pool { Picture }
 import ./state { Count, Picks }
 
@@ -26,14 +26,33 @@ data Candidate { at: Size, burst: Int, effect: Effect }
 // A cover is one picture for each of some moments, with no two from one burst.
 type Cover = List<Candidate>
 
-// What a selection has to fit in. `own_bursts` is how many bursts have a picture of the household.
-data Room { count: Int, own_bursts: Int }
+// What a selection has to fit in, beside its pins. `own_bursts` is how many free bursts have a
+// picture of the household, and `own_pins` is how many of the pins show it.
+data Room { count: Int, own_bursts: Int, own_pins: Int = 0 }
 
-// Whether some selection has this cover and `own` pictures of the household, counting the cover's.
+// Whether some selection has this cover and `own` pictures of the household, counting the cover's
+// and the pins.
 fn Room.fits(self, cover: [Candidate], own: Int) -> Bool {
   helping = cover.count(candidate => candidate.effect is :helps)
   blocking = cover.count(candidate => candidate.effect is :blocks)
-  own <= @own_bursts - blocking and cover.size + max(own - helping, 0) <= @count
+  unpinned = own - @own_pins
+  unpinned <= @own_bursts - blocking and cover.size + max(unpinned - helping, 0) <= @count
+}
+
+// Returns the pins that are granted, and takes up their room. Only the household's first picture
+// goes before them, and any picture of the household will do for that.
+fn Room.grant_pins(edit self, pins: [Candidate]) -> List<Candidate> {
+  own = min(@own_bursts, 1)
+  var granted = List<Candidate>()
+  for pin in pins {
+    if granted.any(other => other.burst == pin.burst) or not @fits([pin], own) { continue }
+    granted.push(pin)
+    @count -= 1
+    if pin.effect is not :neutral { @own_bursts -= 1 }
+    if pin.effect is :helps { @own_pins += 1 }
+  }
+
+  granted
 }
 
 // Returns the positions of the pictures that meet the granted wishes. The pool has to be in order
@@ -50,9 +69,14 @@ pub fn propose(pool: [Picture], wishes: Wishes) -> List<Size> {
     .filter(of_moment => not of_moment.is_empty())
 
   own_bursts = Set.of(of_household.map(candidate => candidate.burst)).size
-  room = Room { count: wishes.count, own_bursts }
-  granted = take_turns(room, wishes.own_pictures, of_moments)
-  var chosen = with_better_ratings(room, granted)
+  var room = Room { count: wishes.count, own_bursts }
+  pins = room.grant_pins(with_ids(pool, candidates, wishes.picks.pinned))
+  granted = take_turns(
+    room,
+    wishes.own_pictures,
+    of_moments.map(of_moment => left_by_pins(of_moment, pins)),
+  )
+  var chosen = pins + with_better_ratings(room, granted)
   for candidate in of_household {
     if chosen.count(other => other.effect is :helps) >= granted.own { break }
     if chosen.all(other => other.burst != candidate.burst) { chosen.push(candidate) }
@@ -85,6 +109,19 @@ fn best_rated_first(pool: [Picture], household: Str, vetoed: Set<Text>) -> List<
   candidates.sorted_by(candidate => -pool[candidate.at].rating)
 }
 
+// The candidates that have these ids, in the order of the ids.
+fn with_ids(pool: [Picture], candidates: [Candidate], ids: [Text]) -> List<Candidate> {
+  wanted = Set.of(ids)
+  found = candidates.filter(candidate => wanted.has(pool[candidate.at].id))
+  ids.filter_map(id => found.first_where(candidate => pool[candidate.at].id == id))
+}
+
+// The candidates that a moment still has to choose from. There are none if a pin is of that moment.
+fn left_by_pins(of_moment: [Candidate], pins: [Candidate]) -> List<Candidate> {
+  if pins.any(pin => of_moment.has(pin)) { return [] }
+  of_moment.filter(candidate => pins.all(pin => pin.burst != candidate.burst))
+}
+
 // How many pictures of the household were granted, and the candidates of each moment that was.
 data Granted { own: Int = 0, moments: List<List<Candidate>> = [] }
 
@@ -94,6 +131,7 @@ fn take_turns(room: Room, own_wanted: Int, of_moments: [List<Candidate>]) -> Gra
     if turn < own_wanted and room.fits(so_far, granted.own + 1) { granted.own += 1 }
 
     of_moment = of_moments.get(turn) else continue
+    if of_moment.is_empty() { continue }  // The pins have met it or shut it out.
     with_this = shortlists + [shortlist(of_moment)]
     if cheapest_cover(with_this) is some(cover) and room.fits(cover, granted.own) {
       so_far = cover

@@ -78,6 +78,18 @@ test "a moment gets its best picture if its neighbor can do without the burst th
   expect selected(pool, kim_wishes(3, 1, ["doljabi", "cake"])) == [1, 3, 4]
 }
 
+test "a moment that a pin has met still takes its turn" {
+  pool = pool_of([
+    Shot { burst: 1, moment: "doljabi" },
+    Shot { burst: 2, moment: "song" },
+    Shot { burst: 3, shows_kim: true },
+    Shot { burst: 4, shows_kim: true },
+  ])
+
+  wishes = Wishes { ..kim_wishes(3, 2, ["doljabi", "song"]), picks: Picks { pinned: ["0"] } }
+  expect selected(pool, wishes) == [0, 2, 3]
+}
+
 // The model lists every selection that the rules allow. Then each wish in turn throws out those
 // that miss it, unless they all do.
 fn best_selections(pool: [Picture], wishes: Wishes) -> List<List<Size>> {
@@ -99,6 +111,12 @@ fn best_selections(pool: [Picture], wishes: Wishes) -> List<List<Size>> {
       prefer(edit left, chosen => chosen.count(at => pool[at].households.has("kim")) > turn)
     }
 
+    if turn == 0 {
+      for id in wishes.picks.pinned {
+        prefer(edit left, chosen => chosen.any(at => pool[at].id == id))
+      }
+    }
+
     if turn < moments.size {
       prefer(edit left, chosen => chosen.any(at => pool[at].moment == moments[turn]))
     }
@@ -115,13 +133,16 @@ fn prefer(edit left: List<List<Size>>, meets: fn([Size]) -> Bool) {
   if left.any(chosen => meets(chosen)) { left.retain(chosen => meets(chosen)) }
 }
 
-// Of the selections that meet the wishes best, the one that the ratings choose. Each moment in turn
-// picks a picture, then the household picks its own, and the rest fill the room that's left.
+// Of the selections that meet the wishes best, the one that the ratings choose. Each moment that
+// has no pin picks a picture in turn, then the household picks its own, and the rest fill the room
+// that's left.
 fn best_rated_selection(pool: [Picture], wishes: Wishes) -> List<Size> {
-  var left = best_selections(pool, wishes), picked = Set<Size>()
+  var left = best_selections(pool, wishes)
+  var picked = Set.of(left[0].filter(at => wishes.picks.pinned.has(pool[at].id)))
   by_rating = List.filled_by(pool.size, at => Size(at)).sorted_by(at => -pool[at].rating)
   of_kim = by_rating.filter(at => pool[at].households.has("kim"))
   for id in wishes.moments {
+    if picked.any(at => pool[at].moment == id) { continue }
     for at in by_rating.filter(at => pool[at].moment == id) {
       prefer(edit left, chosen => chosen.has(at))
       if left[0].has(at) {
@@ -163,7 +184,8 @@ fn random_party(edit rng: random.Rng) -> (List<Picture>, Wishes) {
 fn random_picks(edit rng: random.Rng, pool: [Picture]) -> Picks {
   var ids = List.filled_by(pool.size + 1, at => "{at}")
   rng.shuffle(edit ids)
-  Picks { vetoed: Set.of(ids.first_items(rng.below(4))) }
+  vetoed = ids.first_items(rng.below(4))
+  Picks { pinned: ids[vetoed.size..].first_items(rng.below(5)), vetoed: Set.of(vetoed) }
 }
 
 test "no allowed selection meets the wishes better, or as well with better rated pictures" {

@@ -80,7 +80,8 @@ fn Party.unmet(self) -> List<Text> {
   expect json.decode<Selections>(@parents.get("/selections").body).selections[0] == selection
   (selection.unmet else panic("the parents are told what's unmet")).map(entry => {
     expect entry.wanted == 1 and entry.got == 0
-    "{entry.wish.name} {entry.reason.name}"
+    of = if entry.photo is some(id) { " {letter_of(id)}" } else { "" }
+    "{entry.wish.name}{of} {entry.reason.name}"
   })
 }
 
@@ -241,5 +242,44 @@ test "a vetoed photo still holds its burst together" {
     party.set_count(8)
     party.pick(veto: "B")
     expect party.kim.gets() == "ACDEF"
+  })
+}
+
+test "a pin counts for its moment, and gives way only to the household's first picture" {
+  with_party(party => {
+    party.pick(pin: "E")
+    expect party.kim.gets() == "AE" and party.unmet() == [] and party.lee.gets() == "D"
+    party.pick(pin: "B")
+    expect party.kim.gets() == "BC" and party.unmet() == ["moment selection_full"]
+    party.pick(pin: "B", veto: "C")
+    expect party.kim.gets() == "AD" and party.unmet() == ["pin B same_burst"]
+  })
+}
+
+test "pins are granted in the order listed, as far as the count allows" {
+  with_party(party => {
+    party.pick(pin: "FEC")
+    expect party.kim.gets() == "CF"
+    expect party.unmet() == ["pin E selection_full", "moment selection_full"]
+
+    party.set_count(1)
+    expect party.picks() == lists(pin: "FEC") and party.kim.gets() == "C"
+    expect party.unmet()
+      == ["pin F selection_full", "pin E selection_full", "moment selection_full"]
+  })
+}
+
+test "a pin is missed while its photo is hidden or deleted" {
+  with_party(party => {
+    party.pick(pin: "F")
+    expect party.kim.gets() == "AF"
+    party.hide("F")
+    expect party.kim.gets() == "AD" and party.unmet() == ["pin F hidden"]
+    party.delete("F")
+    expect party.kim.gets() == "AD" and party.unmet() == ["pin F not_enough_photos"]
+
+    _ = party.lee.send("F", "03:50:00", 1)
+    expect party.parents.delete("/photos/{id_of("F")}/hidden").status() == 204
+    expect party.kim.gets() == "AF"
   })
 }

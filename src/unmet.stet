@@ -3,10 +3,11 @@ import ./pool { Picture }
 import ./state { Household, KeyMoment, Picks }
 
 // What a wish asks for pictures of.
-type Subject = household(Text) | moment(Text) | anything
+type Subject = photo(Text) | household(Text) | moment(Text) | anything
 
 fn Subject.is_in(self, picture: Picture) -> Bool {
   match self {
+    :photo(id) => picture.id == id
     :household(id) => picture.households.has(id)
     :moment(id) => picture.moment is some(moment) and moment == id
     :anything => true
@@ -20,6 +21,7 @@ data Shortfall { wanted: Int, got: Int, reason: Reason, has_vetoes: Bool = false
 
 spec fn shows(picture: Picture, subject: Subject) -> Bool {
   subject is :anything
+    or (subject is :photo(photo) and picture.id == photo)
     or (subject is :household(household) and picture.households.has(household))
     or (subject is :moment(moment) and picture.moment == moment)
 }
@@ -143,10 +145,19 @@ fn Shortfall.sentence(self, of: Str) -> Text {
   }
 }
 
-pub type WishKind = own_pictures | moment | count
+table pin_sentence(reason: Reason) -> Str {
+  :not_enough_photos => "The pinned picture is no longer in the pool."
+  :hidden            => "The pinned picture is hidden."
+  :vetoed            => "The pinned picture is vetoed."
+  :same_burst        => "The pinned picture shares a burst with one that was chosen."
+  :selection_full    => "The selection is full, with no room for the pinned picture."
+}
+
+pub type WishKind = pin | own_pictures | moment | count
 
 pub data UnmetWish {
   wish: WishKind,
+  photo: Text?,
   moment: Text?,
   wanted: Int,
   got: Int,
@@ -157,9 +168,10 @@ pub data UnmetWish {
 // Whether the entry names a wish for pictures of the subject.
 spec fn UnmetWish.is_about(self, subject: Subject) -> Bool {
   match subject {
-    :household(_) => @wish is :own_pictures and @moment is none
-    :moment(id) => @wish is :moment and @moment == id
-    :anything => @wish is :count and @moment is none
+    :photo(id) => @wish is :pin and @photo == id and @moment is none
+    :household(_) => @wish is :own_pictures and @photo is none and @moment is none
+    :moment(id) => @wish is :moment and @photo is none and @moment == id
+    :anything => @wish is :count and @photo is none and @moment is none
   }
 }
 
@@ -200,18 +212,20 @@ pub spec fn is_full_account(
   moments: [(Text, KeyMoment)],
 ) -> Bool {
   vetoed = picks.vetoed
-  is_met_or_listed(listed, pool, chosen, :household(id), household.own_pictures)
+  (every pin in picks.pinned { is_met_or_listed(listed, pool, chosen, :photo(pin), 1) })
+    and is_met_or_listed(listed, pool, chosen, :household(id), household.own_pictures)
     and (every moment in moments { is_met_or_listed(listed, pool, chosen, :moment(moment.0), 1) })
     and is_met_or_listed(listed, pool, chosen, :anything, household.count)
     and every entry in listed {
-      entry.tells_of(pool, vetoed, chosen, :household(id), household.own_pictures)
+      (any pin in picks.pinned { entry.tells_of(pool, vetoed, chosen, :photo(pin), 1) })
+        or entry.tells_of(pool, vetoed, chosen, :household(id), household.own_pictures)
         or (any moment in moments { entry.tells_of(pool, vetoed, chosen, :moment(moment.0), 1) })
         or entry.tells_of(pool, vetoed, chosen, :anything, household.count)
     }
 }
 
-// The wishes that a household's selection misses: for its own pictures, for each moment in the
-// order given, and for its count.
+// The wishes that a household's selection misses: for each pin, for its own pictures, for each
+// moment in the order given, and for its count.
 pub fn list(
   pool: [Picture],
   chosen: [Size],
@@ -224,7 +238,7 @@ pub fn list(
   claim is_full_account(result, pool, chosen, id, household, picks, moments)
 
   vetoed = picks.vetoed
-  var listed = List<UnmetWish>()
+  var listed = picks.pinned.filter_map(pin => explain(pool, vetoed, chosen, :photo(pin), pin, 1))
   if explain(pool, vetoed, chosen, :household(id), household.name, household.own_pictures)
       is some(entry) {
     listed.push(entry)
@@ -259,14 +273,20 @@ fn explain(
   short = try shortfall(pool, vetoed, chosen, subject, wanted)
   UnmetWish {
     wish: match subject {
+      :photo(_) => :pin
       :household(_) => :own_pictures
       :moment(_) => :moment
       :anything => :count
     },
+    photo: if subject is :photo(id) { id } else { none },
     moment: if subject is :moment(id) { id } else { none },
     wanted: short.wanted,
     got: short.got,
     reason: short.reason,
-    message: short.sentence("of {name}"),
+    message: if subject is :photo(_) {
+      pin_sentence(short.reason)
+    } else {
+      short.sentence("of {name}")
+    },
   }
 }

@@ -63,3 +63,21 @@ test "a full selection that has some pictures of the household has no room for a
   expect shortfall(pool, Set(), [0, 1], :household("kim"), 2)?.sentence("of Kim")
     == "The selection is full, with no room for another picture of Kim."
 }
+
+test "missed pins are listed before the other wishes, in their own order" {
+  pool = pool_of([
+    Shot { burst: 1 },
+    Shot { burst: 1 },
+    Shot { burst: 2, is_hidden: true },
+    Shot { burst: 3 },
+  ])
+  kim = Household { name: "Kim", count: 1, own_pictures: 1 }
+  picks = Picks { pinned: ["0", "3", "deleted", "1", "2"] }
+  expect list(pool, [0], "kim", kim, picks, []).map(entry => entry.message) == [
+    "The selection is full, with no room for the pinned picture.",
+    "The pinned picture is no longer in the pool.",
+    "The pinned picture shares a burst with one that was chosen.",
+    "The pinned picture is hidden.",
+    "The pool has no picture of Kim.",
+  ]
+}
