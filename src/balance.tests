@@ -197,3 +197,16 @@ test "no allowed selection meets the wishes better, or as well with better rated
     expect selected(pool, wishes) == best_rated_selection(pool, wishes)
   }
 }
+
+test "pinning all of a selection, in any order, leaves it as it is" {
+  var rng = random.new(2)
+  for _ in 0..20_000 {
+    (pool, plain) = random_party(edit rng)
+    var wishes = Wishes { ..plain, picks: random_picks(edit rng, pool) }
+    chosen = selected(pool, wishes)
+    var pinned = chosen.map(at => pool[at].id)
+    rng.shuffle(edit pinned)
+    wishes.picks = Picks { ..wishes.picks, pinned }
+    expect selected(pool, wishes) == chosen
+  }
+}

@@ -5,6 +5,7 @@ import server/http { Request, Response, SignedIn }
 import server/verbs { Verbs }
 import ./access { Viewer }
 import ./state { database, max_picks, Picks, State }
+import ./thanks
 
 // Room for every id in the largest pool, twice, so that too long a list gets 400 and not 413.
 const max_form_bytes = 1 << 20
@@ -14,6 +15,8 @@ pub fn add_routes(edit router: http.Router<Text>) {
   router.with(http.Options { max_body: max_form_bytes }, group => {
     group.write("PUT /households/:id/picks", update)
   })
+
+  router.write("POST /households/:id/picks/keep", keep)
 }
 
 type PhotoIds = List<Text> where it.size <= max_picks
@@ -71,4 +74,25 @@ fn save(edit state: State, viewer: Viewer, id: Str, form: PicksForm) {
 
   picks = Picks { pinned: form.pinned, vetoed: Set.of(form.vetoed) }
   state.picks.put(viewer.key(id), viewer.own(picks))
+}
+
+// The selection is worked out inside the change, so that no upload or veto can come in between.
+fn keep(caller: SignedIn<Text>, request: Request, id: Str) -> Response {
+  database.write(request, caller, (state, tx) => {
+    viewer = access.parents_for(state, tx)
+    picks = with_selection_pinned(state, viewer, id)
+    state.picks.put(viewer.key(id), viewer.own(picks))
+    http.json_of(200, view(picks))
+  })
+}
+
+fn with_selection_pinned(state: State, viewer: Viewer, id: Str) -> Picks {
+  claim fails == (viewer.is_guest() or not state.households.has(viewer.key(id)))
+  claim if succeeds {
+    identical(result.vetoed, access.stored_picks(state, viewer, id).vetoed)
+  }
+
+  Picks { pinned, vetoed } = picks_for(state, viewer, id)
+  selected = thanks.selection_for(state, viewer, id).pictures.map(picture => picture.id)
+  Picks { pinned: selected.sorted_by(photo => pinned.find(photo) else pinned.size), vetoed }
 }

@@ -2,6 +2,7 @@
 // and six photos. A photo's file is one letter, so "AD" stands for the ids of two photos.
 import codec
 import sha256
+import tasks
 import server/scenarios { Reply, TestClient, kill, start }
 import ./scenes { add_household, invite, sign_up, with_server }
 import ./thanks { ThankYou }
@@ -59,6 +60,12 @@ fn Party.pick(self, pin: Str = "", veto: Str = "") {
 }
 
 fn Party.picks(self) -> Text { @parents.get(@kim.picks_path()).body }
+
+fn Party.keep(self) -> Text {
+  reply = @parents.post("{@kim.picks_path()}/keep", "")
+  expect reply.status() == 200
+  reply.body
+}
 
 fn selection_of(client: TestClient, household: Str) -> ThankYou {
   json.decode<ThankYou>(client.get("/households/{household}/selection").body)
@@ -158,6 +165,7 @@ test "only the party's own parents read or change picks" {
       expect client.get(path).status() == status
       expect client.put(path, lists(pin: "A")).status() == status
       expect client.put(path, `{}`).status() == status
+      expect client.post("{path}/keep", "").status() == status
     }
 
     expect party.picks() == lists(pin: "E")
@@ -281,5 +289,43 @@ test "a pin is missed while its photo is hidden or deleted" {
     _ = party.lee.send("F", "03:50:00", 1)
     expect party.parents.delete("/photos/{id_of("F")}/hidden").status() == 204
     expect party.kim.gets() == "AF"
+  })
+}
+
+test "a selection that's kept outlasts a better upload and a restart" {
+  with_party(party => {
+    party.pick(pin: "EF", veto: "C")
+    expect party.kim.gets() == "AE" and party.unmet() == ["pin F selection_full"]
+    expect party.keep() == lists(pin: "EA", veto: "C")
+
+    _ = party.lee.send("G", "03:01:00", 5, [party.kim.id])
+    expect party.kim.gets() == "AE" and party.unmet() == []
+    kill()
+    start([])
+    expect party.kim.gets() == "AE" and party.unmet() == []
+
+    expect party.parents.put(party.kim.picks_path(), `{}`).body == lists()
+    expect party.kim.gets() == "GD"
+  })
+}
+
+test "keeping lists the pins first, in their order, and then the rest in order of time" {
+  with_party(party => {
+    party.set_count(8)
+    party.pick(pin: "FD")
+    for _ in 0..2 { expect party.keep() == lists(pin: "FDACE") }
+  })
+}
+
+test "a veto that races a keep and a copy of its photo isn't lost" {
+  with_party(party => {
+    _ = simulate(only: [], () => tasks.map_index(3, i => match i {
+      0 => { _ = party.keep() }
+      1 => party.pick(veto: "D")
+      else => { expect party.kim.send("D", "03:35:00", 5).status() == 200 }
+    }))
+
+    expect [lists(veto: "D"), lists(pin: "AE", veto: "D")].has(party.picks())
+    expect party.kim.gets() == "AE" and download(party.kim.client, "D").status() == 404
   })
 }

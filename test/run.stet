@@ -12,6 +12,7 @@ const household_count = 200
 const moment_count = 50
 const photo_count = 5_000
 const selection_count = 200
+const pick_count = 200
 const largest_file = 50 << 20
 
 data Joined is Json { token: Text }
@@ -20,6 +21,7 @@ data Saved is Json { id: Text }
 data Picture { id: Text, burst: Int, shows_household: Bool }
 data Selection is Json { pictures: List<Picture> }
 data Selections is Json { selections: List<Selection> }
+data Picks is Json { pinned: List<Text>, vetoed: List<Text> }
 data Pool is Json { photos: List<Saved> }
 
 // Starts the server, and waits until it says that it's ready.
@@ -84,6 +86,44 @@ fn check(selection: Selection, hidden: Str) {
   if pictures.any(picture => picture.id == hidden) { panic("a hidden photo was chosen") }
 }
 
+fn all_selections(api: web.Client, hidden: Str) -> List<Selection> {
+  began = Clock.monotonic()
+  reply = api.request("/selections", web.Request { max_body: largest_file })
+  Console.print("all selections took {Clock.monotonic() - began}")
+  selections = reply.parse_json<Selections>().selections
+  if selections.size != household_count { panic("a household has no selection") }
+  for selection in selections { check(selection, hidden) }
+
+  selections
+}
+
+// Gives each household the longest lists. Half of its pins share a burst with another.
+fn check_picks(api: web.Client, households: [Text], photos: [Text], hidden: Str) {
+  picks = List.filled_by(household_count, i => Picks {
+    pinned: photos[i * 20..][..pick_count],
+    vetoed: photos[i * 20 + pick_count..][..pick_count],
+  })
+
+  for i, id in households {
+    _ = api.request("/households/{id}/picks", web.Request {
+      method: "PUT",
+      body: :json(json.encode(picks[i])),
+    })
+  }
+
+  selected =
+    all_selections(api, hidden).map(selection => selection.pictures.map(picture => picture.id))
+  for i, ids in selected {
+    if ids.any(id => picks[i].vetoed.has(id)) { panic("a vetoed photo was chosen") }
+    if ids.count(id => picks[i].pinned.has(id)) != pick_count / 2 { panic("a pin wasn't granted") }
+  }
+
+  kept = api.post_json<Picks>("/households/{households[0]}/picks/keep", `{}`)
+  if Set.of(kept.pinned) != Set.of(selected[0]) or kept.vetoed != picks[0].vetoed {
+    panic("a selection wasn't kept")
+  }
+}
+
 fn main() {
   url = settings.url("URL") else panic("URL isn't set")
   var api = web.Client { site: web.site(url), timeout: 60s }, server = start()
@@ -105,20 +145,16 @@ fn main() {
     panic("the largest file didn't come back")
   }
 
-  if api.request("/photos", large_reply).parse_json<Pool>().photos.size != photo_count {
-    panic("photos are lost")
-  }
+  photos = api.request("/photos", large_reply).parse_json<Pool>().photos.map(photo => photo.id)
+  if photos.size != photo_count { panic("photos are lost") }
 
   sent = api.request("/photos?sender={households[0]}", large_reply).parse_json<Pool>().photos
   if sent.size != photo_count - 1 or sent.any(photo => photo.id == large) {
     panic("a household's photos aren't listed right")
   }
 
-  began = Clock.monotonic()
-  selections = api.get_json<Selections>("/selections").selections
-  Console.print("all selections took {Clock.monotonic() - began}")
-  if selections.size != household_count { panic("a household has no selection") }
-  for selection in selections { check(selection, hidden) }
+  _ = all_selections(api, hidden)
+  check_picks(api, households, photos, hidden)
 
   // On Windows, :term is a kill.
   stopped = exec.stop(server, :term, 10s)
