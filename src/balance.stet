@@ -111,6 +111,7 @@ fn best_rated_first(pool: [Picture], household: Str, vetoed: Set<Text>) -> List<
 
 // The candidates that have these ids, in the order of the ids.
 fn with_ids(pool: [Picture], candidates: [Candidate], ids: [Text]) -> List<Candidate> {
+  if ids.is_empty() { return [] }  // This saves hashing every id in the pool.
   wanted = Set.of(ids)
   found = candidates.filter(candidate => wanted.has(pool[candidate.at].id))
   ids.filter_map(id => found.first_where(candidate => pool[candidate.at].id == id))

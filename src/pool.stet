@@ -22,7 +22,8 @@ pub data Picture is Json {
 pub fn Picture.is_eligible(self, vetoed: Set<Text>) -> Bool {
   claim result == not (@is_hidden or vetoed.has(@id))
 
-  not @is_hidden and not vetoed.has(@id)
+  // Most households have no vetoes, and even an empty Set would hash the id.
+  not @is_hidden and (vetoed.is_empty() or not vetoed.has(@id))
 }
 
 // The parents' correction outweighs what the senders said.
