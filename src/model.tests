@@ -33,6 +33,9 @@ data Upload {
 
 data Correction { file: File, seconds: Seconds?, pictured: Pictured? }
 
+type Files = List<File> where it.size <= 3
+data Picks { family: Family, pinned: Files = [], vetoed: Files = [] }
+
 // What's wrong with an upload that's otherwise good.
 type Slip = unknown_field | unknown_household | no_stars | empty_file
 
@@ -43,6 +46,8 @@ type Action =
   | hide(File)
   | show(File)
   | delete(File)
+  | pick(Picks)
+  | keep(Family)
   | set_gap(Seconds)
   | crash
 
@@ -64,6 +69,7 @@ data Model {
   uploads: List<Upload> = [],
   corrections: List<Correction> = [],
   hidden: List<File> = [],
+  picked: List<Picks> = [],
   gap: Int = 2,
 }
 
@@ -73,6 +79,10 @@ fn Model.files(self) -> List<File> { File.all.filter(file => not @copies(file).i
 
 fn Model.correction(self, file: File) -> Correction? {
   @corrections.last_where(made => made.file == file)
+}
+
+fn Model.picks(self, family: Family) -> Picks {
+  @picked.last_where(picks => picks.family == family) else Picks { family }
 }
 
 fn Model.seconds(self, file: File) -> Int {
@@ -101,8 +111,9 @@ fn Model.burst(self, file: File) -> Int {
   )
 }
 
-// Returns the status that the server should answer with.
-fn Model.apply(edit self, action: Action) -> Int {
+// Returns the status that the server should answer with. The model doesn't choose pictures, so it's
+// given those that each family last got.
+fn Model.apply(edit self, action: Action, selections: [List<File>]) -> Int {
   had = @files()
   match action {
     :upload(sent) => {
@@ -118,6 +129,23 @@ fn Model.apply(edit self, action: Action) -> Int {
       @corrections.retain(made => made.file != file)
     }
     :correct(_) | :hide(_) | :show(_) | :delete(_) => return 404
+    :pick(picks) => {
+      (earlier, files) = (@picks(picks.family), picks.pinned + picks.vetoed)
+      known = had + earlier.pinned + earlier.vetoed
+      if files.any(file => files.count(other => other == file) > 1 or not known.has(file)) {
+        return 400
+      }
+
+      @picked.push(picks)
+      return 200
+    }
+    :keep(family) => {
+      (earlier, got) = (@picks(family), selections[Int(family)])
+      pinned = earlier.pinned.filter(file => got.has(file))
+        + got.filter(file => not earlier.pinned.has(file))
+      @picked.push(Picks { ..earlier, pinned })
+      return 200
+    }
     :set_gap(gap) => {
       @gap = gap
       return 200
@@ -145,6 +173,15 @@ fn Party.ids(self, is_in: fn(Family) -> Bool) -> List<Text> {
 }
 
 data CorrectionForm is Json { taken_at: Moment?, households: List<Text>? }
+
+fn Party.path(self, family: Family) -> Text { "/households/{@households[Int(family)]}" }
+
+fn Picks.form(self) -> Text {
+  json.object()
+    .put("pinned", @pinned.map(file => file.id()))
+    .put("vetoed", @vetoed.map(file => file.id()))
+    .finish()
+}
 
 fn Party.upload(self, sent: Upload, slip: Slip? = none) -> Reply {
   client = if sent.sender is some(family) { @guests[Int(family)] } else { @parents }
@@ -174,6 +211,8 @@ fn Party.send(self, action: Action) -> Int {
     :hide(file) => @parents.put("/photos/{file.id()}/hidden", "")
     :show(file) => @parents.delete("/photos/{file.id()}/hidden")
     :delete(file) => @parents.delete("/photos/{file.id()}")
+    :pick(picks) => @parents.put("{@path(picks.family)}/picks", picks.form())
+    :keep(family) => @parents.post("{@path(family)}/picks/keep", "")
     :set_gap(gap) => @parents.put("/settings", json.object().put("burst_seconds", gap).finish())
     :crash => {
       kill()
@@ -226,16 +265,17 @@ fn check_pool(party: Party, model: Model) {
 data Sent { id: Text, shows_household: Bool }
 data Selection is Json { pictures: List<Sent> }
 
-// Checks what a household's guests can get.
-fn check_guest(party: Party, model: Model, family: Family) {
+// Checks what a household's guests can get, and returns their selection.
+fn check_guest(party: Party, model: Model, family: Family) -> List<File> {
   guest = party.guests[Int(family)]
-  eligible = model.files().filter(file => not model.hidden.has(file))
+  vetoed = model.picks(family).vetoed
+  eligible = model.files().filter(file => not model.hidden.has(file) and not vetoed.has(file))
   for file in File.all {
     reply = guest.get("/photos/{file.id()}")
     expect if eligible.has(file) { reply.body == file.name } else { reply.status() == 404 }
   }
 
-  path = "/households/{party.households[Int(family)]}/selection"
+  path = "{party.path(family)}/selection"
   sent = json.decode<Selection>(guest.get(path).body).pictures
   files = sent.filter_map(picture => eligible.first_where(file => file.id() == picture.id))
   expect files.size == sent.size
@@ -249,16 +289,51 @@ fn check_guest(party: Party, model: Model, family: Family) {
     == min(counts[Int(family)], Set.of(eligible.map(file => model.burst(file))).size)
   expect files.any(file => model.shows(file, family))
     == eligible.any(file => model.shows(file, family))
+  files
+}
+
+data Missed { wish: Text, photo: Text?, reason: Text }
+data Explained is Json { unmet: List<Missed> }
+
+// Checks what the parents are told of a household's picks, when its selection is `got`.
+fn check_picks(party: Party, model: Model, family: Family, got: [File]) {
+  picks = model.picks(family)
+  expect party.parents.get("{party.path(family)}/picks").body == picks.form()
+
+  missed = picks.pinned.filter(file => not got.has(file)).map(file => {
+    reason = if not model.files().has(file) {
+      "not_enough_photos"
+    } else if model.hidden.has(file) {
+      "hidden"
+    } else if got.any(other => model.burst(other) == model.burst(file)) {
+      "same_burst"
+    } else {
+      "selection_full"
+    }
+
+    Missed { wish: "pin", photo: file.id(), reason }
+  })
+
+  listed = json.decode<Explained>(party.parents.get("{party.path(family)}/selection").body).unmet
+  expect listed == missed + listed.filter(entry => entry.wish != "pin" and entry.photo is none)
 }
 
 fn play(actions: [Action]) {
   with_server(() => {
     party = hold_party()
-    var model = Model {}
+    var model = Model {}, selections = Family.all.map(_ => List<File>())
     for action in actions {
-      expect party.send(action) == model.apply(action)
+      expect party.send(action) == model.apply(action, selections)
       check_pool(party, model)
-      for family in Family.all { check_guest(party, model, family) }
+      for at, family in Family.all {
+        got = check_guest(party, model, family)
+        check_picks(party, model, family, got)
+        if action is :keep(_) or (action is :pick(picks) and picks.family != family) {
+          expect got == selections[at]
+        }
+
+        selections[at] = got
+      }
     }
   })
 }
@@ -267,6 +342,10 @@ test "the server agrees with a plain record of what was sent" (first: Uploads, t
     with scenarios {
   set_time_limit(2m)
   play(first.map(sent => Action.upload(sent)) + then)
+}
+
+fn random_files(edit rng: random.Rng, most: Int) -> List<File> {
+  List.filled_by(rng.below(most + 1), _ => File.all[rng.below(4)])
 }
 
 fn random_action(edit rng: random.Rng) -> Action {
@@ -282,7 +361,7 @@ fn random_action(edit rng: random.Rng) -> Action {
     pictured,
   }
 
-  match rng.below(14) {
+  match rng.below(18) {
     0..=4 => :upload(sent)
     5..=7 => :correct(Correction {
       file,
@@ -293,6 +372,12 @@ fn random_action(edit rng: random.Rng) -> Action {
     9 => :show(file)
     10 => :delete(file)
     11 | 12 => :slip(sent, Slip.all[rng.below(4)])
+    13..=15 => :pick(Picks {
+      family: Family.all[rng.below(2)],
+      pinned: random_files(edit rng, 3),
+      vetoed: random_files(edit rng, 1),
+    })
+    16 => :keep(Family.all[rng.below(2)])
     else => :set_gap(rng.below(4))
   }
 }
@@ -301,5 +386,5 @@ fn random_action(edit rng: random.Rng) -> Action {
 test "it still agrees through a long party" with scenarios {
   set_time_limit(2m)
   var rng = random.new(1)
-  play(List.filled_by(500, _ => random_action(edit rng)))
+  play(List.filled_by(650, _ => random_action(edit rng)))
 }
