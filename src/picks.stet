@@ -49,7 +49,18 @@ fn update(caller: SignedIn<Text>, request: Request, id: Str, form: PicksForm) ->
   })
 }
 
+spec fn may_pick(state: State, viewer: Viewer, household: Str, photo: Text) -> Bool {
+  state.photos.row(viewer.key(photo)) is not none
+    or access.stored_picks(state, viewer, household).pinned.has(photo)
+    or access.is_stored_as_vetoed(state, viewer, photo, household)
+}
+
 fn save(edit state: State, viewer: Viewer, id: Str, form: PicksForm) {
+  claim succeeds
+    == (not viewer.is_guest()
+      and state.households.has(viewer.key(id))
+      and (form.pinned + form.vetoed).all_distinct(photo => photo)
+      and every photo in form.pinned + form.vetoed { may_pick(old state, viewer, id, photo) })
   claim if succeeds {
     access.stored_picks(state, viewer, id).pinned == form.pinned and every photo: Text {
       access.stored_picks(state, viewer, id).vetoed.has(photo) == form.vetoed.has(photo)
@@ -90,6 +101,13 @@ fn with_selection_pinned(state: State, viewer: Viewer, id: Str) -> Picks {
   claim fails == (viewer.is_guest() or not state.households.has(viewer.key(id)))
   claim if succeeds {
     identical(result.vetoed, access.stored_picks(state, viewer, id).vetoed)
+  }
+
+  claim if succeeds {
+    is_permutation(
+      result.pinned,
+      thanks.selection_for(state, viewer, id).pictures.map(sent => sent.id),
+    )
   }
 
   Picks { pinned, vetoed } = picks_for(state, viewer, id)

@@ -102,7 +102,9 @@ fn shortfall(
   for at, picture in pool {
     invariant match reason {
       :not_enough_photos => every i in 0..at { not is_left_out(pool, chosen, subject, i) }
-      :hidden => any i in 0..at { is_left_out(pool, chosen, subject, i) }
+      :hidden => (any i in 0..at { is_left_out(pool, chosen, subject, i) }) and every i in 0..at {
+        if is_left_out(pool, chosen, subject, i) { pool[i].is_hidden }
+      }
       :vetoed => any i in 0..at {
         is_left_out(pool, chosen, subject, i) and not pool[i].is_hidden
       }
