@@ -36,7 +36,7 @@ None.
 - A guest sees only their own household's selection, without the explanations, and only the households' names. They can't browse the pool, but can download any photo that's eligible for them if they know its id.
 - A PUT replaces the whole household or key moment, so a field that's left out goes back to its default.
 - Picks stay when a photo is hidden, deleted or uploaded again, and when the household is edited or gets a new key. They go when the household or the party does.
-- A PUT of picks is refused for the first of these: a body that can't be read or has too long a list, a household that isn't the party's, `repeated_photo`, and `unknown_photo`.
+- A PUT of picks is refused for the first of these: a body that can't be read or has too long a list, a household that isn't the party's, `repeated_photo`, and `unknown_photo`. A body of over 1 MiB gets 413.
 - Keeping a selection drops the pins that it missed, even one that's only hidden for now.
 - Removing a household ends its key, and keeps the photos and ratings that it sent.
 - In `GET /photos`, a blank `sender=` lists nothing, and two senders get 400. The id of the parents' own account lists what they sent.

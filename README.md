@@ -45,6 +45,33 @@ That selection has the photo in `pictures`, and its `unmet` begins:
  "message": "The pool has no picture of the doljabi."}
 ```
 
+### Checking, swapping and keeping
+
+The parents can pin a picture into one household's selection, or veto it for them. The walk goes on:
+
+```sh
+# Two pictures of the doljabi arrive.
+tears=$(curl -s "$url/photos?taken_at=2027-01-02T03:35:00Z&rating=5" \
+  -H "$guest" -H 'Content-Type: image/jpeg' --data-binary @tears.jpg | jq -r .id)
+smile=$(curl -s "$url/photos?taken_at=2027-01-02T03:36:00Z&rating=2" \
+  -H "$guest" -H 'Content-Type: image/jpeg' --data-binary @smile.jpg | jq -r .id)
+
+# The parents check the Kims' selection. It has $photo and $tears.
+curl -s $url/households/$kim/selection -H "$parents" | jq -r '.pictures[].id'
+
+# They swap the tears for the smile, and check again.
+curl -s -X PUT $url/households/$kim/picks -H "$parents" \
+  --json "{\"pinned\":[\"$smile\"],\"vetoed\":[\"$tears\"]}"
+curl -s $url/households/$kim/selection -H "$parents" | jq -r '.pictures[].id'
+
+# They keep the result. Now $smile and $photo are pinned, and $tears is still vetoed.
+curl -s -X POST $url/households/$kim/picks/keep -H "$parents" | jq
+```
+
+**A PUT replaces both lists, so it lifts any veto that it leaves out.** A better rated upload can't
+displace a kept picture. But an upload that joins two pins' bursts can, and so can the first
+eligible picture of the household. `unmet` then lists the pin.
+
 ## Routes
 
 Guests may use the routes marked *. Times are RFC 3339, and a failure has `error` and `message`.
@@ -56,6 +83,8 @@ Guests may use the routes marked *. Times are RFC 3339, and a failure has `error
 | `POST /households`, `PUT /households/:id` | `name`, its selection's `count` (8), and how many of those it wishes to be in, `own_pictures` (half, rounded up) |
 | `GET /households` *, `DELETE /households/:id` | Lists the households, or removes one |
 | `POST /households/:id/key` | Issues the household's key, and ends its last one |
+| `GET /households/:id/picks`, `PUT /households/:id/picks` | `pinned` and `vetoed`, two lists of photo ids (empty). An id that's given twice gets 400 `repeated_photo`, and one that's neither in the pool nor among this household's picks gets 400 `unknown_photo` |
+| `POST /households/:id/picks/keep` | Replaces `pinned` with the selection's pictures: those already pinned, in their order, and then the rest in order of time |
 | `POST /moments`, `PUT /moments/:id` | `name`, `starts`, `ends`, and `importance` from 1 up to 5 (3) |
 | `GET /moments` *, `DELETE /moments/:id` | Lists the key moments, or removes one |
 | `GET /settings`, `PUT /settings` | `burst_seconds`, the longest pause within a burst, from 0 to 600 (2) |
@@ -71,12 +100,13 @@ Guests may use the routes marked *. Times are RFC 3339, and a failure has `error
 400, with the `error` `unknown_name`, and the name in `field`.
 
 A party may have 200 households, 50 key moments, 5,000 photos and 20 GiB, and may hide 20,000 files,
-counting deleted ones. A file may have 50 MiB, and a count is from 1 to 200.
+counting deleted ones. A file may have 50 MiB, and a count is from 1 to 200. A household may have 200
+pins and 200 vetoes.
 
 ## Copies and bursts
 
 Copies are identical only if their bytes are. **A copy that a messenger has recompressed is another
-photo, and has to be hidden separately.**
+photo, and has to be hidden or vetoed separately.**
 
 A photo's time is the earliest that was sent for it from 2010-01-01T00:00:00Z on, or the earliest of
 all if there's none. So a copy dated 1970 can't displace a true time, and a photo listed in 1970 is
@@ -85,24 +115,30 @@ true one still needs the parents' correction, which outweighs every sender, what
 
 Bursts go by time alone, whoever sent the shots. So steady shooting can join a long stretch of the
 party into one burst, from which a selection takes only one picture. A smaller `burst_seconds` parts
-it, and so does deleting photos. Hiding them doesn't.
+it, and so does deleting photos. Hiding or vetoing them doesn't.
 
 ## How pictures are chosen
 
-Wishes take turns: a picture of the household, the most important moment, another picture of the
-household, the next moment, and so on. A wish is granted if any selection could meet it along with
-those before it, and one picture can meet two. Ratings choose among the pictures that would do: for
-each moment in order of importance, and then for the household. Room that's left goes to the best
-rated pictures of the household or a moment, and then to any others.
+A picture is eligible for a household if it's neither hidden nor vetoed for them. No other is in
+their selection, or can be downloaded with their key.
 
-An unmet `wish` is `own_pictures`, `moment` or `count`. Its `reason` is about the pictures that
-could have met it and were left out:
+Wishes take turns: a picture of the household, each pin in the order listed, the most important
+moment, another picture of the household, the next moment, and so on. A wish is granted if any
+selection could meet it along with those before it, and a picture, pinned or not, counts toward
+every wish that it meets. Where the pins leave a choice, ratings choose among the pictures that
+would do: for each moment in order of importance, and then for the household. Room that's left goes
+to the best rated pictures of the household or a moment, and then to any others.
+
+An unmet `wish` is `pin`, `own_pictures`, `moment` or `count`, and they're listed in that order. A
+pin has its id in `photo`. The `reason` is about the pictures that could have met the wish and were
+left out:
 
 | Reason | Meaning |
 |-|-|
 | `not_enough_photos` | There are none |
 | `hidden` | They're all hidden |
-| `same_burst` | Each that isn't hidden shares a burst with a chosen picture |
+| `vetoed` | They're all hidden or vetoed, and at least one isn't hidden |
+| `same_burst` | Each that's eligible shares a burst with a chosen picture |
 | `selection_full` | One could have gone in, but there's no room |
 
 ## What's proved, and what isn't
@@ -110,14 +146,15 @@ could have met it and were left out:
 The numbers are those of the rules in NOTES.md. The proofs take the store library at its word, and
 say nothing of a request that panics.
 
-**Proved of each selection,** from whatever rows are stored to the value that a route replies with:
+**Proved of each selection,** from whatever rows are stored, with any pins, to the value that a
+route replies with:
 - It never has two pictures from one burst, and never exceeds its household's count (1, 2).
-- The household gets a picture of itself whenever a stored photo that isn't hidden shows it, going
-  by the parents' correction if there is one (3).
-- It has only stored photos, and no hidden one (4).
-- The parents are told every wish that it misses, and none that it meets. Each has the right
-  `wanted` and `got`, and a true `reason`, and `selection_full` means that it has its whole count
-  (6). A guest is told none.
+- The household gets a picture of itself whenever a stored photo that's eligible for it shows it,
+  going by the parents' correction if there is one (3).
+- It has only stored photos, and none that's hidden or is vetoed for that household (4, 12).
+- The parents are told every pin or other wish that it misses, and none that it meets. Each has the
+  right `wanted` and `got`, and a true `reason`, and `selection_full` means that it has its whole
+  count (6). A guest is told none.
 - It's refused only if the household doesn't exist, or a guest asks for another's. `GET /selections`
   leaves no household out.
 
@@ -135,14 +172,22 @@ say nothing of a request that panics.
 - Merging any copies, in any order, gives the earliest of their times from 2010 on, or the earliest
   of all if there's none. Adding a file chooses between its time and the stored one that way (9).
 - The lookup behind a download refuses just a photo that isn't stored, or to a guest one that's
-  hidden (4).
+  hidden or is vetoed for their household (4, 12).
 - Key moments are ranked by importance, and then by which starts first. That selections follow that
   order is only tested.
 
+**Proved of picks,** for the functions behind their three routes:
+- Reading and keeping refuse just guests, and households that aren't the party's (13).
+- Saving two lists refuses just those, a repeated id and an unknown one, and then changes nothing
+  (14). Otherwise it stores the pins and vetoes that were given, and changes no other row.
+- The picks that keeping works out pin just the selection's pictures, and have the same vetoes (14).
+  Their order is only tested, and so is that the selection then stays the same.
+
 **Proved of every change,** by any route or background task. These are checked again as each change
 is saved, on the rows that it touches:
-- Only a party's parents change its households, keys, key moments and settings, or what's hidden,
-  and only they and their guests change its photos (4, 7).
+- Only a party's parents change its households, picks, keys, key moments and settings, or what's
+  hidden, and only they and their guests change its photos (4, 7, 13).
+- Picks are saved only for a household that exists, and their row is removed just when it is.
 - A guest never removes a photo, makes or changes a correction, changes another's vote or drops a
   household from a photo. They make its time later only from before 2010 to 2010 or after (7).
 - Once a photo has a sender's time from 2010 on, none from before 2010 replaces it, except as a
@@ -152,8 +197,8 @@ is saved, on the rows that it touches:
 
 **Proved of secrets,** in src/privacy.stet: no reply to a GET of a party's data, and no refusal of
 one, depends on another party's rows. A guest's doesn't depend on another household's `count` or
-`own_pictures` either (7). This covers the seven routes that are listed there, and not writes or how
-long a reply takes.
+`own_pictures` either (7). A household's selection and downloads don't depend on another's picks
+(13). This covers the eight routes that are listed there, and not writes or how long a reply takes.
 
 **Checked on every change, and not proved:** that a party keeps within its limits.
 
@@ -164,10 +209,13 @@ long a reply takes.
 - That an unknown query field is refused, and that a refused upload changes nothing (10).
 - That a file stays hidden when the parents delete its photo, and that only showing it again ends
   that (4).
-- That no allowed selection meets the wishes better, and that ratings choose as described above,
-  against a full search on 20,000 small parties.
+- That picks stay when a photo is hidden, deleted or uploaded again, or the household is edited or
+  gets a new key. That neither an upload's reply nor a download's 404 mentions a veto (12).
+- That no allowed selection meets the wishes better, pins included, and that ratings choose as
+  described above, against a full search on 20,000 small parties with picks and 20,000 without.
 - The average rating and the number of senders, a selection's `name`, the order of its pictures and
   unmet wishes, the wording of the explanations, and the type that a file is served as.
 - That no acknowledged photo or vote is lost in a crash or a race.
 - That the largest party can be read. test/run.stet runs one through the built server, with one vote
-  on each photo and one reader. src/pool.tests checks that more votes take a read no more memory.
+  on each photo and one reader, and then gives every household the longest lists of picks.
+  src/pool.tests checks that more votes take a read no more memory.
