@@ -1,13 +1,14 @@
 # Notes
 
 ## Open questions
-None.
+- The cover's ticket says that the cover goes into the households' selections, and names no exception. Rules 3, 4 and 12 outrank it, so a household goes without a cover that's hidden, is vetoed for them, or would leave them no picture of themselves. Is that what the parents want, even at a count of 1?
+- Should `unmet` explain a cover that's left out? The ticket adds no kind of wish, so today the selection just has no `cover`.
 
 ## Rules that must always hold
-1. A selection never has two pictures from one burst, whatever is pinned.
-2. A selection never has more pictures than its count, whatever is pinned.
-3. A household gets a picture of itself whenever one is eligible for it, whatever is pinned.
-4. A photo that the parents hide reaches no guest, whoever uploads it again, until the parents show it again. It's in no selection, even if it's pinned.
+1. A selection never has two pictures from one burst, whatever the pins and the cover.
+2. A selection never has more pictures than its count, whatever the pins and the cover.
+3. A household gets a picture of itself whenever one is eligible for it, whatever the pins and the cover.
+4. A photo that the parents hide reaches no guest, whoever uploads it again, until the parents show it again. It's in no selection, even if it's pinned or is the cover.
 5. The same file is in the pool once, however many guests send it.
 6. Every wish that a selection misses is listed, with a reason that's true. A pin is a wish too.
 7. Nobody outside a party sees or changes anything of it, and its guests can only add photos. No guest replaces a file, or changes a correction or another household's vote.
@@ -18,6 +19,9 @@ None.
 12. A photo that's vetoed for a household never reaches that household, whoever uploads it again, until the parents lift the veto. No guest is told of a veto.
 13. Only a party's own parents read or change picks, and one household's picks never change what another gets.
 14. A refused change to picks changes nothing, and keeping a selection changes neither its pictures nor the vetoes.
+15. Only a party's own parents set or clear its cover, and a refused change to it changes nothing.
+16. Setting or clearing the cover never changes a household's picks.
+17. A party's cover is always in its pool. A selection names it just when it has that picture, so a party with no cover gets no `cover` and gives up no place to one.
 
 ## Other rules
 - Copies are identical only if their bytes are. They merge to every household that any copy names, and the average rating.
@@ -30,7 +34,7 @@ None.
 - A hidden file stays hidden after its photo is deleted. One that was only deleted can be uploaded again, and can't be hidden until it is.
 - The parents can still list and download a hidden photo. Whoever uploads a copy is told that it's hidden.
 - A photo is of a key moment if it was taken from the moment's start up to, but not at, its end.
-- Of two equally important moments the earlier goes first, and one with no eligible picture takes no turn. One that a pin has met or shut out still takes its turn.
+- Of two equally important moments the earlier goes first, and one with no eligible picture takes no turn. One that a pin or the cover has met or shut out still takes its turn.
 - Of two equally rated pictures the earlier is preferred. A selection lists its pictures in order of time.
 - Selections and burst numbers are worked out for each request, so a later upload can change them.
 - A guest sees only their own household's selection, without the explanations, and only the households' names. They can't browse the pool, but can download any photo that's eligible for them if they know its id.
@@ -38,6 +42,7 @@ None.
 - Picks stay when a photo is hidden, deleted or uploaded again, and when the household is edited or gets a new key. They go when the household or the party does.
 - A PUT of picks is refused for the first of these: a body that can't be read or has too long a list, a household that isn't the party's, `repeated_photo`, and `unknown_photo`. A body of over 1 MiB gets 413.
 - Keeping a selection drops the pins that it missed, even one that's only hidden for now.
+- A hidden photo can be made the cover. Hiding or vetoing the cover doesn't clear it, so it's back in the selections once it's eligible again.
 - Removing a household ends its key, and keeps the photos and ratings that it sent.
 - In `GET /photos`, a blank `sender=` lists nothing, and two senders get 400. The id of the parents' own account lists what they sent.
 - Routes that read no query ignore one.
