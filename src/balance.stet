@@ -23,20 +23,20 @@ type Effect = helps | neutral | blocks
 // An eligible picture. `at` is its position in the pool.
 data Candidate { at: Size, burst: Int, effect: Effect }
 
-// A cover is one picture for each of some moments, with no two from one burst.
-type Cover = List<Candidate>
+// A lineup is one picture for each of some moments, with no two from one burst.
+type Lineup = List<Candidate>
 
 // What a selection has to fit in, beside its pins. `own_bursts` is how many free bursts have a
 // picture of the household, and `own_pins` is how many of the pins show it.
 data Room { count: Int, own_bursts: Int, own_pins: Int = 0 }
 
-// Whether some selection has this cover and `own` pictures of the household, counting the cover's
-// and the pins.
-fn Room.fits(self, cover: [Candidate], own: Int) -> Bool {
-  helping = cover.count(candidate => candidate.effect is :helps)
-  blocking = cover.count(candidate => candidate.effect is :blocks)
+// Whether some selection has this lineup and `own` pictures of the household, counting the
+// lineup's and the pins.
+fn Room.fits(self, lineup: [Candidate], own: Int) -> Bool {
+  helping = lineup.count(candidate => candidate.effect is :helps)
+  blocking = lineup.count(candidate => candidate.effect is :blocks)
   unpinned = own - @own_pins
-  unpinned <= @own_bursts - blocking and cover.size + max(unpinned - helping, 0) <= @count
+  unpinned <= @own_bursts - blocking and lineup.size + max(unpinned - helping, 0) <= @count
 }
 
 // Returns the pins that are granted, and takes up their room. Only the household's first picture
@@ -127,15 +127,15 @@ fn left_by_pins(of_moment: [Candidate], pins: [Candidate]) -> List<Candidate> {
 data Granted { own: Int = 0, moments: List<List<Candidate>> = [] }
 
 fn take_turns(room: Room, own_wanted: Int, of_moments: [List<Candidate>]) -> Granted {
-  var granted = Granted {}, shortlists = List<List<Candidate>>(), so_far: Cover = []
+  var granted = Granted {}, shortlists = List<List<Candidate>>(), so_far: Lineup = []
   for turn in 0..max(own_wanted, of_moments.size) {
     if turn < own_wanted and room.fits(so_far, granted.own + 1) { granted.own += 1 }
 
     of_moment = of_moments.get(turn) else continue
     if of_moment.is_empty() { continue }  // The pins have met it or shut it out.
     with_this = shortlists + [shortlist(of_moment)]
-    if cheapest_cover(with_this) is some(cover) and room.fits(cover, granted.own) {
-      so_far = cover
+    if cheapest_lineup(with_this) is some(lineup) and room.fits(lineup, granted.own) {
+      so_far = lineup
       granted.moments.push(of_moment)
       shortlists = with_this
     }
@@ -161,39 +161,39 @@ fn first_three_bursts(candidates: [Candidate]) -> List<Candidate> {
   listed
 }
 
-// The cover that helps most, and then blocks least. No other cover blocks less: swapping pictures
+// The lineup that helps most, and then blocks least. No other lineup blocks less: swapping pictures
 // along a run of neighboring moments frees just one burst, so giving up a picture that helps can't
-// also save one that blocks. So if this cover doesn't fit, none does.
-fn cheapest_cover(shortlists: [List<Candidate>]) -> Cover? {
+// also save one that blocks. So if this lineup doesn't fit, none does.
+fn cheapest_lineup(shortlists: [List<Candidate>]) -> Lineup? {
   // In order of time, a picture can clash only with the one before it. So it's enough to keep the
-  // cheapest cover that ends with each candidate.
-  var covers: List<Cover> = [[]]
+  // cheapest lineup that ends with each candidate.
+  var lineups: List<Lineup> = [[]]
   for listed in shortlists.sorted_by(listed => listed[0].at) {
-    covers = listed.filter_map(candidate => {
-      usable = covers.filter(cover => cover.last()?.burst != candidate.burst)
+    lineups = listed.filter_map(candidate => {
+      usable = lineups.filter(lineup => lineup.last()?.burst != candidate.burst)
       (try usable.min_by(cost)) + [candidate]
     })
   }
 
-  covers.min_by(cost)
+  lineups.min_by(cost)
 }
 
-fn cost(cover: Cover) -> (Int, Int) {
+fn cost(lineup: Lineup) -> (Int, Int) {
   (
-    cover.count(candidate => candidate.effect is not :helps),
-    cover.count(candidate => candidate.effect is :blocks),
+    lineup.count(candidate => candidate.effect is not :helps),
+    lineup.count(candidate => candidate.effect is :blocks),
   )
 }
 
 // Gives each moment in turn its best rated picture that leaves every granted wish possible. The
 // moments after it aren't settled yet, so they can still give way.
-fn with_better_ratings(room: Room, granted: Granted) -> Cover {
+fn with_better_ratings(room: Room, granted: Granted) -> Lineup {
   var shortlists = granted.moments.map(of_moment => shortlist(of_moment))
   for turn, of_moment in granted.moments {
     best = contenders(of_moment).first_where(candidate => {
       var with_this = copy shortlists
       with_this[turn] = [candidate]
-      cheapest_cover(with_this) is some(cover) and room.fits(cover, granted.own)
+      cheapest_lineup(with_this) is some(lineup) and room.fits(lineup, granted.own)
     })
 
     shortlists[turn] = [best else panic("a moment that was granted has a picture that fits")]
