@@ -1,110 +1,24 @@
 // Each scene is a party with the Kims, whose count is 2, the Lees, whose count is 1, the doljabi
 // and six photos. A photo's file is one letter, so "AD" stands for the ids of two photos.
-import codec
-import sha256
 import tasks
-import server/scenarios { Reply, TestClient, kill, start }
-import ./scenes { add_household, invite, sign_up, with_server }
-import ./thanks { ThankYou }
+import server/scenarios { kill, start }
+import ./lettered { download, hold_party, id_of, ids_of, lists, Party }
+import ./scenes { invite, sign_up, with_server }
 
 with scenarios
 
-data Family { id: Text, client: TestClient }
-data Party { parents: TestClient, kim: Family, lee: Family }
-
-fn id_of(file: Str) -> Text { codec.hex(sha256.sha256(file)) }
-
-fn ids_of(letters: Str) -> List<Text> { letters.char_list().map(letter => id_of("{letter}")) }
-
-fn letter_of(id: Str) -> Text {
-  "{"ABCDEFG".char_list().first_where(letter => id_of("{letter}") == id) else panic("it's a letter's")}"
-}
-
-fn add_family(parents: TestClient, name: Str, count: Int) -> Family {
-  id = add_household(parents, "the {name}s", count)
-  Family { id, client: invite(parents, id, name) }
-}
-
-fn Family.send(self, file: Str, time: Str, rating: Int, shows: [Text] = []) -> Reply {
-  pictured = shows.map(id => "&household={id}").join("")
-  query = "taken_at=2027-01-02T{time}Z&rating={rating}{pictured}"
-  @client.call_with_bytes("POST", "/photos?{query}", file)
-}
-
-fn Family.picks_path(self) -> Text { "/households/{@id}/picks" }
-
 fn with_party(scene: fn(Party)) {
   with_server(() => {
-    parents = sign_up("ann")
-    (kim, lee) = (add_family(parents, "Kim", 2), add_family(parents, "Lee", 1))
-    form = `{"name":"the doljabi","starts":"2027-01-02T03:30:00Z","ends":"2027-01-02T03:40:00Z"}`
-    expect parents.post("/moments", form).status() == 201
+    party = hold_party(kim_count: 2, lee_count: 1)
+    Party { kim, lee, .. } = party
     _ = lee.send("A", "03:05:00", 5, [kim.id])
     _ = lee.send("B", "03:05:01", 2)
     _ = lee.send("C", "03:10:00", 3, [kim.id])
     _ = lee.send("D", "03:35:00", 5)
     _ = lee.send("E", "03:36:00", 2)
     _ = lee.send("F", "03:50:00", 1)
-    scene(Party { parents, kim, lee })
+    scene(party)
   })
-}
-
-fn lists(pin: Str = "", veto: Str = "") -> Text {
-  json.object().put("pinned", ids_of(pin)).put("vetoed", ids_of(veto)).finish()
-}
-
-// Replaces the Kims' picks.
-fn Party.pick(self, pin: Str = "", veto: Str = "") {
-  reply = @parents.put(@kim.picks_path(), lists(pin, veto))
-  expect reply.status() == 200 and reply.body == lists(pin, veto)
-}
-
-fn Party.picks(self) -> Text { @parents.get(@kim.picks_path()).body }
-
-fn Party.keep(self) -> Text {
-  reply = @parents.post("{@kim.picks_path()}/keep", "")
-  expect reply.status() == 200
-  reply.body
-}
-
-fn selection_of(client: TestClient, household: Str) -> ThankYou {
-  json.decode<ThankYou>(client.get("/households/{household}/selection").body)
-}
-
-// The selection, as the household's own key gets it.
-fn Family.gets(self) -> Text {
-  selection = selection_of(@client, @id)
-  expect selection.unmet is none
-  selection.pictures.map(picture => letter_of(picture.id)).join("")
-}
-
-data Selections is Json { selections: List<ThankYou> }
-
-// Each wish that the Kims miss, with the reason.
-fn Party.unmet(self) -> List<Text> {
-  selection = selection_of(@parents, @kim.id)
-  expect selection.pictures == selection_of(@kim.client, @kim.id).pictures
-  expect json.decode<Selections>(@parents.get("/selections").body).selections[0] == selection
-  (selection.unmet else panic("the parents are told what's unmet")).map(entry => {
-    expect entry.wanted == 1 and entry.got == 0
-    of = if entry.photo is some(id) { " {letter_of(id)}" } else { "" }
-    "{entry.wish.name}{of} {entry.reason.name}"
-  })
-}
-
-fn download(client: TestClient, file: Str) -> Reply { client.get("/photos/{id_of(file)}") }
-
-fn Party.hide(self, file: Str) {
-  expect @parents.put("/photos/{id_of(file)}/hidden", "").status() == 204
-}
-
-fn Party.delete(self, file: Str) {
-  expect @parents.delete("/photos/{id_of(file)}").status() == 204
-}
-
-fn Party.set_count(self, count: Int) {
-  form = json.object().put("name", "the Kims").put("count", count).put("own_pictures", 1).finish()
-  expect @parents.put("/households/{@kim.id}", form).status() == 200
 }
 
 test "picks are empty at first, and a PUT replaces both lists of one household" {

@@ -1,0 +1,100 @@
+// Steps for scenes of a party with the Kims and the Lees. A photo's file is one letter, so "AD"
+// stands for the ids of two photos.
+import codec
+import json { Json }
+import sha256
+import server/scenarios { Reply, TestClient }
+import ./scenes { invite, sign_up }
+import ./thanks { ThankYou }
+
+pub data Family { id: Text, client: TestClient }
+pub data Party { parents: TestClient, kim: Family, lee: Family }
+
+pub fn id_of(file: Str) -> Text { codec.hex(sha256.sha256(file)) }
+
+pub fn ids_of(letters: Str) -> List<Text> { letters.char_list().map(letter => id_of("{letter}")) }
+
+fn letter_of(id: Str) -> Text {
+  "{"ABCDEFG".char_list().first_where(letter => id_of("{letter}") == id) else panic("it's a letter's")}"
+}
+
+pub fn add_family(parents: TestClient, name: Str, count: Int) -> Family {
+  form = json.object().put("name", "the {name}s").put("count", count).put("own_pictures", 1)
+  id = parents.post("/households", form.finish()).text_at("id")
+  Family { id, client: invite(parents, id, name) }
+}
+
+// The party has the doljabi, and no photos yet.
+pub fn hold_party(kim_count: Int, lee_count: Int) -> Party {
+  parents = sign_up("ann")
+  (kim, lee) = (add_family(parents, "Kim", kim_count), add_family(parents, "Lee", lee_count))
+  form = `{"name":"the doljabi","starts":"2027-01-02T03:30:00Z","ends":"2027-01-02T03:40:00Z"}`
+  expect parents.post("/moments", form).status() == 201
+  Party { parents, kim, lee }
+}
+
+pub fn Family.send(self, file: Str, time: Str, rating: Int, shows: [Text] = []) -> Reply {
+  pictured = shows.map(id => "&household={id}").join("")
+  query = "taken_at=2027-01-02T{time}Z&rating={rating}{pictured}"
+  @client.call_with_bytes("POST", "/photos?{query}", file)
+}
+
+pub fn Family.picks_path(self) -> Text { "/households/{@id}/picks" }
+
+pub fn lists(pin: Str = "", veto: Str = "") -> Text {
+  json.object().put("pinned", ids_of(pin)).put("vetoed", ids_of(veto)).finish()
+}
+
+// Replaces the Kims' picks.
+pub fn Party.pick(self, pin: Str = "", veto: Str = "") {
+  reply = @parents.put(@kim.picks_path(), lists(pin, veto))
+  expect reply.status() == 200 and reply.body == lists(pin, veto)
+}
+
+pub fn Party.picks(self) -> Text { @parents.get(@kim.picks_path()).body }
+
+pub fn Party.keep(self) -> Text {
+  reply = @parents.post("{@kim.picks_path()}/keep", "")
+  expect reply.status() == 200
+  reply.body
+}
+
+fn selection_of(client: TestClient, household: Str) -> ThankYou {
+  json.decode<ThankYou>(client.get("/households/{household}/selection").body)
+}
+
+// The selection, as the household's own key gets it.
+pub fn Family.gets(self) -> Text {
+  selection = selection_of(@client, @id)
+  expect selection.unmet is none
+  selection.pictures.map(picture => letter_of(picture.id)).join("")
+}
+
+data Selections is Json { selections: List<ThankYou> }
+
+// Each wish that the Kims miss, with the reason.
+pub fn Party.unmet(self) -> List<Text> {
+  selection = selection_of(@parents, @kim.id)
+  expect selection.pictures == selection_of(@kim.client, @kim.id).pictures
+  expect json.decode<Selections>(@parents.get("/selections").body).selections[0] == selection
+  (selection.unmet else panic("the parents are told what's unmet")).map(entry => {
+    expect entry.wanted == 1 and entry.got == 0
+    of = if entry.photo is some(id) { " {letter_of(id)}" } else { "" }
+    "{entry.wish.name}{of} {entry.reason.name}"
+  })
+}
+
+pub fn download(client: TestClient, file: Str) -> Reply { client.get("/photos/{id_of(file)}") }
+
+pub fn Party.hide(self, file: Str) {
+  expect @parents.put("/photos/{id_of(file)}/hidden", "").status() == 204
+}
+
+pub fn Party.delete(self, file: Str) {
+  expect @parents.delete("/photos/{id_of(file)}").status() == 204
+}
+
+pub fn Party.set_count(self, count: Int) {
+  form = json.object().put("name", "the Kims").put("count", count).put("own_pictures", 1).finish()
+  expect @parents.put("/households/{@kim.id}", form).status() == 200
+}
