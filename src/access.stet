@@ -112,6 +112,10 @@ pub spec fn stored_settings(state: State, viewer: Viewer) -> Settings? {
   (try state.settings.row(viewer.reader.owner)).read(viewer.reader)
 }
 
+pub spec fn stored_cover(state: State, viewer: Viewer) -> Text? {
+  (try state.covers.row(viewer.reader.owner)).read(viewer.reader)?.photo
+}
+
 pub spec fn stored_household(state: State, viewer: Viewer, id: Str) -> Household? {
   (try state.households.row((viewer.reader.owner, id))).read(viewer.reader)
 }
@@ -141,6 +145,13 @@ pub fn settings(state: State, viewer: Viewer) -> Settings {
   claim result == (stored_settings(state, viewer) else Settings {})
 
   viewer.open(state.settings.get(viewer.party()) else return Settings {})
+}
+
+// The id of the party's cover. A guest may be told it only if it's in their selection.
+pub fn cover(state: State, viewer: Viewer) -> Text? {
+  claim result == stored_cover(state, viewer)
+
+  viewer.open(try state.covers.get(viewer.party())).photo
 }
 
 // A guest may ask only about their own household. Any other gets 404, as if it didn't exist.

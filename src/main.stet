@@ -14,6 +14,7 @@ import server/private_rows
 import server/saved_state
 import ./access
 import ./accounts
+import ./covers
 import ./households
 import ./moments
 import ./party
@@ -35,6 +36,7 @@ const max_party_bytes = 20 << 30
 
 fn add_routes(edit router: http.Router<Text>) {
   accounts.add_routes(edit router)
+  covers.add_routes(edit router)
   households.add_routes(edit router)
   moments.add_routes(edit router)
   party.add_routes(edit router)

@@ -23,6 +23,7 @@ fn set_up_party(name: Str) -> Customer {
   shots = List.filled_by(4, i => upload(parents, "{name}'s shot {i}", i * 60).text_at("id"))
   lists = json.object().put("pinned", shots[..2]).put("vetoed", shots[2..]).finish()
   _ = parents.put("/households/{kim}/picks", lists)
+  _ = parents.put("/cover", json.object().put("photo", photo).finish())
   Customer {
     people: [parents, guest],
     refused: [(guest, "POST PUT DELETE /* except /join /login /photos")],

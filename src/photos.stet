@@ -146,6 +146,7 @@ fn delete(caller: SignedIn<Text>, request: Request, id: Str) -> Response {
     viewer = access.parents_for(state, tx)
     _ = error.found(access.photo(state, viewer, id))
     state.photos.remove(viewer.key(id))
+    if access.cover(state, viewer) == id { state.covers.remove(viewer.party()) }
     http.empty(204)
   })
 }

@@ -6,6 +6,7 @@
 // claims that the replies are the same. Add one for each new GET.
 import error
 import ./access { Viewer }
+import ./covers { cover_for }
 import ./households
 import ./moments
 import ./party { photos_for }
@@ -19,6 +20,7 @@ import ./thanks
 spec fn look_alike(a: State, b: State, viewer: Viewer) -> Bool {
   party = viewer.party()
   identical(a.settings.row(party), b.settings.row(party))
+    and identical(a.covers.row(party), b.covers.row(party))
     and (every id: Text {
       identical(a.photos.row((party, id)), b.photos.row((party, id)))
     })
@@ -54,6 +56,15 @@ pub fn get_settings(a: State, b: State, viewer: Viewer) -> ProofOnly<Bool> fails
   claim result
 
   (one, other) = (access.settings(a, viewer), access.settings(b, viewer))
+  proof_only(identical(one, other))
+}
+
+pub fn get_cover(a: State, b: State, viewer: Viewer) -> ProofOnly<Bool> fails nothing {
+  proved require look_alike(a, b, viewer)
+  claim result
+
+  one = outcome(() => cover_for(a, viewer))
+  other = outcome(() => cover_for(b, viewer))
   proof_only(identical(one, other))
 }
 

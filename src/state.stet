@@ -73,6 +73,9 @@ pub type BurstSeconds = Int where 0 <= it <= 600
 // `burst_seconds` is the longest pause between two shots of one burst.
 pub data Settings { burst_seconds: BurstSeconds = 2 }
 
+// The photo that the parents want on the front of every card.
+pub data Cover { photo: Text }
+
 pub type PartyTable<T: Copy + Owned> = store.Table<(Text, Text), Private<T>>
 
 // The household that a guest key was issued to.
@@ -87,6 +90,7 @@ pub GuestIndexes is store.Indexes<Text, Guest> {
 
 pub type State {
   pub settings: store.Table<Text, Private<Settings>> = store.Table(),
+  pub covers: store.Table<Text, Private<Cover>> = store.Table(),
   pub households: PartyTable<Household> = store.Table(),
   // By the household's id. One that has no row has no picks.
   pub picks: PartyTable<Picks> = store.Table(),
@@ -116,8 +120,19 @@ pub fn State.remove_member(edit self, edit tx: Tx, _member_id: Str) {
   if @guests.has(party) { panic("a guest's key has no account to close") }
 
   // A new table won't compile until it's listed here.
-  State { settings: _, households: _, picks: _, moments: _, photos: _, hidden: _, guests: _ } = self
+  State {
+    settings: _,
+    covers: _,
+    households: _,
+    picks: _,
+    moments: _,
+    photos: _,
+    hidden: _,
+    guests: _,
+  } = self
+
   @settings.remove(party)
+  @covers.remove(party)
   _ = @picks.remove_range(:under(party))
   _ = @moments.remove_range(:under(party))
   _ = @photos.remove_range(:under(party))
@@ -187,7 +202,7 @@ pub State is saved_state.Stored {
 
   fn rules(before: State, after: State, edit tx: Tx) {
     // A new table won't compile until it's listed here.
-    State { settings, households, picks, moments, photos, hidden, guests } = after
+    State { settings, covers, households, picks, moments, photos, hidden, guests } = after
 
     by_parents = changed_within(tx.user_id, before.households, households)
       and changed_within(tx.user_id, before.picks, picks)
@@ -195,6 +210,8 @@ pub State is saved_state.Stored {
       and changed_within(tx.user_id, before.hidden, hidden)
       and settings.all_changes(before.settings, (owner, _, _) => owner == tx.user_id)
       and settings.all_new_values(before.settings, row => row.owner, owner => owner == tx.user_id)
+      and covers.all_changes(before.covers, (owner, _, _) => owner == tx.user_id)
+      and covers.all_new_values(before.covers, row => row.owner, owner => owner == tx.user_id)
       and guests.all_old_rows(before.guests, guest => guest.party == tx.user_id)
       and guests.all_new_values(before.guests, guest => guest.party, owner => owner == tx.user_id)
     kept_by_parents = tx.keeps_rule("only its parents arrange a party", by_parents)
@@ -253,6 +270,22 @@ pub State is saved_state.Stored {
 
     kept_dated = tx.keeps_rule("a photo that was sent with a real date keeps one", stays_dated)
     proved require kept_dated
+
+    in_pool = covers.all_changes(before.covers, (owner, _, now) => {
+      (now else return true).read(reader) is some(cover) and photos.has((owner, cover.photo))
+    })
+      and photos.all_changes(before.photos, ((owner, id), _, now) => {
+        now is not none or (covers.get(owner) else return true).read(reader)?.photo != id
+      })
+
+    kept_in_pool = tx.keeps_rule("a party's cover is in its pool", in_pool)
+    proved require kept_in_pool
+
+    // Deleting a party removes its cover, its picks and its households together.
+    spares_picks = covers.all_changes(before.covers, (_, _, _) => false)
+      or picks.all_changes(before.picks, (key, _, _) => not households.has(key))
+    kept_spares_picks = tx.keeps_rule("a change of cover leaves picks alone", spares_picks)
+    proved require kept_spares_picks
 
     // The balancing needs each moment's pictures to be together in the pool.
     apart = moments.all_changes(before.moments, ((_, id), _, now) => {

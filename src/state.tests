@@ -15,7 +15,7 @@ fn is_allowed_from(before: State, user_id: Str, make_edit: fn(edit State)) -> Bo
   tx.broken_rule is none
 }
 
-// Gives the party one row in each table.
+// Gives the party one row in each table, but no cover.
 fn add_party(edit state: State, party: Str) {
   state.settings.put(party, Private(party, Settings {}))
   add_household(edit state, party, 0)
@@ -76,6 +76,10 @@ fn put_photo(edit state: State, party: Str, photo: Photo) {
 
 fn add_photo(edit state: State, party: Str, number: Int) {
   put_photo(edit state, party, photo_of("{number}"))
+}
+
+fn set_cover(edit state: State, party: Str, photo: Str) {
+  state.covers.put(party, Private(party, Cover { photo }))
 }
 
 fn hide(edit state: State, party: Str, number: Int) {
@@ -206,6 +210,42 @@ test "picks need a household, and are removed just when it is" {
   }) == (drops_household == drops_picks)
 }
 
+fn with_cake_as_cover() -> State {
+  var state = State {}
+  add_party(edit state, "ann")
+  set_cover(edit state, "ann", cake_id())
+  state
+}
+
+test "only its parents set or clear a party's cover" {
+  user = each("ann", "bo", "key:ann", "")
+  expect is_allowed(user, state => set_cover(edit state, "ann", cake_id())) == (user == "ann")
+  expect is_allowed_from(with_cake_as_cover(), user, state => state.covers.remove("ann"))
+    == (user == "ann")
+}
+
+test "a cover needs a photo, which can't be removed from under it" {
+  expect not is_allowed("ann", state => set_cover(edit state, "ann", "unknown"))
+
+  drops_cover = each(false, true)
+  expect is_allowed_from(with_cake_as_cover(), "ann", state => {
+    state.photos.remove(("ann", cake_id()))
+    if drops_cover { state.covers.remove("ann") }
+  }) == drops_cover
+}
+
+test "setting or clearing the cover can't change picks" {
+  expect not is_allowed("ann", state => {
+    set_cover(edit state, "ann", cake_id())
+    state.picks.put(("ann", "0"), Private("ann", Picks { pinned: [cake_id()] }))
+  })
+
+  expect not is_allowed_from(with_cake_as_cover(), "ann", state => {
+    state.covers.remove("ann")
+    state.picks.put(("ann", "0"), Private("ann", Picks {}))
+  })
+}
+
 test "only its parents issue and revoke a party's keys" {
   guest = Guest { party: "ann", household: "1" }
   user = each("ann", "bo", "key:ann")
@@ -261,8 +301,13 @@ test "a party has at most 200 households" {
 
 test "a closed account's party is deleted, and no other is" {
   var state = State {}, tx = saved_state.fake_tx("ann", Moment.epoch())
-  for party in ["ann", "bo"] { add_party(edit state, party) }
+  for party in ["ann", "bo"] {
+    add_party(edit state, party)
+    set_cover(edit state, party, cake_id())
+  }
+
   state.remove_member(edit tx, "ann")
+  expect state.covers.all().keys() == ["bo"]
   expect state.households.all().keys() == [("bo", "0")]
   expect state.picks.all().keys() == [("bo", "0")]
   expect state.photos.all().keys() == [("bo", cake_id())]
