@@ -4,6 +4,9 @@
 // picture of the household, the next moment, and so on. A wish is granted if any selection could
 // meet it along with those granted before it. Pictures other than pins are settled only afterward,
 // since settling on one early could use up the only burst that has a later moment.
+//
+// The party's cover is treated as a pin that comes before the household's own. So it gives way only
+// to their first picture, which they're promised whatever the cover is.
 import ./pool { Picture }
 import ./state { Count, Picks }
 
@@ -14,6 +17,7 @@ pub data Wishes {
   own_pictures: Count,
   moments: List<Text>,
   picks: Picks,
+  cover: Text?,
 }
 
 // What choosing a picture does for the household's wish to be pictured, from best to worst. It
@@ -70,7 +74,9 @@ pub fn propose(pool: [Picture], wishes: Wishes) -> List<Size> {
 
   own_bursts = Set.of(of_household.map(candidate => candidate.burst)).size
   var room = Room { count: wishes.count, own_bursts }
-  pins = room.grant_pins(with_ids(pool, candidates, wishes.picks.pinned))
+  var pinned = copy wishes.picks.pinned
+  if wishes.cover is some(cover) { pinned.insert(0, cover) }
+  pins = room.grant_pins(with_ids(pool, candidates, pinned))
   granted = take_turns(
     room,
     wishes.own_pictures,

@@ -13,7 +13,7 @@ fn selected(pool: [Picture], wishes: Wishes) -> List<Size> {
 }
 
 fn kim_wishes(count: Count, own_pictures: Count, moments: [Text]) -> Wishes {
-  Wishes { household: "kim", count, own_pictures, moments, picks: Picks {} }
+  Wishes { household: "kim", count, own_pictures, moments, picks: Picks {}, cover: none }
 }
 
 test "the household and the moments take turns" {
@@ -90,6 +90,17 @@ test "a moment that a pin has met still takes its turn" {
   expect selected(pool, wishes) == [0, 2, 3]
 }
 
+test "a moment that the cover has met still takes its turn" {
+  pool = pool_of([
+    Shot { burst: 1, moment: "doljabi" },
+    Shot { burst: 2, moment: "song" },
+    Shot { burst: 3, shows_kim: true },
+    Shot { burst: 4, shows_kim: true },
+  ])
+
+  expect selected(pool, Wishes { ..kim_wishes(3, 2, ["doljabi", "song"]), cover: "0" }) == [0, 2, 3]
+}
+
 // The model lists every selection that the rules allow. Then each wish in turn throws out those
 // that miss it, unless they all do.
 fn best_selections(pool: [Picture], wishes: Wishes) -> List<List<Size>> {
@@ -112,6 +123,7 @@ fn best_selections(pool: [Picture], wishes: Wishes) -> List<List<Size>> {
     }
 
     if turn == 0 {
+      prefer(edit left, chosen => chosen.any(at => wishes.cover == pool[at].id))
       for id in wishes.picks.pinned {
         prefer(edit left, chosen => chosen.any(at => pool[at].id == id))
       }
@@ -134,11 +146,13 @@ fn prefer(edit left: List<List<Size>>, meets: fn([Size]) -> Bool) {
 }
 
 // Of the selections that meet the wishes best, the one that the ratings choose. Each moment that
-// has no pin picks a picture in turn, then the household picks its own, and the rest fill the room
-// that's left.
+// has neither a pin nor the cover picks a picture in turn, then the household picks its own, and
+// the rest fill the room that's left.
 fn best_rated_selection(pool: [Picture], wishes: Wishes) -> List<Size> {
   var left = best_selections(pool, wishes)
-  var picked = Set.of(left[0].filter(at => wishes.picks.pinned.has(pool[at].id)))
+  var picked = Set.of(
+    left[0].filter(at => wishes.picks.pinned.has(pool[at].id) or wishes.cover == pool[at].id)
+  )
   by_rating = List.filled_by(pool.size, at => Size(at)).sorted_by(at => -pool[at].rating)
   of_kim = by_rating.filter(at => pool[at].households.has("kim"))
   for id in wishes.moments {
@@ -188,21 +202,32 @@ fn random_picks(edit rng: random.Rng, pool: [Picture]) -> Picks {
   Picks { pinned: ids[vetoed.size..].first_items(rng.below(5)), vetoed: Set.of(vetoed) }
 }
 
+// It may be hidden, pinned or vetoed.
+fn random_cover(edit rng: random.Rng, pool: [Picture]) -> Text? { rng.choice(pool)?.id }
+
 test "no allowed selection meets the wishes better, or as well with better rated pictures" {
-  has_picks = each(false, true)
+  (has_picks, has_cover) = (each(false, true), each(false, true))
   var rng = random.new(1)
   for _ in 0..20_000 {
     (pool, plain) = random_party(edit rng)
-    wishes = if has_picks { Wishes { ..plain, picks: random_picks(edit rng, pool) } } else { plain }
+    var wishes = if has_picks {
+      Wishes { ..plain, picks: random_picks(edit rng, pool) }
+    } else {
+      plain
+    }
+
+    if has_cover { wishes.cover = random_cover(edit rng, pool) }
     expect selected(pool, wishes) == best_rated_selection(pool, wishes)
   }
 }
 
 test "pinning all of a selection, in any order, leaves it as it is" {
+  has_cover = each(false, true)
   var rng = random.new(2)
   for _ in 0..20_000 {
     (pool, plain) = random_party(edit rng)
     var wishes = Wishes { ..plain, picks: random_picks(edit rng, pool) }
+    if has_cover { wishes.cover = random_cover(edit rng, pool) }
     chosen = selected(pool, wishes)
     var pinned = chosen.map(at => pool[at].id)
     rng.shuffle(edit pinned)

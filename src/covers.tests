@@ -2,7 +2,7 @@
 // and six photos. With no cover the Kims get A, C and D, and the Lees get B and D.
 import tasks
 import server/scenarios { kill, start }
-import ./lettered { hold_party, id_of, Party }
+import ./lettered { add_family, download, hold_party, id_of, lists, Party }
 import ./scenes { sign_up, with_server }
 
 with scenarios
@@ -36,6 +36,12 @@ fn Party.has_cover(self, file: Str) -> Bool {
 }
 
 fn Party.has_no_cover(self) -> Bool { @parents.get("/cover").status() == 404 }
+
+fn Party.expect_first_selections(self) {
+  expect @kim.gets() == "ACD" and @unmet() == []
+  expect @lee.gets() == "BD" and @unmet_of_lees() == []
+  expect not @parents.get("/selections").body.contains("cover")
+}
 
 test "a party has no cover at first, and the parents set, replace and clear one" {
   with_party(party => {
@@ -103,6 +109,7 @@ test "the cover outlasts new settings, a copy and a crash, but not its photo" {
     party.delete("F")
     expect party.lee.send("F", "03:50:00", 1).status() == 201
     expect party.has_no_cover()
+    party.expect_first_selections()
   })
 }
 
@@ -116,5 +123,129 @@ test "a cover that races the deletion of its photo isn't left behind" {
     }))
 
     expect party.has_no_cover()
+  })
+}
+
+test "the cover takes a place in each selection, whatever its rating" {
+  with_party(party => {
+    party.expect_first_selections()
+    party.set_cover("F")
+    if each(false, true) {
+      kill()
+      start([])
+    }
+
+    expect party.kim.gets() == "ADF, cover F" and party.unmet() == []
+    expect party.lee.gets() == "BF, cover F" and party.unmet_of_lees() == ["moment selection_full"]
+  })
+}
+
+test "the cover counts toward every wish that it meets" {
+  with_party(party => {
+    party.set_cover("F")
+    party.set_cover("E")
+    expect party.kim.gets() == "ADE, cover E" and party.unmet() == []
+    expect party.lee.gets() == "BE, cover E" and party.unmet_of_lees() == []
+
+    party.set_cover("A")
+    expect party.kim.gets() == "ACD, cover A" and party.unmet() == []
+    expect party.lee.gets() == "AB, cover A" and party.unmet_of_lees() == ["moment selection_full"]
+  })
+}
+
+test "a cover that's pinned takes one place, and a new household gets it without a pin" {
+  with_party(party => {
+    party.pick(pin: "F")
+    party.set_cover("F")
+    park = add_family(party.parents, "Park", 2)
+    expect party.kim.gets() == "ADF, cover F" and party.unmet() == []
+    expect park.gets() == "DF, cover F" and party.parents.get(park.picks_path()).body == lists()
+
+    party.clear_cover()
+    expect party.picks() == lists(pin: "F") and party.kim.gets() == "ADF"
+  })
+}
+
+test "the cover goes ahead of the pins, which stay as they were" {
+  with_party(party => {
+    expect party.keep() == lists(pin: "ACD")
+    party.set_cover("F")
+    expect party.kim.gets() == "ACF, cover F" and party.picks() == lists(pin: "ACD")
+    expect party.unmet() == ["pin D selection_full", "moment selection_full"]
+
+    for _ in 0..2 { party.clear_cover() }
+    party.expect_first_selections()
+  })
+}
+
+test "a pin loses its burst to the cover" {
+  with_party(party => {
+    _ = party.lee.send("G", "03:50:01", 5)
+    party.pick(pin: "G")
+    party.set_cover("F")
+    expect party.kim.gets() == "ADF, cover F" and party.unmet() == ["pin G same_burst"]
+  })
+}
+
+test "keeping a selection pins its cover with the rest, and that pin outlasts the cover" {
+  with_party(party => {
+    party.set_cover("F")
+    expect party.keep() == lists(pin: "ADF") and party.kim.gets() == "ADF, cover F"
+    party.set_cover("E")
+    expect party.kim.gets() == "ADE, cover E" and party.unmet() == ["pin F selection_full"]
+    party.clear_cover()
+    expect party.kim.gets() == "ADF" and party.picks() == lists(pin: "ADF")
+  })
+}
+
+test "a household isn't given a cover that's vetoed for it, or told its id" {
+  with_party(party => {
+    party.set_cover("F")
+    party.pick(veto: "F")
+    expect party.kim.gets() == "ACD" and party.unmet() == []
+    expect download(party.kim.client, "F").status() == 404
+    expect party.lee.gets() == "BF, cover F" and download(party.lee.client, "F").body == "F"
+
+    party.pick()
+    expect party.kim.gets() == "ADF, cover F"
+  })
+}
+
+test "a hidden cover is in no selection until it's shown again" {
+  with_party(party => {
+    hides_first = each(false, true)
+    if hides_first { party.hide("F") }
+    party.set_cover("F")
+    if not hides_first { party.hide("F") }
+    expect party.has_cover("F") and download(party.kim.client, "F").status() == 404
+    party.expect_first_selections()
+
+    expect party.parents.delete("/photos/{id_of("F")}/hidden").status() == 204
+    expect party.kim.gets() == "ADF, cover F"
+  })
+}
+
+test "a household's only place goes to the cover only if that costs it no picture of itself" {
+  with_party(party => {
+    party.set_count(1)
+    party.set_cover("F")
+    expect party.kim.gets() == "A" and party.unmet() == ["moment selection_full"]
+    party.pick(pin: "C")
+    expect party.kim.gets() == "C"
+    party.pick(veto: "AC")
+    expect party.kim.gets() == "F, cover F"
+    party.pick(pin: "A")
+    party.set_cover("C")
+    expect party.kim.gets() == "C, cover C"
+  })
+}
+
+test "the cover takes a burst from a picture of the household only if they have another" {
+  with_party(party => {
+    _ = party.lee.send("G", "03:05:01", 1)
+    party.set_cover("G")
+    expect party.kim.gets() == "GCD, cover G" and party.unmet() == []
+    party.pick(veto: "C")
+    expect party.kim.gets() == "ADE" and party.unmet() == []
   })
 }

@@ -63,20 +63,26 @@ fn selection_of(client: TestClient, household: Str) -> ThankYou {
   json.decode<ThankYou>(client.get("/households/{household}/selection").body)
 }
 
-// The selection, as the household's own key gets it.
+// The selection, as the household's own key gets it. "BF, cover F" is one that names a cover.
 pub fn Family.gets(self) -> Text {
   selection = selection_of(@client, @id)
   expect selection.unmet is none
-  selection.pictures.map(picture => letter_of(picture.id)).join("")
+  letters = selection.pictures.map(picture => letter_of(picture.id)).join("")
+  if selection.cover is some(id) { "{letters}, cover {letter_of(id)}" } else { letters }
 }
 
 data Selections is Json { selections: List<ThankYou> }
 
 // Each wish that the Kims miss, with the reason.
-pub fn Party.unmet(self) -> List<Text> {
-  selection = selection_of(@parents, @kim.id)
-  expect selection.pictures == selection_of(@kim.client, @kim.id).pictures
-  expect json.decode<Selections>(@parents.get("/selections").body).selections[0] == selection
+pub fn Party.unmet(self) -> List<Text> { @unmet_of(@kim, 0) }
+
+pub fn Party.unmet_of_lees(self) -> List<Text> { @unmet_of(@lee, 1) }
+
+// `place` is the household's position in `GET /selections`.
+fn Party.unmet_of(self, family: Family, place: Int) -> List<Text> {
+  selection = selection_of(@parents, family.id)
+  expect ThankYou { ..selection, unmet: none } == selection_of(family.client, family.id)
+  expect json.decode<Selections>(@parents.get("/selections").body).selections[place] == selection
   (selection.unmet else panic("the parents are told what's unmet")).map(entry => {
     expect entry.wanted == 1 and entry.got == 0
     of = if entry.photo is some(id) { " {letter_of(id)}" } else { "" }

@@ -18,6 +18,7 @@ pub fn add_routes(edit router: http.Router<Text>) {
 pub data ThankYou is Json {
   household: Text,
   name: Text,
+  cover: Text?,
   pictures: List<Chosen>,
   unmet: List<UnmetWish>?,
 }
@@ -54,6 +55,15 @@ spec fn keeps_rules(state: State, viewer: Viewer, thanks: ThankYou, pictures: [P
     } {
       any sent in thanks.pictures { shows(state, viewer, sent.id, thanks.household) }
     }
+}
+
+// Whether the selection names the party's cover if it has that picture, and otherwise names none.
+spec fn names_cover(thanks: ThankYou, cover: Text?) -> Bool {
+  if any sent in thanks.pictures { cover == sent.id } {
+    thanks.cover == cover
+  } else {
+    thanks.cover is none
+  }
 }
 
 spec fn may_get(state: State, viewer: Viewer, photo_id: Str, household: Str) -> Bool {
@@ -113,6 +123,7 @@ pub fn selection_for(state: State, viewer: Viewer, id: Str) -> ThankYou {
     result.household == id and keeps_rules(state, viewer, result, pool.load(state, viewer))
   }
 
+  claim if succeeds { names_cover(result, access.stored_cover(state, viewer)) }
   claim if succeeds {
     if viewer.is_guest() {
       result.unmet is none
@@ -122,8 +133,9 @@ pub fn selection_for(state: State, viewer: Viewer, id: Str) -> ThankYou {
   }
 
   household = access.household(state, viewer, id)
-  picks = access.picks(state, viewer, id)
-  var thanks = thank(pool.load(state, viewer), ranked_moments(state, viewer), id, household, picks)
+  (picks, cover) = (access.picks(state, viewer, id), access.cover(state, viewer))
+  var thanks =
+    thank(pool.load(state, viewer), ranked_moments(state, viewer), cover, id, household, picks)
 
   // The explanations would tell a guest that the parents hid or vetoed the pictures of them.
   if viewer.is_guest() { thanks.unmet = none }
@@ -140,6 +152,7 @@ fn list(caller: SignedIn<Text>, request: Request) -> ThankYouList {
 
 pub fn all_selections(state: State, viewer: Viewer) -> List<ThankYou> {
   claim every thanks in result { keeps_rules(state, viewer, thanks, pool.load(state, viewer)) }
+  claim every thanks in result { names_cover(thanks, access.stored_cover(state, viewer)) }
   claim every thanks in result {
     is_explained(state, viewer, thanks, pool.load(state, viewer), ranked_moments(state, viewer))
   }
@@ -151,8 +164,9 @@ pub fn all_selections(state: State, viewer: Viewer) -> List<ThankYou> {
   }
 
   (pictures, moments) = (pool.load(state, viewer), ranked_moments(state, viewer))
+  cover = access.cover(state, viewer)
   access.households(state, viewer).map(((id, household)) => {
-    thanks = thank(pictures, moments, id, household, access.picks(state, viewer, id))
+    thanks = thank(pictures, moments, cover, id, household, access.picks(state, viewer, id))
     prove every j in 0..thanks.pictures.size {
       every i in 0..j {
         are_apart(state, viewer, thanks.pictures[i], thanks.pictures[j])
@@ -186,12 +200,14 @@ spec fn positions(sent: [Chosen], pictures: [Picture]) -> [Int] {
 fn thank(
   pictures: [Picture],
   moments: [(Text, KeyMoment)],
+  cover: Text?,
   id: Str,
   household: Household,
   picks: Picks,
 ) -> ThankYou {
   proved require pictures.all_distinct(picture => picture.id)
   claim result.household == id
+  claim names_cover(result, cover)
 
   // These carry the selection's rules through to the reply.
   claim result.pictures.size <= household.count
@@ -237,6 +253,7 @@ fn thank(
     own_pictures,
     moments: moments.map(moment => moment.0),
     picks,
+    cover,
   }
 
   proposal = balance.propose(pictures, wishes)
@@ -246,6 +263,7 @@ fn thank(
   ThankYou {
     household: id,
     name,
+    cover: if sent.any(picture => cover == picture.id) { cover } else { none },
     pictures: sent,
     unmet: unmet.list(pictures, chosen, id, household, picks, moments),
   }
