@@ -48,6 +48,8 @@ type Action =
   | delete(File)
   | pick(Picks)
   | keep(Family)
+  | set_cover(File)
+  | clear_cover
   | set_gap(Seconds)
   | crash
 
@@ -70,6 +72,7 @@ data Model {
   corrections: List<Correction> = [],
   hidden: List<File> = [],
   picked: List<Picks> = [],
+  cover: File? = none,
   gap: Int = 2,
 }
 
@@ -127,6 +130,7 @@ fn Model.apply(edit self, action: Action, selections: [List<File>]) -> Int {
     :delete(file) if had.has(file) => {
       @uploads.retain(sent => sent.file != file)
       @corrections.retain(made => made.file != file)
+      if @cover == file { @cover = none }
     }
     :correct(_) | :hide(_) | :show(_) | :delete(_) => return 404
     :pick(picks) => {
@@ -146,6 +150,12 @@ fn Model.apply(edit self, action: Action, selections: [List<File>]) -> Int {
       @picked.push(Picks { ..earlier, pinned })
       return 200
     }
+    :set_cover(file) => {
+      if not had.has(file) { return 400 }
+      @cover = file
+      return 200
+    }
+    :clear_cover => @cover = none
     :set_gap(gap) => {
       @gap = gap
       return 200
@@ -183,6 +193,8 @@ fn Picks.form(self) -> Text {
     .finish()
 }
 
+fn File.as_cover(self) -> Text { json.object().put("photo", @id()).finish() }
+
 fn Party.upload(self, sent: Upload, slip: Slip? = none) -> Reply {
   client = if sent.sender is some(family) { @guests[Int(family)] } else { @parents }
   file = if slip is some(:empty_file) { "" } else { sent.file.name }
@@ -213,6 +225,8 @@ fn Party.send(self, action: Action) -> Int {
     :delete(file) => @parents.delete("/photos/{file.id()}")
     :pick(picks) => @parents.put("{@path(picks.family)}/picks", picks.form())
     :keep(family) => @parents.post("{@path(family)}/picks/keep", "")
+    :set_cover(file) => @parents.put("/cover", file.as_cover())
+    :clear_cover => @parents.delete("/cover")
     :set_gap(gap) => @parents.put("/settings", json.object().put("burst_seconds", gap).finish())
     :crash => {
       kill()
@@ -262,8 +276,17 @@ fn check_pool(party: Party, model: Model) {
   }
 }
 
+fn check_cover(party: Party, model: Model) {
+  reply = party.parents.get("/cover")
+  expect if model.cover is some(file) {
+    reply.body == file.as_cover()
+  } else {
+    reply.status() == 404
+  }
+}
+
 data Sent { id: Text, shows_household: Bool }
-data Selection is Json { pictures: List<Sent> }
+data Selection is Json { cover: Text?, pictures: List<Sent> }
 
 // Checks what a household's guests can get, and returns their selection.
 fn check_guest(party: Party, model: Model, family: Family) -> List<File> {
@@ -276,7 +299,7 @@ fn check_guest(party: Party, model: Model, family: Family) -> List<File> {
   }
 
   path = "{party.path(family)}/selection"
-  sent = json.decode<Selection>(guest.get(path).body).pictures
+  Selection { cover, pictures: sent } = json.decode<Selection>(guest.get(path).body)
   files = sent.filter_map(picture => eligible.first_where(file => file.id() == picture.id))
   expect files.size == sent.size
   expect sent.map(picture => picture.shows_household)
@@ -289,6 +312,16 @@ fn check_guest(party: Party, model: Model, family: Family) -> List<File> {
     == min(counts[Int(family)], Set.of(eligible.map(file => model.burst(file))).size)
   expect files.any(file => model.shows(file, family))
     == eligible.any(file => model.shows(file, family))
+
+  // It has an eligible cover unless that would leave the household with no picture of itself.
+  own = eligible.filter(file => model.shows(file, family))
+  due = eligible.first_where(file => {
+    fits_beside =
+      counts[Int(family)] > 1 and own.any(other => model.burst(other) != model.burst(file))
+    model.cover == file and (own.is_empty() or own.has(file) or fits_beside)
+  })
+
+  expect files.first_where(file => model.cover == file) == due and cover == due?.id()
   files
 }
 
@@ -325,6 +358,7 @@ fn play(actions: [Action]) {
     for action in actions {
       expect party.send(action) == model.apply(action, selections)
       check_pool(party, model)
+      check_cover(party, model)
       for at, family in Family.all {
         got = check_guest(party, model, family)
         check_picks(party, model, family, got)
@@ -361,7 +395,7 @@ fn random_action(edit rng: random.Rng) -> Action {
     pictured,
   }
 
-  match rng.below(18) {
+  match rng.below(21) {
     0..=4 => :upload(sent)
     5..=7 => :correct(Correction {
       file,
@@ -378,6 +412,8 @@ fn random_action(edit rng: random.Rng) -> Action {
       vetoed: random_files(edit rng, 1),
     })
     16 => :keep(Family.all[rng.below(2)])
+    17 | 18 => :set_cover(file)
+    19 => :clear_cover
     else => :set_gap(rng.below(4))
   }
 }
@@ -386,5 +422,5 @@ fn random_action(edit rng: random.Rng) -> Action {
 test "it still agrees through a long party" with scenarios {
   set_time_limit(2m)
   var rng = random.new(1)
-  play(List.filled_by(650, _ => random_action(edit rng)))
+  play(List.filled_by(760, _ => random_action(edit rng)))
 }
