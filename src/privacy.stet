@@ -141,6 +141,7 @@ pub fn get_selections(a: State, b: State, viewer: Viewer) -> ProofOnly<Bool> fai
 // A walk of either State finds the same rows in the same order.
 fn rows_agree(a: State, b: State, viewer: Viewer) {
   proved require look_alike(a, b, viewer)
+  claim identical(access.cover(a, viewer), access.cover(b, viewer))
   claim identical(access.moments(a, viewer), access.moments(b, viewer))
   claim identical(
     access.households(a, viewer).map(found => found.0),
