@@ -19,7 +19,7 @@ data Joined is Json { token: Text }
 data Issued is Json { key: Text }
 data Saved is Json { id: Text }
 data Picture { id: Text, burst: Int, shows_household: Bool }
-data Selection is Json { pictures: List<Picture> }
+data Selection is Json { cover: Text?, pictures: List<Picture> }
 data Selections is Json { selections: List<Selection> }
 data Picks is Json { pinned: List<Text>, vetoed: List<Text> }
 data Pool is Json { photos: List<Saved> }
@@ -124,6 +124,16 @@ fn check_picks(api: web.Client, households: [Text], photos: [Text], hidden: Str)
   }
 }
 
+fn check_cover(api: web.Client, cover: Str, hidden: Str) {
+  form = json.object().put("photo", cover).finish()
+  _ = api.request("/cover", web.Request { method: "PUT", body: :json(form) })
+  for selection in all_selections(api, hidden) {
+    if selection.cover != cover or not selection.pictures.any(picture => picture.id == cover) {
+      panic("a selection lacks the cover")
+    }
+  }
+}
+
 fn main() {
   url = settings.url("URL") else panic("URL isn't set")
   var api = web.Client { site: web.site(url), timeout: 60s }, server = start()
@@ -155,6 +165,7 @@ fn main() {
 
   _ = all_selections(api, hidden)
   check_picks(api, households, photos, hidden)
+  check_cover(api, large, hidden)
 
   // On Windows, :term is a kill.
   stopped = exec.stop(server, :term, 10s)
