@@ -70,7 +70,28 @@ curl -s -X POST $url/households/$kim/picks/keep -H "$parents" | jq
 
 **A PUT replaces both lists, so it lifts any veto that it leaves out.** A better rated upload can't
 displace a kept picture. But an upload that joins two pins' bursts can, and so can the first
-eligible picture of the household. `unmet` then lists the pin.
+eligible picture of the household, or a new cover. `unmet` then lists the pin.
+
+### Setting a cover
+
+The parents can name one photo for the front of every card, even for households that they add later:
+
+```sh
+portrait=$(curl -s "$url/photos?taken_at=2027-01-02T03:50:00Z&rating=3" \
+  -H "$parents" -H 'Content-Type: image/jpeg' --data-binary @portrait.jpg | jq -r .id)
+curl -s -X PUT $url/cover -H "$parents" --json "{\"photo\":\"$portrait\"}"
+
+# The Kims now get $photo and $portrait, which is their `cover`. It took the place of $smile.
+curl -s $url/households/$kim/selection -H "$guest" | jq '{cover, pictures: [.pictures[].id]}'
+```
+
+**A household goes without the cover** if it's hidden or is vetoed for them, or would cost them the
+picture of themselves that they're promised. That's when it doesn't show them, and either their
+count is 1 or all their eligible pictures are in its burst. Their selection then has no `cover`, and
+`unmet` doesn't mention it, so check `GET /selections` before making the cards.
+
+Keeping a selection pins its cover like any other picture, and that pin stays when the cover is
+replaced or cleared.
 
 ## Routes
 
@@ -85,6 +106,7 @@ Guests may use the routes marked *. Times are RFC 3339, and a failure has `error
 | `POST /households/:id/key` | Issues the household's key, and ends its last one |
 | `GET /households/:id/picks`, `PUT /households/:id/picks` | `pinned` and `vetoed`, two lists of photo ids (empty). An id that's given twice gets 400 `repeated_photo`, and one that's neither in the pool nor among this household's picks gets 400 `unknown_photo` |
 | `POST /households/:id/picks/keep` | Replaces `pinned` with the selection's pictures: those already pinned, in their order, and then the rest in order of time |
+| `PUT /cover`, `GET /cover`, `DELETE /cover` | Sets, reads or clears the cover, whose id is in `photo`. One that isn't in the pool gets 400 `unknown_photo`, and the GET gets 404 if there's none. Deleting the photo clears it too |
 | `POST /moments`, `PUT /moments/:id` | `name`, `starts`, `ends`, and `importance` from 1 up to 5 (3) |
 | `GET /moments` *, `DELETE /moments/:id` | Lists the key moments, or removes one |
 | `GET /settings`, `PUT /settings` | `burst_seconds`, the longest pause within a burst, from 0 to 600 (2) |
@@ -94,7 +116,7 @@ Guests may use the routes marked *. Times are RFC 3339, and a failure has `error
 | `GET /photos/:id` *, `DELETE /photos/:id` | Downloads or deletes a photo. Its id is its SHA-256 |
 | `PUT /photos/:id/hidden`, `DELETE /photos/:id/hidden` | Hides a photo, or shows it again |
 | `PUT /photos/:id/correction` | `taken_at`, `households` or both, in place of what the senders said. It replaces the last correction, so `{}` withdraws it |
-| `GET /households/:id/selection` *, `GET /selections` | One household's selection, or everyone's |
+| `GET /households/:id/selection` *, `GET /selections` | One household's selection, or everyone's. If its `pictures` have the cover, `cover` is that id |
 
 `POST /photos` and `GET /photos` refuse a query field that they don't know, as a JSON body does:
 400, with the `error` `unknown_name`, and the name in `field`.
@@ -127,7 +149,8 @@ moment, another picture of the household, the next moment, and so on. A wish is 
 selection could meet it along with those before it, and a picture, pinned or not, counts toward
 every wish that it meets. Where the pins leave a choice, ratings choose among the pictures that
 would do: for each moment in order of importance, and then for the household. Room that's left goes
-to the best rated pictures of the household or a moment, and then to any others.
+to the best rated pictures of the household or a moment, and then to any others. The cover is chosen
+as if it were every household's first pin.
 
 An unmet `wish` is `pin`, `own_pictures`, `moment` or `count`, and they're listed in that order. A
 pin has its id in `photo`. The `reason` is about the pictures that could have met the wish and were
@@ -146,15 +169,17 @@ left out:
 The numbers are those of the rules in NOTES.md. The proofs take the store library at its word, and
 say nothing of a request that panics.
 
-**Proved of each selection,** from whatever rows are stored, with any pins, to the value that a
-route replies with:
+**Proved of each selection,** from whatever rows are stored, with any pins and cover, to the value
+that a route replies with:
 - It never has two pictures from one burst, and never exceeds its household's count (1, 2).
 - The household gets a picture of itself whenever a stored photo that's eligible for it shows it,
   going by the parents' correction if there is one (3).
 - It has only stored photos, and none that's hidden or is vetoed for that household (4, 12).
 - The parents are told every pin or other wish that it misses, and none that it meets. Each has the
   right `wanted` and `got`, and a true `reason`, and `selection_full` means that it has its whole
-  count (6). A guest is told none.
+  count (6). A guest is told none. The cover isn't one of these wishes.
+- Its `cover` is the party's cover if it has that picture, and is otherwise left out (17). That it
+  gets the cover whenever it can is only tested.
 - It's refused only if the household doesn't exist, or a guest asks for another's. `GET /selections`
   leaves no household out.
 
@@ -183,10 +208,18 @@ route replies with:
 - The picks that keeping works out pin just the selection's pictures, and have the same vetoes (14).
   Their order is only tested, and so is that the selection then stays the same.
 
+**Proved of the cover,** for the functions behind its GET and PUT:
+- Reading gives the stored cover, and refuses just guests and a party that has none.
+- Saving refuses just an id that isn't in the party's pool, and then changes nothing (15). Otherwise
+  it stores that id, and changes no other row.
+
 **Proved of every change,** by any route or background task. These are checked again as each change
 is saved, on the rows that it touches:
-- Only a party's parents change its households, picks, keys, key moments and settings, or what's
-  hidden, and only they and their guests change its photos (4, 7, 13).
+- Only a party's parents change its households, picks, cover, keys, key moments and settings, or
+  what's hidden, and only they and their guests change its photos (4, 7, 13, 15).
+- A cover is saved only for a photo of that party, and that photo is never removed while it's the
+  cover (17).
+- A change that sets or clears a cover changes no picks of a household that remains (16).
 - Picks are saved only for a household that exists, and their row is removed just when it is.
 - A guest never removes a photo, makes or changes a correction, changes another's vote or drops a
   household from a photo. They make its time later only from before 2010 to 2010 or after (7).
@@ -198,7 +231,7 @@ is saved, on the rows that it touches:
 **Proved of secrets,** in src/privacy.stet: no reply to a GET of a party's data, and no refusal of
 one, depends on another party's rows. A guest's doesn't depend on another household's `count` or
 `own_pictures` either (7). A household's selection and downloads don't depend on another's picks
-(13). This covers the eight routes that are listed there, and not writes or how long a reply takes.
+(13). This covers the nine routes that are listed there, and not writes or how long a reply takes.
 
 **Checked on every change, and not proved:** that a party keeps within its limits.
 
@@ -211,11 +244,14 @@ one, depends on another party's rows. A guest's doesn't depend on another househ
   that (4).
 - That picks stay when a photo is hidden, deleted or uploaded again, or the household is edited or
   gets a new key. That neither an upload's reply nor a download's 404 mentions a veto (12).
-- That no allowed selection meets the wishes better, pins included, and that ratings choose as
-  described above, against a full search on 20,000 small parties with picks and 20,000 without.
+- That `DELETE /cover` clears the cover, and that it outlasts new settings, hiding, vetoes and the
+  deletion of other photos.
+- That no allowed selection meets the wishes better, pins and cover included, and that ratings
+  choose as described above, against a full search on 80,000 small parties, with and without picks
+  and a cover.
 - The average rating and the number of senders, a selection's `name`, the order of its pictures and
   unmet wishes, the wording of the explanations, and the type that a file is served as.
 - That no acknowledged photo or vote is lost in a crash or a race.
 - That the largest party can be read. test/run.stet runs one through the built server, with one vote
-  on each photo and one reader, and then gives every household the longest lists of picks.
-  src/pool.tests checks that more votes take a read no more memory.
+  on each photo and one reader, and then gives every household the longest lists of picks, and the
+  party a cover. src/pool.tests checks that more votes take a read no more memory.
