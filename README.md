@@ -166,61 +166,68 @@ left out:
 
 ## What's proved, and what isn't
 
-The numbers are those of the rules in NOTES.md. The proofs take the store library at its word, and
-say nothing of a request that panics.
+The numbers are those of the rules in NOTES.md. The proofs trust the library that signs callers in
+and stores the data, and say nothing of a request that panics. They cover the functions that work
+out a reply or a change, and not the handlers that call them, except under "every change".
 
-**Proved of each selection,** from whatever rows are stored, with any pins and cover, to the value
-that a route replies with:
+**Proved of each selection,** whatever the photos, pins and cover:
 - It never has two pictures from one burst, and never exceeds its household's count (1, 2).
-- The household gets a picture of itself whenever a stored photo that's eligible for it shows it,
-  going by the parents' correction if there is one (3).
+- The household gets a picture of itself whenever one is eligible for it. Who is in a photo goes by
+  the parents' correction, if there is one (3).
 - It has only stored photos, and none that's hidden or is vetoed for that household (4, 12).
 - The parents are told every pin or other wish that it misses, and none that it meets. Each has the
   right `wanted` and `got`, and a true `reason`, and `selection_full` means that it has its whole
-  count (6). A guest is told none. The cover isn't one of these wishes.
-- Its `cover` is the party's cover if it has that picture, and is otherwise left out (17). That it
-  gets the cover whenever it can is only tested.
-- It's refused only if the household doesn't exist, or a guest asks for another's. `GET /selections`
-  leaves no household out.
+  count (6). The cover isn't one of these wishes.
+- Its `cover` is the party's cover if it has that picture, and is otherwise left out (17).
+- A request for one selection is refused just if the household doesn't exist, or a guest asks for
+  another's. A guest who asks for their own is told no unmet wish.
+- `GET /selections` leaves no household out.
+
+Which of the allowed pictures it gets is only tested. That includes getting the cover and the pins
+whenever it can, and a guest getting the same pictures that the parents checked.
 
 **Proved of the pool:**
-- It lists each stored photo once and nothing else, in order of time (5). Each has its corrected
-  time and households, less any that were removed, and is marked hidden just if its file is. It has
-  a key moment just if it was taken during one.
-- The lookup behind `GET /photos` refuses just guests. With a `sender` it gives just the entries
-  whose photos have that sender's vote, unchanged and in the same order (11). That a photo has
-  the votes of just those who sent it is only tested.
+- It lists each stored photo once and nothing else, in order of time (5). Each photo has its time
+  and households, as corrected, without any household that was removed. It's marked hidden just if
+  its file is, and has a key moment just if it was taken during one.
+- `GET /photos` is refused just to guests. With a `sender`, it lists just the photos that have that
+  sender's vote, as they are in the whole list (11). That a photo has the votes of just those who
+  sent it is only tested.
 - A burst ends just where the pause between two shots is longer than the parents allow.
 - Adding a file changes no photo but the one with its hash, and leaves its correction and what's
-  hidden alone. The photo then has every household that was named, and the sender's vote. That a
-  copy from the parents keeps the other votes is only tested.
-- Merging any copies, in any order, gives the earliest of their times from 2010 on, or the earliest
-  of all if there's none. Adding a file chooses between its time and the stored one that way (9).
-- The lookup behind a download refuses just a photo that isn't stored, or to a guest one that's
-  hidden or is vetoed for their household (4, 12).
+  hidden alone. The photo then has the sender's vote and, unless the parents have corrected its
+  households, every one that was named. That a copy from the parents keeps the other votes is only
+  tested.
+- In whatever order its copies arrive, a photo that isn't corrected gets the earliest of their times
+  from 2010 on, or the earliest of all if there's none (9).
+- A download is refused if the photo isn't in the pool. A guest is also refused one that's hidden or
+  is vetoed for their household (4, 12). Nothing else is refused, as long as the file can be read.
 - Key moments are ranked by importance, and then by which starts first. That selections follow that
   order is only tested.
 
-**Proved of picks,** for the functions behind their three routes:
-- Reading and keeping refuse just guests, and households that aren't the party's (13).
-- Saving two lists refuses just those, a repeated id and an unknown one, and then changes nothing
-  (14). Otherwise it stores the pins and vetoes that were given, and changes no other row.
-- The picks that keeping works out pin just the selection's pictures, and have the same vetoes (14).
-  Their order is only tested, and so is that the selection then stays the same.
+**Proved of picks:**
+- Reading, saving and keeping are refused to guests, and for a household that isn't the party's
+  (13). Saving also refuses a repeated id and an unknown one. Within the limits, nothing else is
+  refused.
+- A refused save changes nothing (14). Any other stores the pins and vetoes that were given, and
+  changes nothing else.
+- Keeping pins just the selection's pictures, and leaves the vetoes alone (14). The pins' order is
+  only tested, and so is that keeping doesn't change the selection.
 
-**Proved of the cover,** for the functions behind its GET and PUT:
-- Reading gives the stored cover, and refuses just guests and a party that has none.
-- Saving refuses just an id that isn't in the party's pool, and then changes nothing (15). Otherwise
-  it stores that id, and changes no other row.
+**Proved of the cover:**
+- Reading gives the stored cover. It's refused just to guests, and if the party has none.
+- The parents can set any photo in their pool, and that changes nothing else. Any other id is
+  refused, and changes nothing (15).
 
 **Proved of every change,** by any route or background task. These are checked again as each change
 is saved, on the rows that it touches:
-- Only a party's parents change its households, picks, cover, keys, key moments and settings, or
-  what's hidden, and only they and their guests change its photos (4, 7, 13, 15).
+- Only a party's parents change its households, picks, cover, key moments and settings, what's
+  hidden, or which household a key belongs to. Only they and their guests change its photos (4, 7,
+  13, 15).
 - A cover is saved only for a photo of that party, and that photo is never removed while it's the
   cover (17).
 - A change that sets or clears a cover changes no picks of a household that remains (16).
-- Picks are saved only for a household that exists, and their row is removed just when it is.
+- Picks are saved only for a household that exists, and their record is removed just when it is.
 - A guest never removes a photo, makes or changes a correction, changes another's vote or drops a
   household from a photo. They make its time later only from before 2010 to 2010 or after (7).
 - Once a photo has a sender's time from 2010 on, none from before 2010 replaces it, except as a
@@ -228,17 +235,23 @@ is saved, on the rows that it touches:
 - A photo is added under the hash of its file, and that file is never replaced (4, 5).
 - No key moment is saved that overlaps another (8).
 
-**Proved of secrets,** in src/privacy.stet: no reply to a GET of a party's data, and no refusal of
-one, depends on another party's rows. A guest's doesn't depend on another household's `count` or
-`own_pictures` either (7). A household's selection and downloads don't depend on another's picks
-(13). This covers the nine routes that are listed there, and not writes or how long a reply takes.
+**Proved of secrets,** for the nine GETs in src/privacy.stet, and not for writes or how long a reply
+takes:
+- No reply or refusal depends on another party's data (7).
+- What a guest is told doesn't depend on another household's `count`, `own_pictures` or picks (13).
+- A selection that's asked for by itself doesn't depend on another household's picks (13).
+
+For `GET /selections`, just the first of these is proved, and just when the parents ask.
 
 **Checked on every change, and not proved:** that a party keeps within its limits.
 
 **Only tested:**
 - That each handler signs its caller in, hands what was sent to the proved functions, and sends back
   what they return. src/model.tests compares the whole server with a plain record of what was sent.
-- That the parents' other GETs are closed to guests, and that a write's reply gives nothing away.
+- That guests can't use `GET /settings` or `GET /selections`, which has every household's pictures
+  and unmet wishes. That `GET /selections` agrees with each selection asked for by itself.
+- That a key stops working when it's replaced, or its household or party is removed.
+- That a write's reply gives nothing away.
 - That an unknown query field is refused, and that a refused upload changes nothing (10).
 - That a file stays hidden when the parents delete its photo, and that only showing it again ends
   that (4).
