@@ -66,3 +66,58 @@ README.md or NOTES.md allows each of these. I saw each happen, and each could hu
 9. **Guests can learn a little that the parents may not intend.** One who sends a photo that's vetoed
    for them gets `is_hidden` false and then 404, which gives the veto away. Files are served as sent,
    so any record of where they were taken goes to other households.
+
+## 2027-01-08, a second review, at e6f245f
+
+No new bug. The code is the same as above, so that review's bug and questions stand.
+
+### Tried, against the built server, where that review didn't look
+- **Upgrades.** 15 parties each from 76b882c (before picks) and 17326e1 (before the cover) opened
+  with no cover, and gave the same 1,810 answers, with their old keys. Once they had covers, the
+  older builds refused to start, and lost nothing.
+- **Which pictures the ratings choose.** 60,000 selections, during random copies, votes, deletions,
+  corrected households, picks, covers and burst gaps. Each had exactly the pictures of a separate
+  full search, and its unmet wishes in order. The pool's ratings, bursts and senders matched too.
+- **No room.** With memory full, and with writes failing under a limit on file size, uploads got 507.
+  The parents could still sign in, hide, veto, delete and replace a key. After the failed writes and
+  a kill, the pool had just the uploads that were acknowledged.
+- **Damaged data.** The server refused a journal that was missing, empty, had a wrong bit, or was cut
+  short after a clean stop. One that I cut after a kill opened without its last changes, and the log
+  said so. A photo with a wrong byte was never sent whole. A linked data folder worked, and a second
+  server on the same folder was refused.
+- **The most votes.** With 200 households voting on each of 5,000 photos, `GET /selections` took 3 s,
+  keeping 0.2 s, and the server under 450 MiB. A party with 20,000 hidden files was closed just
+  before a kill, and its keys and files were gone after the restart.
+- **Uploads and keys.** A hidden file sent in chunks stayed hidden, and as a form, gzipped or in part
+  it was refused. 100 uploads at once that took 90 s each, and 300 racing copies of one file. Hiding
+  or deleting a photo lets a download that has begun finish. 64 racing requests for a key left one
+  that worked. Korean names, an account named `key:abc`, a closed account's name used again, and
+  README.md's walk.
+- Not tried: a disk that's really full, and restoring a backup.
+
+### For the owner to decide
+I saw each of these happen. The documents don't rule them out, but each could hurt a user.
+
+1. **Keeping can pin a picture that the parents never saw.** They checked the Kims' A and D (`count`
+   2). The Lees then sent X, with 5 stars and the Kims tagged, and keeping pinned A and X. Only its
+   reply showed that. Should keeping take the ids that were checked, and refuse if they've changed?
+2. **A kept selection can still grow.** With `count` 3 and two pictures kept, a guest's next 1-star
+   file went in unchecked. And renaming a household with a PUT of just `name` reset its `count` from
+   2 to 8, which added four pictures. Should keeping close a selection?
+3. **A wrong password deletes the party.** Within ten minutes of signing in, `DELETE /me` with
+   `{"password":"not the password"}` got 204, and the account and its files were gone. None is needed
+   then, but a client that asks for it as a last check gives no protection. Should one that's sent be
+   checked?
+4. **A copy in the wrong time zone puts two shots of one burst on a card.** D and E were a second
+   apart, and the Kims got D alone. After a copy of E dated nine hours early, they got both. Sending
+   the true time again didn't undo it, and nor did removing the sender. Should the parents be shown
+   when a photo's copies disagree?
+5. **A second correction undoes the first.** The parents corrected E's time, and later only its
+   households. The wrong time came back, and the Kims got both shots again. Should a field that's
+   left out stay as it is?
+6. **One wrong tag can cost a household its only true picture.** The Lees tagged the Kims (`count` 1)
+   in a 5-star photo that they aren't in. It replaced the Kims' own, with nothing unmet, and sending
+   it again without the tag didn't help. Should a sender be able to take back a tag?
+7. **Busy guests can time the parents out, at the very largest size.** With all 200 households in
+   each of 5,000 photos, and 25 guests asking for their selections without a pause, 4 of 11 calls of
+   `GET /selections` got 504 after 30 s. With four households in each photo, all answered within 3 s.
