@@ -1,3 +1,4 @@
+import json
 import server/scenarios { wait }
 import ./scenes { add_household, invite, sign_up, upload, with_server }
 
@@ -16,4 +17,52 @@ test "a wrong password doesn't delete the party, even just after signing in" {
     expect ann.call("DELETE", "/me", `{"password":"ann password"}`).status() == 204
     expect sign_up("bo").delete("/me").status() == 204
   })
+}
+
+// Sends `DELETE /me` from a session of this age, and returns whether the party is gone.
+fn closes_party(age: Duration, body: Str) -> Bool {
+  ann = sign_up("ann")
+  kim = invite(ann, add_household(ann, "Kim"))
+  photo = "/photos/{upload(kim, "cake").text_at("id")}"
+  wait(age)
+  reply = ann.call("DELETE", "/me", body, if body.contains("=") { :form } else { :json })
+  wait(1m)
+  if reply.status() == 204 {
+    expect ann.get(photo).status() == 401 and kim.get(photo).status() == 401
+    return true
+  }
+
+  expect reply.status() == 403 and reply.text_at("error") == "bad_password"
+  expect ann.get(photo).body == "cake" and kim.get(photo).body == "cake"
+  false
+}
+
+test "nothing that's sent as the password closes a party, except the password" {
+  age = each(0s, 9m, 11m)
+  (body, is_right) = each(
+    (`{"password":"ann password"}`, true),
+    ("password=ann+password", true),
+    (`{"password":"Ann password"}`, false),
+    (`{"password":""}`, false),
+    (`{"password":20270102}`, false),
+    (`{"password":false}`, false),
+    (`{"password":["ann password"]}`, false),
+    (`{"password":{}}`, false),
+    ("password=bo+password", false),
+    ("password=", false),
+  )
+
+  with_server(() => { expect closes_party(age, body) == is_right })
+}
+
+test "no JSON value passes for the password" (sent: json.Sample) {
+  password = json.encode_deep(sent.tree())
+  with_server(() => {
+    expect closes_party(0s, "\{\"password\":{password}}") == (password == "null")
+  })
+}
+
+test "a party can be closed with no password for just ten minutes after signing in" {
+  (age, body) = (each(0s, 9m, 11m), each("", `{}`, `{"password":null}`, "sure=yes"))
+  with_server(() => { expect closes_party(age, body) == (age < 10m) })
 }
