@@ -22,6 +22,7 @@
 15. Only a party's own parents set or clear its cover, and a refused change to it changes nothing.
 16. Setting or clearing the cover never changes a household's picks.
 17. A party's cover is always in its pool. A selection names it just when it has that picture, so a party with no cover gets no `cover` and gives up no place to one.
+18. A request with a wrong password never deletes a party.
 
 ## Other rules
 - Copies are identical only if their bytes are. They merge to every household that any copy names, and the average rating.
@@ -48,5 +49,6 @@
 - Routes that read no query ignore one.
 - Households have no separate limit on uploads, so one can use up the party's.
 - Anyone who can reach the server may start a party.
+- `DELETE /me` reads `password` from its body alone. A null counts as none, and an empty one, or one that isn't text, as a wrong one.
 - Closing the account deletes the party and ends its keys a moment later, in the background.
 - Any file that isn't empty is accepted, and is kept as it was sent, with any record of where it was taken. It's served as JPEG, HEIC, PNG, WebP or GIF if a sender said so, and otherwise as plain bytes.

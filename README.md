@@ -100,7 +100,7 @@ Guests may use the routes marked *. Times are RFC 3339, and a failure has `error
 | Route | What it does |
 |-|-|
 | `POST /join`, `POST /login`, `POST /logout` | Signs the parents up, in and out |
-| `DELETE /me` | Deletes the party. Ten minutes after signing in, it needs the `password` |
+| `DELETE /me` | Deletes the party. Ten minutes after signing in, it needs the `password`. One that's sent is always checked, and a wrong one gets 403 `bad_password` |
 | `POST /households`, `PUT /households/:id` | `name`, its selection's `count` (8), and how many of those it wishes to be in, `own_pictures` (half, rounded up) |
 | `GET /households` *, `DELETE /households/:id` | Lists the households, or removes one |
 | `POST /households/:id/key` | Issues the household's key, and ends its last one |
@@ -251,6 +251,7 @@ For `GET /selections`, just the first of these is proved, and just when the pare
 - That guests can't use `GET /settings` or `GET /selections`, which has every household's pictures
   and unmet wishes. That `GET /selections` agrees with each selection asked for by itself.
 - That a key stops working when it's replaced, or its household or party is removed.
+- That a wrong password deletes nothing (18).
 - That a write's reply gives nothing away.
 - That an unknown query field is refused, and that a refused upload changes nothing (10).
 - That a file stays hidden when the parents delete its photo, and that only showing it again ends

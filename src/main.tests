@@ -24,6 +24,7 @@ fn set_up_party(name: Str) -> Customer {
   lists = json.object().put("pinned", shots[..2]).put("vetoed", shots[2..]).finish()
   _ = parents.put("/households/{kim}/picks", lists)
   _ = parents.put("/cover", json.object().put("photo", photo).finish())
+  _ = sign_up("{name}-gone").call("DELETE", "/me", `{}`)
   Customer {
     people: [parents, guest],
     refused: [(guest, "POST PUT DELETE /* except /join /login /photos")],
