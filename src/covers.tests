@@ -2,7 +2,7 @@
 // and six photos. With no cover the Kims get A, C and D, and the Lees get B and D.
 import tasks
 import server/scenarios { kill, start }
-import ./lettered { add_family, download, hold_party, id_of, lists, Party }
+import ./lettered { add_family, cover_form, download, hold_party, id_of, lists, Party }
 import ./scenes { sign_up, with_server }
 
 with scenarios
@@ -21,18 +21,9 @@ fn with_party(scene: fn(Party)) {
   })
 }
 
-fn form_of(file: Str) -> Text { json.object().put("photo", id_of(file)).finish() }
-
-fn Party.set_cover(self, file: Str) {
-  reply = @parents.put("/cover", form_of(file))
-  expect reply.status() == 200 and reply.body == form_of(file)
-}
-
-fn Party.clear_cover(self) { expect @parents.delete("/cover").status() == 204 }
-
 fn Party.has_cover(self, file: Str) -> Bool {
   reply = @parents.get("/cover")
-  reply.status() == 200 and reply.body == form_of(file)
+  reply.status() == 200 and reply.body == cover_form(file)
 }
 
 fn Party.has_no_cover(self) -> Bool { @parents.get("/cover").status() == 404 }
@@ -70,7 +61,7 @@ test "a cover that isn't a photo of the pool is refused, and changes nothing" {
       expect reply.status() == 400 and reply.text_at("error") == "unknown_photo"
     }
 
-    for body in [`{}`, `{"photo":null}`, form_of("A").replace("photo", "cover")] {
+    for body in [`{}`, `{"photo":null}`, cover_form("A").replace("photo", "cover")] {
       expect party.parents.put("/cover", body).status() == 400
     }
 
@@ -83,10 +74,10 @@ test "only the party's own parents read, set or clear its cover" {
     party.set_cover("F")
     (guest, bo) = (party.kim.client, sign_up("bo"))
     expect guest.get("/cover").status() == 401
-    expect guest.put("/cover", form_of("A")).status() == 401
+    expect guest.put("/cover", cover_form("A")).status() == 401
     expect guest.delete("/cover").status() == 401
     expect bo.get("/cover").status() == 404
-    expect bo.put("/cover", form_of("A")).status() == 400
+    expect bo.put("/cover", cover_form("A")).status() == 400
     expect bo.delete("/cover").status() == 204
 
     expect scenes.upload(bo, "F").status() == 201
@@ -117,7 +108,7 @@ test "a cover that races the deletion of its photo isn't left behind" {
   with_party(party => {
     _ = simulate(only: [], () => tasks.map_index(2, i => match i {
       0 => {
-        expect party.parents.put("/cover", form_of("F")).status() is 200 | 400
+        expect party.parents.put("/cover", cover_form("F")).status() is 200 | 400
       }
       else => party.delete("F")
     }))
@@ -220,7 +211,7 @@ test "a hidden cover is in no selection until it's shown again" {
     expect party.has_cover("F") and download(party.kim.client, "F").status() == 404
     party.expect_first_selections()
 
-    expect party.parents.delete("/photos/{id_of("F")}/hidden").status() == 204
+    party.show("F")
     expect party.kim.gets() == "ADF, cover F"
   })
 }

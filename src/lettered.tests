@@ -15,7 +15,7 @@ pub fn id_of(file: Str) -> Text { codec.hex(sha256.sha256(file)) }
 pub fn ids_of(letters: Str) -> List<Text> { letters.char_list().map(letter => id_of("{letter}")) }
 
 fn letter_of(id: Str) -> Text {
-  "{"ABCDEFG".char_list().first_where(letter => id_of("{letter}") == id) else panic("it's a letter's")}"
+  "{"ABCDEFGH".char_list().first_where(letter => id_of("{letter}") == id) else panic("it's a letter's")}"
 }
 
 pub fn add_family(parents: TestClient, name: Str, count: Int) -> Family {
@@ -24,12 +24,12 @@ pub fn add_family(parents: TestClient, name: Str, count: Int) -> Family {
   Family { id, client: invite(parents, id, name) }
 }
 
-// The party has the doljabi, and no photos yet.
-pub fn hold_party(kim_count: Int, lee_count: Int) -> Party {
+// The party has no photos yet, and the doljabi is the only key moment that it may have.
+pub fn hold_party(kim_count: Int, lee_count: Int, has_doljabi: Bool = true) -> Party {
   parents = sign_up("ann")
   (kim, lee) = (add_family(parents, "Kim", kim_count), add_family(parents, "Lee", lee_count))
   form = `{"name":"the doljabi","starts":"2027-01-02T03:30:00Z","ends":"2027-01-02T03:40:00Z"}`
-  expect parents.post("/moments", form).status() == 201
+  if has_doljabi { expect parents.post("/moments", form).status() == 201 }
   Party { parents, kim, lee }
 }
 
@@ -96,6 +96,10 @@ pub fn Party.hide(self, file: Str) {
   expect @parents.put("/photos/{id_of(file)}/hidden", "").status() == 204
 }
 
+pub fn Party.show(self, file: Str) {
+  expect @parents.delete("/photos/{id_of(file)}/hidden").status() == 204
+}
+
 pub fn Party.delete(self, file: Str) {
   expect @parents.delete("/photos/{id_of(file)}").status() == 204
 }
@@ -104,3 +108,12 @@ pub fn Party.set_count(self, count: Int) {
   form = json.object().put("name", "the Kims").put("count", count).put("own_pictures", 1).finish()
   expect @parents.put("/households/{@kim.id}", form).status() == 200
 }
+
+pub fn cover_form(file: Str) -> Text { json.object().put("photo", id_of(file)).finish() }
+
+pub fn Party.set_cover(self, file: Str) {
+  reply = @parents.put("/cover", cover_form(file))
+  expect reply.status() == 200 and reply.body == cover_form(file)
+}
+
+pub fn Party.clear_cover(self) { expect @parents.delete("/cover").status() == 204 }

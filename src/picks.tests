@@ -201,7 +201,7 @@ test "a pin is missed while its photo is hidden or deleted" {
     expect party.kim.gets() == "AD" and party.unmet() == ["pin F not_enough_photos"]
 
     _ = party.lee.send("F", "03:50:00", 1)
-    expect party.parents.delete("/photos/{id_of("F")}/hidden").status() == 204
+    party.show("F")
     expect party.kim.gets() == "AF"
   })
 }
