@@ -1,0 +1,44 @@
+// Scenes in which picks, keeping and the cover meet. Each is a party with the Kims, whose count is
+// 2, the Lees, no key moments and six photos. F shares a burst with A, the Kims' only picture. With
+// no cover or picks the Kims get A and D.
+import json
+import server/scenarios { Reply }
+import ./lettered { download, hold_party, ids_of, lists, Party }
+import ./scenes { with_server }
+
+with scenarios
+
+fn with_party(scene: fn(Party)) {
+  with_server(() => {
+    party = hold_party(kim_count: 2, lee_count: 8, has_doljabi: false)
+    Party { kim, lee, .. } = party
+    _ = lee.send("A", "03:05:00", 3, [kim.id])
+    _ = lee.send("F", "03:05:01", 3)
+    _ = lee.send("G", "03:20:00", 1)
+    _ = lee.send("D", "03:35:00", 5)
+    _ = lee.send("E", "03:36:00", 4)
+    _ = lee.send("H", "03:50:00", 1)
+    scene(party)
+  })
+}
+
+// Sends just one of the Kims' two lists.
+fn Party.put_only(self, list: Str, letters: Str) -> Reply {
+  @parents.put(@kim.picks_path(), json.object().put(list, ids_of(letters)).finish())
+}
+
+test "a list that a PUT leaves out stays as it is, and is checked with the other" {
+  with_party(party => {
+    expect party.put_only("vetoed", "D").body == lists(veto: "D")
+    expect party.put_only("pinned", "A").body == lists(pin: "A", veto: "D")
+    expect party.kim.gets() == "AE" and download(party.kim.client, "D").status() == 404
+    expect party.parents.put(party.kim.picks_path(), `{}`).body == lists(pin: "A", veto: "D")
+
+    for reply in [party.put_only("pinned", "D"), party.put_only("vetoed", "A")] {
+      expect reply.status() == 400 and reply.text_at("error") == "repeated_photo"
+    }
+
+    expect party.picks() == lists(pin: "A", veto: "D")
+    expect party.put_only("vetoed", "").body == lists(pin: "A") and party.kim.gets() == "AD"
+  })
+}
