@@ -36,6 +36,9 @@ data Correction { file: File, seconds: Seconds?, pictured: Pictured? }
 type Files = List<File> where it.size <= 3
 data Picks { family: Family, pinned: Files = [], vetoed: Files = [] }
 
+// A PUT of picks, which leaves out a list that's none.
+data Lists { family: Family, pinned: Files?, vetoed: Files? }
+
 // What's wrong with an upload that's otherwise good.
 type Slip = unknown_field | unknown_household | no_stars | empty_file
 
@@ -46,7 +49,7 @@ type Action =
   | hide(File)
   | show(File)
   | delete(File)
-  | pick(Picks)
+  | pick(Lists)
   | keep(Family)
   | set_cover(File)
   | clear_cover
@@ -133,8 +136,12 @@ fn Model.apply(edit self, action: Action, selections: [List<File>]) -> Int {
       if @cover == file { @cover = none }
     }
     :correct(_) | :hide(_) | :show(_) | :delete(_) => return 404
-    :pick(picks) => {
-      (earlier, files) = (@picks(picks.family), picks.pinned + picks.vetoed)
+    :pick(sent) => {
+      earlier = @picks(sent.family)
+      var picks = copy earlier
+      if sent.pinned is some(pinned) { picks.pinned = pinned }
+      if sent.vetoed is some(vetoed) { picks.vetoed = vetoed }  // Nothing else ends a veto.
+      files = picks.pinned + picks.vetoed
       known = had + earlier.pinned + earlier.vetoed
       if files.any(file => files.count(other => other == file) > 1 or not known.has(file)) {
         return 400
@@ -186,11 +193,13 @@ data CorrectionForm is Json { taken_at: Moment?, households: List<Text>? }
 
 fn Party.path(self, family: Family) -> Text { "/households/{@households[Int(family)]}" }
 
-fn Picks.form(self) -> Text {
-  json.object()
-    .put("pinned", @pinned.map(file => file.id()))
-    .put("vetoed", @vetoed.map(file => file.id()))
-    .finish()
+data PicksForm is Json { pinned: List<Text>?, vetoed: List<Text>? }
+
+fn picks_form(pinned: Files?, vetoed: Files?) -> Text {
+  json.encode(PicksForm {
+    pinned: pinned?.map(file => file.id()),
+    vetoed: vetoed?.map(file => file.id()),
+  })
 }
 
 fn File.as_cover(self) -> Text { json.object().put("photo", @id()).finish() }
@@ -223,7 +232,7 @@ fn Party.send(self, action: Action) -> Int {
     :hide(file) => @parents.put("/photos/{file.id()}/hidden", "")
     :show(file) => @parents.delete("/photos/{file.id()}/hidden")
     :delete(file) => @parents.delete("/photos/{file.id()}")
-    :pick(picks) => @parents.put("{@path(picks.family)}/picks", picks.form())
+    :pick(sent) => @parents.put("{@path(sent.family)}/picks", picks_form(sent.pinned, sent.vetoed))
     :keep(family) => @parents.post("{@path(family)}/picks/keep", "")
     :set_cover(file) => @parents.put("/cover", file.as_cover())
     :clear_cover => @parents.delete("/cover")
@@ -331,7 +340,8 @@ data Explained is Json { unmet: List<Missed> }
 // Checks what the parents are told of a household's picks, when its selection is `got`.
 fn check_picks(party: Party, model: Model, family: Family, got: [File]) {
   picks = model.picks(family)
-  expect party.parents.get("{party.path(family)}/picks").body == picks.form()
+  expect party.parents.get("{party.path(family)}/picks").body
+    == picks_form(picks.pinned, picks.vetoed)
 
   missed = picks.pinned.filter(file => not got.has(file)).map(file => {
     reason = if not model.files().has(file) {
@@ -383,7 +393,7 @@ fn random_files(edit rng: random.Rng, most: Int) -> List<File> {
 }
 
 fn random_action(edit rng: random.Rng) -> Action {
-  (file, seconds) = (File.all[rng.below(4)], rng.below(10))
+  (file, seconds, family) = (File.all[rng.below(4)], rng.below(10), Family.all[rng.below(2)])
   choices: List<Pictured> = [:nobody, :one(:kim), :one(:lee), :both]
   pictured = choices[rng.below(4)]
   sent = Upload {
@@ -395,7 +405,7 @@ fn random_action(edit rng: random.Rng) -> Action {
     pictured,
   }
 
-  match rng.below(21) {
+  match rng.below(23) {
     0..=4 => :upload(sent)
     5..=7 => :correct(Correction {
       file,
@@ -406,14 +416,13 @@ fn random_action(edit rng: random.Rng) -> Action {
     9 => :show(file)
     10 => :delete(file)
     11 | 12 => :slip(sent, Slip.all[rng.below(4)])
-    13..=15 => :pick(Picks {
-      family: Family.all[rng.below(2)],
-      pinned: random_files(edit rng, 3),
-      vetoed: random_files(edit rng, 1),
-    })
-    16 => :keep(Family.all[rng.below(2)])
+    13..=15 =>
+      :pick(Lists { family, pinned: random_files(edit rng, 3), vetoed: random_files(edit rng, 1) })
+    16 => :keep(family)
     17 | 18 => :set_cover(file)
     19 => :clear_cover
+    20 => :pick(Lists { family, pinned: random_files(edit rng, 3), vetoed: none })
+    21 => :pick(Lists { family, pinned: none, vetoed: random_files(edit rng, 1) })
     else => :set_gap(rng.below(4))
   }
 }
@@ -422,5 +431,5 @@ fn random_action(edit rng: random.Rng) -> Action {
 test "it still agrees through a long party" with scenarios {
   set_time_limit(2m)
   var rng = random.new(1)
-  play(List.filled_by(760, _ => random_action(edit rng)))
+  play(List.filled_by(835, _ => random_action(edit rng)))
 }
