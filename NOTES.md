@@ -23,6 +23,7 @@
 16. Setting or clearing the cover never changes a household's picks.
 17. A party's cover is always in its pool. A selection names it just when it has that picture, so a party with no cover gets no `cover` and gives up no place to one.
 18. A request with a wrong password never deletes a party.
+19. While a household exists, its veto ends only when the parents send a `vetoed` list without that photo.
 
 ## Other rules
 - Copies are identical only if their bytes are. They merge to every household that any copy names, and the average rating.
@@ -41,7 +42,7 @@
 - A guest sees only their own household's selection, without the explanations, and only the households' names. They can't browse the pool, but can download any photo that's eligible for them if they know its id.
 - A PUT replaces the whole household or key moment, so a field that's left out goes back to its default.
 - Picks stay when a photo is hidden, deleted or uploaded again, and when the household is edited or gets a new key. They go when the household or the party does.
-- A PUT of picks is refused for the first of these: a body that can't be read or has too long a list, a household that isn't the party's, `repeated_photo`, and `unknown_photo`. A body of over 1 MiB gets 413.
+- A PUT of picks is refused for the first of these: a body that can't be read or has a null or too long a list, a household that isn't the party's, `repeated_photo`, and `unknown_photo`. A body of over 1 MiB gets 413.
 - Keeping a selection drops the pins that it missed, even one that's only hidden for now.
 - A hidden photo can be made the cover. Hiding or vetoing the cover doesn't clear it, so it's back in the selections once it's eligible again.
 - Removing a household ends its key, and keeps the photos and ratings that it sent.

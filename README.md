@@ -68,7 +68,10 @@ curl -s $url/households/$kim/selection -H "$parents" | jq -r '.pictures[].id'
 curl -s -X POST $url/households/$kim/picks/keep -H "$parents" | jq
 ```
 
-**A PUT replaces both lists, so it lifts any veto that it leaves out.** A better rated upload can't
+A PUT replaces each list that it has, so **a `vetoed` list lifts any veto that isn't in it.** A list
+that's left out stays as it is, and `[]` empties one.
+
+A better rated upload can't
 displace a kept picture. But an upload that joins two pins' bursts can, and so can the first
 eligible picture of the household, or a new cover. `unmet` then lists the pin.
 
@@ -104,7 +107,7 @@ Guests may use the routes marked *. Times are RFC 3339, and a failure has `error
 | `POST /households`, `PUT /households/:id` | `name`, its selection's `count` (8), and how many of those it wishes to be in, `own_pictures` (half, rounded up) |
 | `GET /households` *, `DELETE /households/:id` | Lists the households, or removes one |
 | `POST /households/:id/key` | Issues the household's key, and ends its last one |
-| `GET /households/:id/picks`, `PUT /households/:id/picks` | `pinned` and `vetoed`, two lists of photo ids (empty). An id that's given twice gets 400 `repeated_photo`, and one that's neither in the pool nor among this household's picks gets 400 `unknown_photo` |
+| `GET /households/:id/picks`, `PUT /households/:id/picks` | `pinned` and `vetoed`, two lists of photo ids. A PUT may leave either out, and its reply has both. An id that would be in them twice gets 400 `repeated_photo`, and one that's neither in the pool nor among this household's picks gets 400 `unknown_photo` |
 | `POST /households/:id/picks/keep` | Replaces `pinned` with the selection's pictures: those already pinned, in their order, and then the rest in order of time |
 | `PUT /cover`, `GET /cover`, `DELETE /cover` | Sets, reads or clears the cover, whose id is in `photo`. One that isn't in the pool gets 400 `unknown_photo`, and the GET gets 404 if there's none. Deleting the photo clears it too |
 | `POST /moments`, `PUT /moments/:id` | `name`, `starts`, `ends`, and `importance` from 1 up to 5 (3) |
@@ -209,8 +212,8 @@ whenever it can, and a guest getting the same pictures that the parents checked.
 - Reading, saving and keeping are refused to guests, and for a household that isn't the party's
   (13). Saving also refuses a repeated id and an unknown one. Within the limits, nothing else is
   refused.
-- A refused save changes nothing (14). Any other stores the pins and vetoes that were given, and
-  changes nothing else.
+- A refused save changes nothing (14). Any other stores the lists that were given, keeps one that
+  was left out (19), and changes nothing else.
 - Keeping pins just the selection's pictures, and leaves the vetoes alone (14). The pins' order is
   only tested, and so is that keeping doesn't change the selection.
 
@@ -257,7 +260,7 @@ For `GET /selections`, just the first of these is proved, and just when the pare
 - That a file stays hidden when the parents delete its photo, and that only showing it again ends
   that (4).
 - That picks stay when a photo is hidden, deleted or uploaded again, or the household is edited or
-  gets a new key. That neither an upload's reply nor a download's 404 mentions a veto (12).
+  gets a new key (19). That neither an upload's reply nor a download's 404 mentions a veto (12).
 - That `DELETE /cover` clears the cover, and that it outlasts new settings, hiding, vetoes and the
   deletion of other photos.
 - That no allowed selection meets the wishes better, pins and cover included, and that ratings

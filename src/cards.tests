@@ -1,9 +1,8 @@
 // Scenes in which picks, keeping and the cover meet. Each is a party with the Kims, whose count is
 // 2, the Lees, no key moments and six photos. F shares a burst with A, the Kims' only picture. With
 // no cover or picks the Kims get A and D.
-import json
-import server/scenarios { Reply }
-import ./lettered { download, hold_party, ids_of, lists, Party }
+import server/scenarios
+import ./lettered { download, hold_party, lists, Party }
 import ./scenes { with_server }
 
 with scenarios
@@ -20,11 +19,6 @@ fn with_party(scene: fn(Party)) {
     _ = lee.send("H", "03:50:00", 1)
     scene(party)
   })
-}
-
-// Sends just one of the Kims' two lists.
-fn Party.put_only(self, list: Str, letters: Str) -> Reply {
-  @parents.put(@kim.picks_path(), json.object().put(list, ids_of(letters)).finish())
 }
 
 test "a list that a PUT leaves out stays as it is, and is checked with the other" {

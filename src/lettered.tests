@@ -51,6 +51,11 @@ pub fn Party.pick(self, pin: Str = "", veto: Str = "") {
   expect reply.status() == 200 and reply.body == lists(pin, veto)
 }
 
+// Sends just one of the Kims' two lists.
+pub fn Party.put_only(self, list: Str, letters: Str) -> Reply {
+  @parents.put(@kim.picks_path(), json.object().put(list, ids_of(letters)).finish())
+}
+
 pub fn Party.picks(self) -> Text { @parents.get(@kim.picks_path()).body }
 
 pub fn Party.keep(self) -> Text {

@@ -21,13 +21,17 @@ pub fn add_routes(edit router: http.Router<Text>) {
 
 type PhotoIds = List<Text> where it.size <= max_picks
 
-data PicksForm is Json { pinned: PhotoIds = [], vetoed: PhotoIds = [] }
+// A list that's left out stays as it is.
+data PicksForm { pinned: PhotoIds?, vetoed: PhotoIds? }
+PicksForm is Json { null_is_none = false }
 
-fn view(picks: Picks) -> PicksForm {
-  PicksForm { pinned: picks.pinned, vetoed: picks.vetoed.keys() }
+data PicksView is Json { pinned: List<Text>, vetoed: List<Text> }
+
+fn view(picks: Picks) -> PicksView {
+  PicksView { pinned: picks.pinned, vetoed: picks.vetoed.keys() }
 }
 
-fn show(caller: SignedIn<Text>, request: Request, id: Str) -> PicksForm {
+fn show(caller: SignedIn<Text>, request: Request, id: Str) -> PicksView {
   database.read(request, state => view(picks_for(state, access.viewer_for(state, caller), id)))
 }
 
@@ -45,7 +49,7 @@ fn update(caller: SignedIn<Text>, request: Request, id: Str, form: PicksForm) ->
     viewer = access.parents_for(state, tx)
     tx.allow_when_full()  // Guests who have filled the disk mustn't keep a photo from being vetoed.
     save(edit state, viewer, id, form)
-    http.json_of(200, form)
+    http.json_of(200, view(access.picks(state, viewer, id)))
   })
 }
 
@@ -56,14 +60,23 @@ spec fn may_pick(state: State, viewer: Viewer, household: Str, photo: Text) -> B
 }
 
 fn save(edit state: State, viewer: Viewer, id: Str, form: PicksForm) {
+  spec was = access.stored_picks(old state, viewer, id)
+  spec picked = (form.pinned else was.pinned) + (form.vetoed else was.vetoed.keys())
   claim succeeds
     == (not viewer.is_guest()
       and state.households.has(viewer.key(id))
-      and (form.pinned + form.vetoed).all_distinct(photo => photo)
-      and every photo in form.pinned + form.vetoed { may_pick(old state, viewer, id, photo) })
+      and picked.all_distinct(photo => photo)
+      and every photo in picked { may_pick(old state, viewer, id, photo) })
   claim if succeeds {
-    access.stored_picks(state, viewer, id).pinned == form.pinned and every photo: Text {
-      access.stored_picks(state, viewer, id).vetoed.has(photo) == form.vetoed.has(photo)
+    access.stored_picks(state, viewer, id).pinned == (form.pinned else was.pinned)
+  }
+
+  claim if succeeds {
+    every photo: Text {
+      access.is_stored_as_vetoed(state, viewer, photo, id) == match form.vetoed {
+        some(sent) => sent.has(photo)
+        none => was.vetoed.has(photo)
+      }
     }
   }
 
@@ -72,7 +85,9 @@ fn save(edit state: State, viewer: Viewer, id: Str, form: PicksForm) {
   claim identical(state, State { ..old state, picks: state.picks })
 
   earlier = picks_for(state, viewer, id)
-  photos = form.pinned + form.vetoed
+  pinned = form.pinned else earlier.pinned
+  vetoed = form.vetoed else earlier.vetoed.keys()
+  photos = pinned + vetoed
   if Set.of(photos).size < photos.size {
     fail error.bad_request("A photo can be picked only once.", code: "repeated_photo")
   }
@@ -83,7 +98,7 @@ fn save(edit state: State, viewer: Viewer, id: Str, form: PicksForm) {
     fail error.bad_request("The pool has no such photo.", code: "unknown_photo")
   }
 
-  picks = Picks { pinned: form.pinned, vetoed: Set.of(form.vetoed) }
+  picks = Picks { pinned, vetoed: Set.of(vetoed) }
   state.picks.put(viewer.key(id), viewer.own(picks))
 }
 

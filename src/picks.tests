@@ -21,7 +21,7 @@ fn with_party(scene: fn(Party)) {
   })
 }
 
-test "picks are empty at first, and a PUT replaces both lists of one household" {
+test "picks are empty at first, and a PUT replaces just the lists that it has, for one household" {
   with_party(party => {
     expect party.picks() == `{"pinned":[],"vetoed":[]}`
     party.hide("E")
@@ -29,10 +29,10 @@ test "picks are empty at first, and a PUT replaces both lists of one household" 
     expect party.picks() == lists(pin: "FEC", veto: "DA")
     expect party.parents.get(party.lee.picks_path()).body == lists()
 
-    only_vetoes = json.object().put("vetoed", ids_of("AD")).finish()
-    expect party.parents.put(party.kim.picks_path(), only_vetoes).body == lists(veto: "AD")
-    expect party.picks() == lists(veto: "AD")
-    expect party.parents.put(party.kim.picks_path(), `{}`).body == lists()
+    expect party.put_only("vetoed", "AD").body == lists(pin: "FEC", veto: "AD")
+    expect party.parents.put(party.kim.picks_path(), `{}`).body == lists(pin: "FEC", veto: "AD")
+    expect party.picks() == lists(pin: "FEC", veto: "AD")
+    party.pick()
     expect party.picks() == lists()
   })
 }
@@ -49,6 +49,7 @@ test "picks that make no sense are refused, and change nothing" {
       (lists(veto: "Z"), "unknown_photo"),
       (lists(pin: "AZ"), "unknown_photo"),
       (json.object().put("pins", ids_of("A")).finish(), "unknown_name"),
+      (`{"vetoed":null}`, "bad_request"),
     ] {
       reply = party.parents.put(party.kim.picks_path(), body)
       expect reply.status() == 400 and reply.text_at("error") == code
@@ -62,6 +63,7 @@ test "a list may have 200 ids, whatever the household's count" {
     ids = List.filled_by(5_000, i => id_of("{i}"))
     for i in 0..201 { _ = party.lee.send("{i}", "04:00:00", 3) }
     for name in ["pinned", "vetoed"] {
+      party.pick()
       for (size, status) in [(200, 200), (201, 400), (5_000, 400)] {
         body = json.object().put(name, ids[..size]).finish()
         expect party.parents.put(party.kim.picks_path(), body).status() == status
@@ -218,7 +220,7 @@ test "a selection that's kept outlasts a better upload and a restart" {
     start([])
     expect party.kim.gets() == "AE" and party.unmet() == []
 
-    expect party.parents.put(party.kim.picks_path(), `{}`).body == lists()
+    party.pick()
     expect party.kim.gets() == "GD"
   })
 }
@@ -241,5 +243,17 @@ test "a veto that races a keep and a copy of its photo isn't lost" {
 
     expect [lists(veto: "D"), lists(pin: "AE", veto: "D")].has(party.picks())
     expect party.kim.gets() == "AE" and download(party.kim.client, "D").status() == 404
+  })
+}
+
+test "a pin and a veto that are sent at the same time are both saved" {
+  with_party(party => {
+    lists_sent = [("pinned", "E"), ("vetoed", "D")]
+    _ = simulate(only: [], () => tasks.map_index(2, i => {
+      (list, file) = lists_sent[i]
+      expect party.put_only(list, file).status() == 200
+    }))
+
+    expect party.picks() == lists(pin: "E", veto: "D")
   })
 }
