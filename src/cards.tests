@@ -36,3 +36,30 @@ test "a list that a PUT leaves out stays as it is, and is checked with the other
     expect party.put_only("vetoed", "").body == lists(pin: "A") and party.kim.gets() == "AD"
   })
 }
+
+test "a new cover takes the old one's place in a selection that was kept" {
+  with_party(party => {
+    party.set_count(3)
+    party.set_cover("G")
+    expect party.kim.gets() == "AGD, cover G"
+    kept = party.keep()
+    expect party.kim.gets() == "AGD, cover G"
+
+    party.set_cover("H")
+    expect party.kim.gets() == "ADH, cover H" and party.unmet() == []
+    expect kept == lists(pin: "AD")
+    party.clear_cover()
+    expect party.kim.gets() == "ADE"
+  })
+}
+
+test "a cover that was already pinned stays pinned when its selection is kept" {
+  with_party(party => {
+    party.set_count(3)
+    party.pick(pin: "G")
+    party.set_cover("G")
+    expect party.keep() == lists(pin: "GAD")
+    party.set_cover("H")
+    expect party.kim.gets() == "AGH, cover H" and party.unmet() == ["pin D selection_full"]
+  })
+}
