@@ -153,7 +153,7 @@ fn Model.apply(edit self, action: Action, selections: [List<File>]) -> Int {
     :keep(family) => {
       (earlier, got) = (@picks(family), selections[Int(family)])
       pinned = earlier.pinned.filter(file => got.has(file))
-        + got.filter(file => not earlier.pinned.has(file))
+        + got.filter(file => not earlier.pinned.has(file) and @cover != file)
       @picked.push(Picks { ..earlier, pinned })
       return 200
     }

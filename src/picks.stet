@@ -125,6 +125,11 @@ fn with_selection_pinned(state: State, viewer: Viewer, id: Str) -> Picks {
     )
   }
 
+  // Being the cover never earns a photo a pin, which would keep it on the card once it's replaced.
+  claim if succeeds and access.stored_cover(state, viewer) is some(cover) {
+    not result.pinned.has(cover) or access.stored_picks(state, viewer, id).pinned.has(cover)
+  }
+
   Picks { pinned, vetoed } = picks_for(state, viewer, id)
   selected = thanks.selection_for(state, viewer, id).pictures.map(picture => picture.id)
   Picks { pinned: selected.sorted_by(photo => pinned.find(photo) else pinned.size), vetoed }
