@@ -93,8 +93,8 @@ picture of themselves that they're promised. That's when it doesn't show them, a
 count is 1 or all their eligible pictures are in its burst. Their selection then has no `cover`, and
 `unmet` doesn't mention it, so check `GET /selections` before making the cards.
 
-Keeping a selection pins its cover like any other picture, and that pin stays when the cover is
-replaced or cleared.
+Keeping a selection doesn't pin its cover, so a new cover takes the old one's place. A cover that's
+in the selection and was already pinned stays pinned.
 
 ## Routes
 
@@ -108,7 +108,7 @@ Guests may use the routes marked *. Times are RFC 3339, and a failure has `error
 | `GET /households` *, `DELETE /households/:id` | Lists the households, or removes one |
 | `POST /households/:id/key` | Issues the household's key, and ends its last one |
 | `GET /households/:id/picks`, `PUT /households/:id/picks` | `pinned` and `vetoed`, two lists of photo ids. A PUT may leave either out, and its reply has both. An id that would be in them twice gets 400 `repeated_photo`, and one that's neither in the pool nor among this household's picks gets 400 `unknown_photo` |
-| `POST /households/:id/picks/keep` | Replaces `pinned` with the selection's pictures: those already pinned, in their order, and then the rest in order of time |
+| `POST /households/:id/picks/keep` | Replaces `pinned` with the selection's pictures: those already pinned, in their order, and then the rest in order of time, except the cover |
 | `PUT /cover`, `GET /cover`, `DELETE /cover` | Sets, reads or clears the cover, whose id is in `photo`. One that isn't in the pool gets 400 `unknown_photo`, and the GET gets 404 if there's none. Deleting the photo clears it too |
 | `POST /moments`, `PUT /moments/:id` | `name`, `starts`, `ends`, and `importance` from 1 up to 5 (3) |
 | `GET /moments` *, `DELETE /moments/:id` | Lists the key moments, or removes one |
@@ -214,8 +214,9 @@ whenever it can, and a guest getting the same pictures that the parents checked.
   refused.
 - A refused save changes nothing (14). Any other stores the lists that were given, keeps one that
   was left out (19), and changes nothing else.
-- Keeping pins just the selection's pictures, and leaves the vetoes alone (14). The pins' order is
-  only tested, and so is that keeping doesn't change the selection.
+- Keeping pins just the selection's pictures, except a cover that wasn't pinned, and leaves the
+  vetoes alone (14, 19). The pins' order is only tested, and so is that keeping doesn't change the
+  selection.
 
 **Proved of the cover:**
 - Reading gives the stored cover. It's refused just to guests, and if the party has none.

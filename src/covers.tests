@@ -178,14 +178,14 @@ test "a pin loses its burst to the cover" {
   })
 }
 
-test "keeping a selection pins its cover with the rest, and that pin outlasts the cover" {
+test "keeping a selection pins all but its cover, whose place is free once it's cleared" {
   with_party(party => {
     party.set_cover("F")
-    expect party.keep() == lists(pin: "ADF") and party.kim.gets() == "ADF, cover F"
+    expect party.keep() == lists(pin: "AD") and party.kim.gets() == "ADF, cover F"
     party.set_cover("E")
-    expect party.kim.gets() == "ADE, cover E" and party.unmet() == ["pin F selection_full"]
+    expect party.kim.gets() == "ADE, cover E" and party.unmet() == []
     party.clear_cover()
-    expect party.kim.gets() == "ADF" and party.picks() == lists(pin: "ADF")
+    expect party.kim.gets() == "ACD" and party.picks() == lists(pin: "AD")
   })
 }
 

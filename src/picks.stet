@@ -121,7 +121,10 @@ fn with_selection_pinned(state: State, viewer: Viewer, id: Str) -> Picks {
   claim if succeeds {
     is_permutation(
       result.pinned,
-      thanks.selection_for(state, viewer, id).pictures.map(sent => sent.id),
+      thanks.selection_for(state, viewer, id).pictures.map(sent => sent.id).filter(photo => {
+        access.stored_cover(state, viewer) != photo
+          or access.stored_picks(state, viewer, id).pinned.has(photo)
+      }),
     )
   }
 
@@ -131,6 +134,8 @@ fn with_selection_pinned(state: State, viewer: Viewer, id: Str) -> Picks {
   }
 
   Picks { pinned, vetoed } = picks_for(state, viewer, id)
+  cover = access.cover(state, viewer)
   selected = thanks.selection_for(state, viewer, id).pictures.map(picture => picture.id)
-  Picks { pinned: selected.sorted_by(photo => pinned.find(photo) else pinned.size), vetoed }
+  to_pin = selected.filter(photo => cover != photo or pinned.has(photo))
+  Picks { pinned: to_pin.sorted_by(photo => pinned.find(photo) else pinned.size), vetoed }
 }
