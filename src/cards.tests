@@ -63,3 +63,31 @@ test "a cover that was already pinned stays pinned when its selection is kept" {
     expect party.kim.gets() == "AGH, cover H" and party.unmet() == ["pin D selection_full"]
   })
 }
+
+test "the parents are told why a card has no cover" {
+  with_party(party => {
+    party.set_cover("H")
+    party.hide("H")
+    expect party.kim.gets() == "AD" and party.unmet() == ["cover H hidden"]
+    party.show("H")
+    party.pick(veto: "H")
+    expect party.kim.gets() == "AD" and party.unmet() == ["cover H vetoed"]
+    party.pick()
+    party.set_count(1)
+    expect party.kim.gets() == "A" and party.unmet() == ["cover H selection_full"]
+    party.clear_cover()
+    expect party.unmet() == []
+  })
+}
+
+test "a hidden cover is missed before its pin, and once it's shown it goes ahead of what was kept" {
+  with_party(party => {
+    party.pick(pin: "H")
+    party.set_cover("H")
+    party.hide("H")
+    expect party.kim.gets() == "AD" and party.unmet() == ["cover H hidden", "pin H hidden"]
+    expect party.keep() == lists(pin: "AD")
+    party.show("H")
+    expect party.kim.gets() == "AH, cover H" and party.unmet() == ["pin D selection_full"]
+  })
+}
