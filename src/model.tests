@@ -337,28 +337,33 @@ fn check_guest(party: Party, model: Model, family: Family) -> List<File> {
 data Missed { wish: Text, photo: Text?, reason: Text }
 data Explained is Json { unmet: List<Missed> }
 
-// Checks what the parents are told of a household's picks, when its selection is `got`.
+// Checks what the parents are told of a household's picks and cover, when its selection is `got`.
 fn check_picks(party: Party, model: Model, family: Family, got: [File]) {
   picks = model.picks(family)
   expect party.parents.get("{party.path(family)}/picks").body
     == picks_form(picks.pinned, picks.vetoed)
 
-  missed = picks.pinned.filter(file => not got.has(file)).map(file => {
+  var wished = picks.pinned.map(file => ("pin", file))
+  if model.cover is some(cover) { wished.insert(0, ("cover", cover)) }
+  missed = wished.filter(((_, file)) => not got.has(file)).map(((wish, file)) => {
     reason = if not model.files().has(file) {
       "not_enough_photos"
     } else if model.hidden.has(file) {
       "hidden"
+    } else if picks.vetoed.has(file) {
+      "vetoed"
     } else if got.any(other => model.burst(other) == model.burst(file)) {
       "same_burst"
     } else {
       "selection_full"
     }
 
-    Missed { wish: "pin", photo: file.id(), reason }
+    Missed { wish, photo: file.id(), reason }
   })
 
   listed = json.decode<Explained>(party.parents.get("{party.path(family)}/selection").body).unmet
-  expect listed == missed + listed.filter(entry => entry.wish != "pin" and entry.photo is none)
+  expect listed
+    == missed + listed.filter(entry => entry.wish is not "cover" | "pin" and entry.photo is none)
 }
 
 fn play(actions: [Action]) {

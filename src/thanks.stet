@@ -102,6 +102,7 @@ spec fn is_explained(
     listed,
     pictures,
     positions(thanks.pictures, pictures),
+    access.stored_cover(state, viewer),
     thanks.household,
     household,
     access.stored_picks(state, viewer, thanks.household),
@@ -237,6 +238,7 @@ fn thank(
       listed,
       pictures,
       positions(result.pictures, pictures),
+      cover,
       id,
       household,
       picks,

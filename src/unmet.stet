@@ -3,11 +3,11 @@ import ./pool { Picture }
 import ./state { Household, KeyMoment, Picks }
 
 // What a wish asks for pictures of.
-type Subject = photo(Text) | household(Text) | moment(Text) | anything
+type Subject = cover(Text) | pin(Text) | household(Text) | moment(Text) | anything
 
 fn Subject.is_in(self, picture: Picture) -> Bool {
   match self {
-    :photo(id) => picture.id == id
+    :cover(id) | :pin(id) => picture.id == id
     :household(id) => picture.households.has(id)
     :moment(id) => picture.moment is some(moment) and moment == id
     :anything => true
@@ -21,7 +21,8 @@ data Shortfall { wanted: Int, got: Int, reason: Reason, has_vetoes: Bool = false
 
 spec fn shows(picture: Picture, subject: Subject) -> Bool {
   subject is :anything
-    or (subject is :photo(photo) and picture.id == photo)
+    or (subject is :cover(cover) and picture.id == cover)
+    or (subject is :pin(pin) and picture.id == pin)
     or (subject is :household(household) and picture.households.has(household))
     or (subject is :moment(moment) and picture.moment == moment)
 }
@@ -155,7 +156,7 @@ table pin_sentence(reason: Reason) -> Str {
   :selection_full    => "The selection is full, with no room for the pinned picture."
 }
 
-pub type WishKind = pin | own_pictures | moment | count
+pub type WishKind = cover | pin | own_pictures | moment | count
 
 pub data UnmetWish {
   wish: WishKind,
@@ -170,7 +171,8 @@ pub data UnmetWish {
 // Whether the entry names a wish for pictures of the subject.
 spec fn UnmetWish.is_about(self, subject: Subject) -> Bool {
   match subject {
-    :photo(id) => @wish is :pin and @photo == id and @moment is none
+    :cover(id) => @wish is :cover and @photo == id and @moment is none
+    :pin(id) => @wish is :pin and @photo == id and @moment is none
     :household(_) => @wish is :own_pictures and @photo is none and @moment is none
     :moment(id) => @wish is :moment and @photo is none and @moment == id
     :anything => @wish is :count and @photo is none and @moment is none
@@ -208,18 +210,21 @@ pub spec fn is_full_account(
   listed: [UnmetWish],
   pool: [Picture],
   chosen: [Int],
+  cover: Text?,
   id: Str,
   household: Household,
   picks: Picks,
   moments: [(Text, KeyMoment)],
 ) -> Bool {
   vetoed = picks.vetoed
-  (every pin in picks.pinned { is_met_or_listed(listed, pool, chosen, :photo(pin), 1) })
+  (if cover is some(photo) { is_met_or_listed(listed, pool, chosen, :cover(photo), 1) })
+    and (every pin in picks.pinned { is_met_or_listed(listed, pool, chosen, :pin(pin), 1) })
     and is_met_or_listed(listed, pool, chosen, :household(id), household.own_pictures)
     and (every moment in moments { is_met_or_listed(listed, pool, chosen, :moment(moment.0), 1) })
     and is_met_or_listed(listed, pool, chosen, :anything, household.count)
     and every entry in listed {
-      (any pin in picks.pinned { entry.tells_of(pool, vetoed, chosen, :photo(pin), 1) })
+      (cover is some(photo) and entry.tells_of(pool, vetoed, chosen, :cover(photo), 1))
+        or (any pin in picks.pinned { entry.tells_of(pool, vetoed, chosen, :pin(pin), 1) })
         or entry.tells_of(pool, vetoed, chosen, :household(id), household.own_pictures)
         or (any moment in moments { entry.tells_of(pool, vetoed, chosen, :moment(moment.0), 1) })
         or entry.tells_of(pool, vetoed, chosen, :anything, household.count)
@@ -237,10 +242,10 @@ pub fn list(
   moments: [(Text, KeyMoment)],
 ) -> List<UnmetWish> {
   require chosen.all(at => at < pool.size)
-  claim is_full_account(result, pool, chosen, id, household, picks, moments)
+  claim is_full_account(result, pool, chosen, none, id, household, picks, moments)
 
   vetoed = picks.vetoed
-  var listed = picks.pinned.filter_map(pin => explain(pool, vetoed, chosen, :photo(pin), pin, 1))
+  var listed = picks.pinned.filter_map(pin => explain(pool, vetoed, chosen, :pin(pin), pin, 1))
   if explain(pool, vetoed, chosen, :household(id), household.name, household.own_pictures)
       is some(entry) {
     listed.push(entry)
@@ -275,17 +280,18 @@ fn explain(
   short = try shortfall(pool, vetoed, chosen, subject, wanted)
   UnmetWish {
     wish: match subject {
-      :photo(_) => :pin
+      :cover(_) => :cover
+      :pin(_) => :pin
       :household(_) => :own_pictures
       :moment(_) => :moment
       :anything => :count
     },
-    photo: if subject is :photo(id) { id } else { none },
+    photo: if subject is :pin(id) { id } else { none },
     moment: if subject is :moment(id) { id } else { none },
     wanted: short.wanted,
     got: short.got,
     reason: short.reason,
-    message: if subject is :photo(_) {
+    message: if subject is :pin(_) {
       pin_sentence(short.reason)
     } else {
       short.sentence("of {name}")
