@@ -1,8 +1,7 @@
 # Notes
 
 ## Open questions
-- The cover's ticket says that the cover goes into the households' selections, and names no exception. Rules 3, 4 and 12 outrank it, so a household goes without a cover that's hidden, is vetoed for them, or would leave them no picture of themselves. Is that what the parents want, even at a count of 1?
-- Should `unmet` explain a cover that's left out? The ticket adds no kind of wish, so today the selection just has no `cover`.
+None.
 
 ## Rules that must always hold
 1. A selection never has two pictures from one burst, whatever the pins and the cover.
@@ -10,7 +9,7 @@
 3. A household gets a picture of itself whenever one is eligible for it, whatever the pins and the cover.
 4. A photo that the parents hide reaches no guest, whoever uploads it again, until the parents show it again. It's in no selection, even if it's pinned or is the cover.
 5. The same file is in the pool once, however many guests send it.
-6. Every wish that a selection misses is listed, with a reason that's true. A pin is a wish too.
+6. Every wish that a selection misses is listed, with a reason that's true. The cover and each pin are wishes too.
 7. Nobody outside a party sees or changes anything of it, and its guests can only add photos. No guest replaces a file, or changes a correction or another household's vote.
 8. A party's key moments never overlap.
 9. The order in which a photo's copies arrive never changes its time, and a time from before 2010 never outweighs one that was sent from 2010 on.
@@ -31,7 +30,7 @@
 - A guest's copy can change a photo's time by that rule, name more households, cast its household's vote, and give a type to a file that had none. The sender can't take back a time or a tag.
 - Each household has one vote on a rating, which is its latest. So do the parents.
 - A picture is eligible for a household if it's neither hidden nor vetoed for them. A low rating makes it a last choice, but never rules it out.
-- A selection has four kinds of wish: each pin, a number of pictures of the household, a picture of each key moment, and its full count.
+- A selection has five kinds of wish: the cover, each pin, a number of pictures of the household, a picture of each key moment, and its full count.
 - Bursts go by time alone, whoever sent the shots. A burst goes on while each shot is within the gap of the one before. Hidden and vetoed shots still count, and deleted ones don't.
 - A hidden file stays hidden after its photo is deleted. One that was only deleted can be uploaded again, and can't be hidden until it is.
 - The parents can still list and download a hidden photo. Whoever uploads a copy is told that it's hidden.

@@ -91,7 +91,7 @@ curl -s $url/households/$kim/selection -H "$guest" | jq '{cover, pictures: [.pic
 **A household goes without the cover** if it's hidden or is vetoed for them, or would cost them the
 picture of themselves that they're promised. That's when it doesn't show them, and either their
 count is 1 or all their eligible pictures are in its burst. Their selection then has no `cover`, and
-`unmet` doesn't mention it, so check `GET /selections` before making the cards.
+its `unmet` begins with the reason.
 
 Keeping a selection doesn't pin its cover, so a new cover takes the old one's place. A cover that's
 in the selection and was already pinned stays pinned.
@@ -155,9 +155,9 @@ would do: for each moment in order of importance, and then for the household. Ro
 to the best rated pictures of the household or a moment, and then to any others. The cover is chosen
 as if it were every household's first pin.
 
-An unmet `wish` is `pin`, `own_pictures`, `moment` or `count`, and they're listed in that order. A
-pin has its id in `photo`. The `reason` is about the pictures that could have met the wish and were
-left out:
+An unmet `wish` is `cover`, `pin`, `own_pictures`, `moment` or `count`, and they're listed in that
+order. The cover and a pin have their id in `photo`, and a pinned cover is listed as both. The
+`reason` is about the pictures that could have met the wish and were left out:
 
 | Reason | Meaning |
 |-|-|
@@ -178,9 +178,9 @@ out a reply or a change, and not the handlers that call them, except under "ever
 - The household gets a picture of itself whenever one is eligible for it. Who is in a photo goes by
   the parents' correction, if there is one (3).
 - It has only stored photos, and none that's hidden or is vetoed for that household (4, 12).
-- The parents are told every pin or other wish that it misses, and none that it meets. Each has the
-  right `wanted` and `got`, and a true `reason`, and `selection_full` means that it has its whole
-  count (6). The cover isn't one of these wishes.
+- The parents are told every wish that it misses, the cover and pins included, and none that it
+  meets. Each has the right `wanted` and `got`, and a true `reason`, and `selection_full` means that
+  it has its whole count (6).
 - Its `cover` is the party's cover if it has that picture, and is otherwise left out (17).
 - A request for one selection is refused just if the household doesn't exist, or a guest asks for
   another's. A guest who asks for their own is told no unmet wish.

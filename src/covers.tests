@@ -193,7 +193,7 @@ test "a household isn't given a cover that's vetoed for it, or told its id" {
   with_party(party => {
     party.set_cover("F")
     party.pick(veto: "F")
-    expect party.kim.gets() == "ACD" and party.unmet() == []
+    expect party.kim.gets() == "ACD" and party.unmet() == ["cover F vetoed"]
     expect download(party.kim.client, "F").status() == 404
     expect party.lee.gets() == "BF, cover F" and download(party.lee.client, "F").body == "F"
 
@@ -209,7 +209,8 @@ test "a hidden cover is in no selection until it's shown again" {
     party.set_cover("F")
     if not hides_first { party.hide("F") }
     expect party.has_cover("F") and download(party.kim.client, "F").status() == 404
-    party.expect_first_selections()
+    expect party.kim.gets() == "ACD" and party.unmet() == ["cover F hidden"]
+    expect party.lee.gets() == "BD" and party.unmet_of_lees() == ["cover F hidden"]
 
     party.show("F")
     expect party.kim.gets() == "ADF, cover F"
@@ -220,7 +221,8 @@ test "a household's only place goes to the cover only if that costs it no pictur
   with_party(party => {
     party.set_count(1)
     party.set_cover("F")
-    expect party.kim.gets() == "A" and party.unmet() == ["moment selection_full"]
+    expect party.kim.gets() == "A"
+      and party.unmet() == ["cover F selection_full", "moment selection_full"]
     party.pick(pin: "C")
     expect party.kim.gets() == "C"
     party.pick(veto: "AC")
@@ -237,6 +239,6 @@ test "the cover takes a burst from a picture of the household only if they have 
     party.set_cover("G")
     expect party.kim.gets() == "GCD, cover G" and party.unmet() == []
     party.pick(veto: "C")
-    expect party.kim.gets() == "ADE" and party.unmet() == []
+    expect party.kim.gets() == "ADE" and party.unmet() == ["cover G same_burst"]
   })
 }

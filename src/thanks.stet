@@ -267,7 +267,7 @@ fn thank(
     name,
     cover: if sent.any(picture => cover == picture.id) { cover } else { none },
     pictures: sent,
-    unmet: unmet.list(pictures, chosen, id, household, picks, moments),
+    unmet: unmet.list(pictures, chosen, cover, id, household, picks, moments),
   }
 }
 

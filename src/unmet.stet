@@ -148,12 +148,15 @@ fn Shortfall.sentence(self, of: Str) -> Text {
   }
 }
 
-table pin_sentence(reason: Reason) -> Str {
-  :not_enough_photos => "The pinned picture is no longer in the pool."
-  :hidden            => "The pinned picture is hidden."
-  :vetoed            => "The pinned picture is vetoed."
-  :same_burst        => "The pinned picture shares a burst with one that was chosen."
-  :selection_full    => "The selection is full, with no room for the pinned picture."
+// For a wish that only one photo can meet. `name` is what to call it, as in "cover".
+fn photo_sentence(reason: Reason, name: Str) -> Text {
+  match reason {
+    :not_enough_photos => "The {name} is no longer in the pool."
+    :hidden => "The {name} is hidden."
+    :vetoed => "The {name} is vetoed."
+    :same_burst => "The {name} shares a burst with one that was chosen."
+    :selection_full => "The selection is full, with no room for the {name}."
+  }
 }
 
 pub type WishKind = cover | pin | own_pictures | moment | count
@@ -231,21 +234,30 @@ pub spec fn is_full_account(
     }
 }
 
-// The wishes that a household's selection misses: for each pin, for its own pictures, for each
-// moment in the order given, and for its count.
+// The wishes that a household's selection misses: for the cover, for each pin, for its own
+// pictures, for each moment in the order given, and for its count.
 pub fn list(
   pool: [Picture],
   chosen: [Size],
+  cover: Text?,
   id: Str,
   household: Household,
   picks: Picks,
   moments: [(Text, KeyMoment)],
 ) -> List<UnmetWish> {
   require chosen.all(at => at < pool.size)
-  claim is_full_account(result, pool, chosen, none, id, household, picks, moments)
+  claim is_full_account(result, pool, chosen, cover, id, household, picks, moments)
 
   vetoed = picks.vetoed
-  var listed = picks.pinned.filter_map(pin => explain(pool, vetoed, chosen, :pin(pin), pin, 1))
+  var listed = List<UnmetWish>()
+  if cover is some(photo)
+      and explain(pool, vetoed, chosen, :cover(photo), "cover", 1) is some(entry) {
+    listed.push(entry)
+  }
+
+  listed.extend(
+    picks.pinned.filter_map(pin => explain(pool, vetoed, chosen, :pin(pin), "pinned picture", 1))
+  )
   if explain(pool, vetoed, chosen, :household(id), household.name, household.own_pictures)
       is some(entry) {
     listed.push(entry)
@@ -286,13 +298,13 @@ fn explain(
       :moment(_) => :moment
       :anything => :count
     },
-    photo: if subject is :pin(id) { id } else { none },
+    photo: if subject is :cover(id) | :pin(id) { id } else { none },
     moment: if subject is :moment(id) { id } else { none },
     wanted: short.wanted,
     got: short.got,
     reason: short.reason,
-    message: if subject is :pin(_) {
-      pin_sentence(short.reason)
+    message: if subject is :cover(_) | :pin(_) {
+      photo_sentence(short.reason, name)
     } else {
       short.sentence("of {name}")
     },

@@ -49,7 +49,7 @@ test "the household's wish is listed first, then each moment's, and the count's 
   }
 
   kim = Household { name: "Kim", count: 3, own_pictures: 3 }
-  expect list(pool, [0, 1], "kim", kim, Picks {}, [("cake", cake)])
+  expect list(pool, [0, 1], none, "kim", kim, Picks {}, [("cake", cake)])
       .map(entry => (entry.wish, entry.wanted, entry.got))
     == [(:own_pictures, 3, 2), (:moment, 1, 0), (:count, 3, 2)]
 }
@@ -73,11 +73,30 @@ test "missed pins are listed before the other wishes, in their own order" {
   ])
   kim = Household { name: "Kim", count: 1, own_pictures: 1 }
   picks = Picks { pinned: ["0", "3", "deleted", "1", "2"] }
-  expect list(pool, [0], "kim", kim, picks, []).map(entry => entry.message) == [
+  expect list(pool, [0], none, "kim", kim, picks, []).map(entry => entry.message) == [
     "The selection is full, with no room for the pinned picture.",
     "The pinned picture is no longer in the pool.",
     "The pinned picture shares a burst with one that was chosen.",
     "The pinned picture is hidden.",
     "The pool has no picture of Kim.",
+  ]
+}
+
+test "a missed cover's message speaks of the cover" {
+  pool = pool_of([
+    Shot { burst: 1, shows_kim: true },
+    Shot { burst: 1 },
+    Shot { burst: 2, is_hidden: true },
+    Shot { burst: 3 },
+    Shot { burst: 4 },
+  ])
+  kim = Household { name: "Kim", count: 1, own_pictures: 1 }
+  picks = Picks { vetoed: Set.of<Text>(["3"]) }
+  missed = pool.flat_map(cover => list(pool, [0], cover.id, "kim", kim, picks, []))
+  expect missed.map(entry => entry.message) == [
+    "The cover shares a burst with one that was chosen.",
+    "The cover is hidden.",
+    "The cover is vetoed.",
+    "The selection is full, with no room for the cover.",
   ]
 }
