@@ -1,7 +1,7 @@
 // Scenes in which picks, keeping and the cover meet. Each is a party with the Kims, whose count is
 // 2, the Lees, no key moments and six photos. F shares a burst with A, the Kims' only picture. With
 // no cover or picks the Kims get A and D.
-import server/scenarios
+import server/scenarios { kill, start }
 import ./lettered { download, hold_party, lists, Party }
 import ./scenes { with_server }
 
@@ -89,5 +89,42 @@ test "a hidden cover is missed before its pin, and once it's shown it goes ahead
     expect party.keep() == lists(pin: "AD")
     party.show("H")
     expect party.kim.gets() == "AH, cover H" and party.unmet() == ["pin D selection_full"]
+  })
+}
+
+test "an upload doesn't let in a cover that the selection was kept without" {
+  with_party(party => {
+    party.set_cover("F")
+    expect party.has_kept_pictures()
+    expect party.keep() == lists(pin: "AD")
+    _ = party.lee.send("C", "03:15:00", 5, [party.kim.id])
+    expect party.has_kept_pictures()
+
+    kill()
+    start([])
+    expect party.has_kept_pictures()
+    expect party.keep() == lists(pin: "AD") and party.has_kept_pictures()
+    expect party.put_only("vetoed", "E").status() == 200 and party.has_kept_pictures()
+    expect party.put_only("pinned", "E").status() == 400 and party.has_kept_pictures()
+
+    expect party.put_only("pinned", "AD").status() == 200 and party.kim.gets() == "FC, cover F"
+    expect party.unmet() == ["pin A same_burst", "pin D selection_full"]
+  })
+}
+
+fn Party.has_kept_pictures(self) -> Bool {
+  @kim.gets() == "AD" and @unmet() == ["cover F same_burst"]
+}
+
+test "only the cover that a selection was kept without goes after its pins" {
+  with_party(party => {
+    party.set_cover("F")
+    _ = party.keep()
+    _ = party.lee.send("C", "03:15:00", 5, [party.kim.id])
+    party.set_cover("H")
+    expect party.kim.gets() == "AH, cover H" and party.unmet() == ["pin D selection_full"]
+    expect party.picks() == lists(pin: "AD")
+    party.set_cover("F")
+    expect party.has_kept_pictures() and party.picks() == lists(pin: "AD")
   })
 }
