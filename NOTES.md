@@ -1,7 +1,7 @@
 # Notes
 
 ## Open questions
-None.
+- Should the parents be told to keep again any selection that an earlier version kept? Stored picks don't say whether they were kept or chosen, so they're left as they were. A cover that was pinned then stays pinned until a PUT drops it, and one that was missed then still goes ahead of the pins, so rule 20 holds for that household only from its next keep.
 
 ## Rules that must always hold
 1. A selection never has two pictures from one burst, whatever the pins and the cover.
@@ -23,6 +23,7 @@ None.
 17. A party's cover is always in its pool. A selection names it just when it has that picture, so a party with no cover gets no `cover` and gives up no place to one.
 18. A request with a wrong password never deletes a party.
 19. While a household exists, its veto ends only when the parents send a `vetoed` list without that photo.
+20. If nothing else changes after a selection is kept, new photos displace none of its pictures, unless they join two of those pictures' bursts or bring the household its first eligible picture of itself.
 
 ## Other rules
 - Copies are identical only if their bytes are. They merge to every household that any copy names, and the average rating.
@@ -43,6 +44,7 @@ None.
 - Picks stay when a photo is hidden, deleted or uploaded again, and when the household is edited or gets a new key. They go when the household or the party does.
 - A PUT of picks is refused for the first of these: a body that can't be read or has a null or too long a list, a household that isn't the party's, `repeated_photo`, and `unknown_photo`. A body of over 1 MiB gets 413.
 - Keeping a selection drops the pins that it missed, even one that's only hidden for now.
+- A cover that a selection was kept without stays behind that household's pins even if it's hidden, vetoed, or deleted and sent again in between. No reply says which cover that is.
 - A hidden photo can be made the cover. Hiding or vetoing the cover doesn't clear it, so it's back in the selections once it's eligible again.
 - Removing a household ends its key, and keeps the photos and ratings that it sent.
 - In `GET /photos`, a blank `sender=` lists nothing, and two senders get 400. The id of the parents' own account lists what they sent.

@@ -71,9 +71,9 @@ curl -s -X POST $url/households/$kim/picks/keep -H "$parents" | jq
 A PUT replaces each list that it has, so **a `vetoed` list lifts any veto that isn't in it.** A list
 that's left out stays as it is, and `[]` empties one.
 
-A better rated upload can't
-displace a kept picture. But an upload that joins two pins' bursts can, and so can the first
-eligible picture of the household, or a new cover. `unmet` then lists the pin.
+A better rated upload can't displace a kept picture. But an upload that joins two kept pictures'
+bursts can, and so can the first eligible picture of the household, or a cover that's new or has
+become eligible. `unmet` then lists what was displaced.
 
 ### Setting a cover
 
@@ -95,6 +95,10 @@ its `unmet` begins with the reason.
 
 Keeping a selection doesn't pin its cover, so a new cover takes the old one's place. A cover that's
 in the selection and was already pinned stays pinned.
+
+If a selection is kept without a cover that's eligible for it, that photo goes after the household's
+pins whenever it's the cover, so no upload lets it push them out. That lasts until the parents save
+a PUT of its picks that has `pinned`, and keeping again decides it afresh.
 
 ## Routes
 
@@ -153,7 +157,7 @@ selection could meet it along with those before it, and a picture, pinned or not
 every wish that it meets. Where the pins leave a choice, ratings choose among the pictures that
 would do: for each moment in order of importance, and then for the household. Room that's left goes
 to the best rated pictures of the household or a moment, and then to any others. The cover is chosen
-as if it were every household's first pin.
+as if it were every household's first pin, or its last if its selection was kept without that cover.
 
 An unmet `wish` is `cover`, `pin`, `own_pictures`, `moment` or `count`, and they're listed in that
 order. The cover and a pin have their id in `photo`, and a pinned cover is listed as both. The
@@ -217,6 +221,8 @@ whenever it can, and a guest getting the same pictures that the parents checked.
 - Keeping pins just the selection's pictures, except a cover that wasn't pinned, and leaves the
   vetoes alone (14, 19). The pins' order is only tested, and so is that keeping doesn't change the
   selection.
+- Keeping marks the cover to go after the pins just if it's eligible and the selection lacks it. A
+  save removes that mark just if it has `pinned`. That selections follow the mark is only tested.
 
 **Proved of the cover:**
 - Reading gives the stored cover. It's refused just to guests, and if the party has none.
@@ -265,8 +271,9 @@ For `GET /selections`, just the first of these is proved, and just when the pare
 - That `DELETE /cover` clears the cover, and that it outlasts new settings, hiding, vetoes and the
   deletion of other photos.
 - That no allowed selection meets the wishes better, pins and cover included, and that ratings
-  choose as described above, against a full search on 80,000 small parties, with and without picks
+  choose as described above, against a full search on 100,000 small parties, with and without picks
   and a cover.
+- That new photos displace a kept picture only as rule 20 allows, on 15,000 kept selections.
 - The average rating and the number of senders, a selection's `name`, the order of its pictures and
   unmet wishes, the wording of the explanations, and the type that a file is served as.
 - That no acknowledged photo or vote is lost in a crash or a race.

@@ -6,7 +6,8 @@
 // since settling on one early could use up the only burst that has a later moment.
 //
 // The party's cover is treated as a pin that comes before the household's own. So it gives way only
-// to their first picture, which they're promised whatever the cover is.
+// to their first picture, which they're promised whatever the cover is. A cover that their
+// selection was kept without comes just after their pins instead.
 import ./pool { Picture }
 import ./state { Count, Picks }
 
@@ -18,6 +19,12 @@ pub data Wishes {
   moments: List<Text>,
   picks: Picks,
   cover: Text?,
+}
+
+// Their ids, in the order of their turns.
+fn Wishes.pins_and_cover(self) -> List<Text> {
+  cover = @cover else return @picks.pinned
+  if @picks.deferred_cover == cover { @picks.pinned + [cover] } else { [cover] + @picks.pinned }
 }
 
 // What choosing a picture does for the household's wish to be pictured, from best to worst. It
@@ -74,9 +81,7 @@ pub fn propose(pool: [Picture], wishes: Wishes) -> List<Size> {
 
   own_bursts = Set.of(of_household.map(candidate => candidate.burst)).size
   var room = Room { count: wishes.count, own_bursts }
-  var pinned = copy wishes.picks.pinned
-  if wishes.cover is some(cover) { pinned.insert(0, cover) }
-  pins = room.grant_pins(with_ids(pool, candidates, pinned))
+  pins = room.grant_pins(with_ids(pool, candidates, wishes.pins_and_cover()))
   granted = take_turns(
     room,
     wishes.own_pictures,

@@ -123,10 +123,16 @@ fn best_selections(pool: [Picture], wishes: Wishes) -> List<List<Size>> {
     }
 
     if turn == 0 {
-      prefer(edit left, chosen => chosen.any(at => wishes.cover == pool[at].id))
+      if wishes.picks.deferred_cover != wishes.cover {
+        prefer(edit left, chosen => chosen.any(at => wishes.cover == pool[at].id))
+      }
+
       for id in wishes.picks.pinned {
         prefer(edit left, chosen => chosen.any(at => pool[at].id == id))
       }
+
+      // This changes nothing for a cover that has had its turn.
+      prefer(edit left, chosen => chosen.any(at => wishes.cover == pool[at].id))
     }
 
     if turn < moments.size {
@@ -217,6 +223,18 @@ test "no allowed selection meets the wishes better, or as well with better rated
     }
 
     if has_cover { wishes.cover = random_cover(edit rng, pool) }
+    expect selected(pool, wishes) == best_rated_selection(pool, wishes)
+  }
+}
+
+test "no allowed selection is better when a cover has been deferred" {
+  var rng = random.new(3)
+  for _ in 0..20_000 {
+    (pool, plain) = random_party(edit rng)
+    cover = random_cover(edit rng, pool)
+    deferred_cover = if rng.below(4) == 0 { random_cover(edit rng, pool) } else { cover }
+    picks = Picks { ..random_picks(edit rng, pool), deferred_cover }
+    wishes = Wishes { ..plain, picks, cover }
     expect selected(pool, wishes) == best_rated_selection(pool, wishes)
   }
 }

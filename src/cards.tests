@@ -128,3 +128,40 @@ test "only the cover that a selection was kept without goes after its pins" {
     expect party.has_kept_pictures() and party.picks() == lists(pin: "AD")
   })
 }
+
+test "a cover that goes after the pins still goes ahead of the key moments" {
+  with_party(party => {
+    party.set_count(1)
+    party.set_cover("H")
+    expect party.keep() == lists(pin: "A")
+    form = `{"name":"the doljabi","starts":"2027-01-02T03:30:00Z","ends":"2027-01-02T03:40:00Z"}`
+    expect party.parents.post("/moments", form).status() == 201
+    party.set_count(2)
+    expect party.kim.gets() == "AH, cover H" and party.unmet() == ["moment selection_full"]
+  })
+}
+
+type Interlude = another_cover | no_cover | hidden | vetoed | deleted
+
+test "a cover goes after the pins whatever happens to it, until the selection is kept again" {
+  (interlude, keeps_again) = (each(Interlude.all), each(false, true))
+  with_party(party => {
+    party.set_cover("F")
+    _ = party.keep()
+    _ = party.lee.send("C", "03:15:00", 5, [party.kim.id])
+    match interlude {
+      :another_cover => party.set_cover("D")
+      :no_cover => party.clear_cover()
+      :hidden => party.hide("F")
+      :vetoed => expect party.put_only("vetoed", "F").status() == 200
+      :deleted => party.delete("F")
+    }
+
+    if keeps_again { _ = party.keep() }
+    _ = party.lee.send("F", "03:05:01", 3)
+    party.show("F")
+    expect party.put_only("vetoed", "").body == lists(pin: "AD")
+    party.set_cover("F")
+    expect party.kim.gets() == if keeps_again { "FC, cover F" } else { "AD" }
+  })
+}

@@ -34,7 +34,7 @@ data Upload {
 data Correction { file: File, seconds: Seconds?, pictured: Pictured? }
 
 type Files = List<File> where it.size <= 3
-data Picks { family: Family, pinned: Files = [], vetoed: Files = [] }
+data Picks { family: Family, pinned: Files = [], vetoed: Files = [], kept_without: File? = none }
 
 // A PUT of picks, which leaves out a list that's none.
 data Lists { family: Family, pinned: Files?, vetoed: Files? }
@@ -91,6 +91,10 @@ fn Model.picks(self, family: Family) -> Picks {
   @picked.last_where(picks => picks.family == family) else Picks { family }
 }
 
+fn Model.eligible(self, family: Family) -> List<File> {
+  @files().filter(file => not @hidden.has(file) and not @picks(family).vetoed.has(file))
+}
+
 fn Model.seconds(self, file: File) -> Int {
   times = @copies(file).map(sent => sent.dated())
   @correction(file)?.seconds
@@ -117,6 +121,12 @@ fn Model.burst(self, file: File) -> Int {
   )
 }
 
+// Whether the family's selection could have all of these files, which may repeat.
+fn Model.fits(self, family: Family, files: [File]) -> Bool {
+  size = Set.of(files).size
+  size <= counts[Int(family)] and Set.of(files.map(file => @burst(file))).size == size
+}
+
 // Returns the status that the server should answer with. The model doesn't choose pictures, so it's
 // given those that each family last got.
 fn Model.apply(edit self, action: Action, selections: [List<File>]) -> Int {
@@ -139,7 +149,7 @@ fn Model.apply(edit self, action: Action, selections: [List<File>]) -> Int {
     :pick(sent) => {
       earlier = @picks(sent.family)
       var picks = copy earlier
-      if sent.pinned is some(pinned) { picks.pinned = pinned }
+      if sent.pinned is some(pinned) { picks = Picks { ..picks, pinned, kept_without: none } }
       if sent.vetoed is some(vetoed) { picks.vetoed = vetoed }  // Nothing else ends a veto.
       files = picks.pinned + picks.vetoed
       known = had + earlier.pinned + earlier.vetoed
@@ -154,7 +164,8 @@ fn Model.apply(edit self, action: Action, selections: [List<File>]) -> Int {
       (earlier, got) = (@picks(family), selections[Int(family)])
       pinned = earlier.pinned.filter(file => got.has(file))
         + got.filter(file => not earlier.pinned.has(file) and @cover != file)
-      @picked.push(Picks { ..earlier, pinned })
+      kept_without = @eligible(family).first_where(file => @cover == file and not got.has(file))
+      @picked.push(Picks { ..earlier, pinned, kept_without })
       return 200
     }
     :set_cover(file) => {
@@ -300,8 +311,7 @@ data Selection is Json { cover: Text?, pictures: List<Sent> }
 // Checks what a household's guests can get, and returns their selection.
 fn check_guest(party: Party, model: Model, family: Family) -> List<File> {
   guest = party.guests[Int(family)]
-  vetoed = model.picks(family).vetoed
-  eligible = model.files().filter(file => not model.hidden.has(file) and not vetoed.has(file))
+  (picks, eligible) = (model.picks(family), model.eligible(family))
   for file in File.all {
     reply = guest.get("/photos/{file.id()}")
     expect if eligible.has(file) { reply.body == file.name } else { reply.status() == 404 }
@@ -322,12 +332,14 @@ fn check_guest(party: Party, model: Model, family: Family) -> List<File> {
   expect files.any(file => model.shows(file, family))
     == eligible.any(file => model.shows(file, family))
 
-  // It has an eligible cover unless that would leave the household with no picture of itself.
+  // It has an eligible cover if that fits beside a picture of the household, and beside the pins
+  // that it got if it was kept without that cover.
   own = eligible.filter(file => model.shows(file, family))
   due = eligible.first_where(file => {
-    fits_beside =
-      counts[Int(family)] > 1 and own.any(other => model.burst(other) != model.burst(file))
-    model.cover == file and (own.is_empty() or own.has(file) or fits_beside)
+    needed = files.filter(other => picks.kept_without == file and picks.pinned.has(other)) + [file]
+    model.cover == file
+      and model.fits(family, needed)
+      and (own.is_empty() or own.any(other => model.fits(family, needed + [other])))
   })
 
   expect files.first_where(file => model.cover == file) == due and cover == due?.id()

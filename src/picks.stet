@@ -69,6 +69,8 @@ fn save(edit state: State, viewer: Viewer, id: Str, form: PicksForm) {
       and every photo in picked { may_pick(old state, viewer, id, photo) })
   claim if succeeds {
     access.stored_picks(state, viewer, id).pinned == (form.pinned else was.pinned)
+      and access.stored_picks(state, viewer, id).deferred_cover
+        == if form.pinned is none { was.deferred_cover } else { none }
   }
 
   claim if succeeds {
@@ -98,7 +100,8 @@ fn save(edit state: State, viewer: Viewer, id: Str, form: PicksForm) {
     fail error.bad_request("The pool has no such photo.", code: "unknown_photo")
   }
 
-  picks = Picks { pinned, vetoed: Set.of(vetoed) }
+  deferred_cover = if form.pinned is none { earlier.deferred_cover } else { none }
+  picks = Picks { pinned, vetoed: Set.of(vetoed), deferred_cover }
   state.picks.put(viewer.key(id), viewer.own(picks))
 }
 
@@ -133,9 +136,28 @@ fn with_selection_pinned(state: State, viewer: Viewer, id: Str) -> Picks {
     not result.pinned.has(cover) or access.stored_picks(state, viewer, id).pinned.has(cover)
   }
 
-  Picks { pinned, vetoed } = picks_for(state, viewer, id)
+  claim if succeeds {
+    result.deferred_cover
+      == if access.stored_cover(state, viewer) is some(cover)
+          and thanks.may_get(state, viewer, cover, id)
+          and thanks.selection_for(state, viewer, id).cover is none {
+            some(cover)
+          } else {
+            none
+          }
+  }
+
+  Picks { pinned, vetoed, .. } = picks_for(state, viewer, id)
   cover = access.cover(state, viewer)
   selected = thanks.selection_for(state, viewer, id).pictures.map(picture => picture.id)
   to_pin = selected.filter(photo => cover != photo or pinned.has(photo))
-  Picks { pinned: to_pin.sorted_by(photo => pinned.find(photo) else pinned.size), vetoed }
+  lacks_eligible_cover = cover is some(photo)
+    and not selected.has(photo)
+    and not access.is_hidden(state, viewer, photo)
+    and not vetoed.has(photo)
+  Picks {
+    pinned: to_pin.sorted_by(photo => pinned.find(photo) else pinned.size),
+    vetoed,
+    deferred_cover: if lacks_eligible_cover { cover } else { none },
+  }
 }

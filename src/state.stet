@@ -33,7 +33,10 @@ pub data Household { name: Name, count: Count, own_pictures: Count } where own_p
 
 // The photos that the parents want in a household's selection, the most wanted first, and those
 // that it mustn't get. An id stays here when its photo is deleted.
-pub data Picks { pinned: List<Text> = [], vetoed: Set<Text> = Set() }
+//
+// `deferred_cover` is an eligible cover that the selection was kept without. Whenever that photo is
+// the cover it goes after the pins, or an upload that made room for it could displace them.
+pub data Picks { pinned: List<Text> = [], vetoed: Set<Text> = Set(), deferred_cover: Text? = none }
   where pinned.size <= max_picks and vetoed.size <= max_picks
 
 pub type Importance = Int where 1 <= it <= 5

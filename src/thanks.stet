@@ -66,7 +66,7 @@ spec fn names_cover(thanks: ThankYou, cover: Text?) -> Bool {
   }
 }
 
-spec fn may_get(state: State, viewer: Viewer, photo_id: Str, household: Str) -> Bool {
+pub spec fn may_get(state: State, viewer: Viewer, photo_id: Str, household: Str) -> Bool {
   not access.is_stored_as_hidden(state, viewer, photo_id)
     and not access.is_stored_as_vetoed(state, viewer, photo_id, household)
 }
