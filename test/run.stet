@@ -134,6 +134,19 @@ fn check_cover(api: web.Client, cover: Str, hidden: Str) {
   }
 }
 
+// Keeps a selection that has the cover, and then sends its pins back without the vetoes.
+fn check_keeping_with_cover(api: web.Client, household: Str, cover: Str) {
+  kept = api.post_json<Picks>("/households/{household}/picks/keep", `{}`)
+  if kept.pinned.size != selection_count - 1 or kept.pinned.has(cover) {
+    panic("keeping didn't pin all but the cover")
+  }
+
+  form = json.object().put("pinned", kept.pinned).finish()
+  reply =
+    api.request("/households/{household}/picks", web.Request { method: "PUT", body: :json(form) })
+  if reply.parse_json<Picks>() != kept { panic("pinning changed the vetoes") }
+}
+
 fn main() {
   url = settings.url("URL") else panic("URL isn't set")
   var api = web.Client { site: web.site(url), timeout: 60s }, server = start()
@@ -166,6 +179,8 @@ fn main() {
   _ = all_selections(api, hidden)
   check_picks(api, households, photos, hidden)
   check_cover(api, large, hidden)
+  check_keeping_with_cover(api, households[0], large)
+  _ = api.request("/me", web.Request { method: "DELETE", body: :json(login) })
 
   // On Windows, :term is a kill.
   stopped = exec.stop(server, :term, 10s)
