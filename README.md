@@ -91,7 +91,7 @@ curl -s $url/households/$kim/selection -H "$guest" | jq '{cover, pictures: [.pic
 **A household goes without the cover** if it's hidden or is vetoed for them, or would cost them the
 picture of themselves that they're promised. That's when it doesn't show them, and either their
 count is 1 or all their eligible pictures are in its burst. Their selection then has no `cover`, and
-its `unmet` begins with the reason.
+its `unmet` begins with the wish `cover`, which says why.
 
 Keeping a selection doesn't pin its cover, so a new cover takes the old one's place. A cover that's
 in the selection and was already pinned stays pinned.
@@ -157,7 +157,7 @@ selection could meet it along with those before it, and a picture, pinned or not
 every wish that it meets. Where the pins leave a choice, ratings choose among the pictures that
 would do: for each moment in order of importance, and then for the household. Room that's left goes
 to the best rated pictures of the household or a moment, and then to any others. The cover is chosen
-as if it were every household's first pin, or its last if its selection was kept without that cover.
+as if it were every household's first pin, or its last if keeping has put it there.
 
 An unmet `wish` is `cover`, `pin`, `own_pictures`, `moment` or `count`, and they're listed in that
 order. The cover and a pin have their id in `photo`, and a pinned cover is listed as both. The
@@ -217,7 +217,7 @@ whenever it can, and a guest getting the same pictures that the parents checked.
   (13). Saving also refuses a repeated id and an unknown one. Within the limits, nothing else is
   refused.
 - A refused save changes nothing (14). Any other stores the lists that were given, keeps one that
-  was left out (19), and changes nothing else.
+  was left out (19), and changes nothing but that household's picks.
 - Keeping pins just the selection's pictures, except a cover that wasn't pinned, and leaves the
   vetoes alone (14, 19). The pins' order is only tested, and so is that keeping doesn't change the
   selection.
