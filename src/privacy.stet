@@ -124,6 +124,13 @@ pub fn get_selection(a: State, b: State, viewer: Viewer, id: Str) -> ProofOnly<B
   rows_agree(a, b, viewer)
   one = outcome(() => thanks.selection_for(a, viewer, id))
   other = outcome(() => thanks.selection_for(b, viewer, id))
+
+  // Whoever gets a reply may ask about this household, so its picks agree too. The proof takes a
+  // long search without this step.
+  prove if one is :replied(_) {
+    identical(access.stored_picks(a, viewer, id), access.stored_picks(b, viewer, id))
+  }
+
   proof_only(identical(one, other))
 }
 
