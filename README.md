@@ -96,9 +96,20 @@ its `unmet` begins with the wish `cover`, which says why.
 Keeping a selection doesn't pin its cover, so a new cover takes the old one's place. A cover that's
 in the selection and was already pinned stays pinned.
 
-If a selection is kept without a cover that's eligible for it, that photo goes after the household's
-pins whenever it's the cover, so no upload lets it push them out. That lasts until the parents save
-a PUT of its picks that has `pinned`, and keeping again decides it afresh.
+If a selection is kept without a cover that's eligible for it, that cover is *deferred* for the
+household. It goes after their pins whenever it's the cover, so no upload lets it push them out. That
+lasts until the parents save a PUT of its picks that has `pinned`, and keeping again decides it
+afresh.
+
+## Upgrading
+
+Back up before you upgrade, since an older version may refuse data that a newer one has opened. To
+do that, stop the server and copy its `DATA` folder.
+
+An upgrade leaves stored picks as they are. Earlier versions pinned the cover when they kept a
+selection, and didn't defer a cover that it lacked. So the parents should keep again any selection
+that an earlier version kept. If that version pinned the cover, they should first unpin it, with a
+PUT of picks whose `pinned` leaves it out.
 
 ## Routes
 
@@ -126,11 +137,11 @@ Guests may use the routes marked *. Times are RFC 3339, and a failure has `error
 | `GET /households/:id/selection` *, `GET /selections` | One household's selection, or everyone's. If its `pictures` have the cover, `cover` is that id |
 
 `POST /photos` and `GET /photos` refuse a query field that they don't know, as a JSON body does:
-400, with the `error` `unknown_name`, and the name in `field`.
+400, with the `error` `unknown_name`, and the name in `field`. The other routes ignore a query.
 
 A party may have 200 households, 50 key moments, 5,000 photos and 20 GiB, and may hide 20,000 files,
 counting deleted ones. A file may have 50 MiB, and a count is from 1 to 200. A household may have 200
-pins and 200 vetoes.
+pins and 200 vetoes. It has no limit of its own on uploads, so one household can use up the party's.
 
 ## Copies and bursts
 
@@ -157,7 +168,7 @@ selection could meet it along with those before it, and a picture, pinned or not
 every wish that it meets. Where the pins leave a choice, ratings choose among the pictures that
 would do: for each moment in order of importance, and then for the household. Room that's left goes
 to the best rated pictures of the household or a moment, and then to any others. The cover is chosen
-as if it were every household's first pin, or its last if keeping has put it there.
+as if it were every household's first pin, or its last if it's deferred.
 
 An unmet `wish` is `cover`, `pin`, `own_pictures`, `moment` or `count`, and they're listed in that
 order. The cover and a pin have their id in `photo`, and a pinned cover is listed as both. The
@@ -181,11 +192,11 @@ out a reply or a change, and not the handlers that call them, except under "ever
 - It never has two pictures from one burst, and never exceeds its household's count (1, 2).
 - The household gets a picture of itself whenever one is eligible for it. Who is in a photo goes by
   the parents' correction, if there is one (3).
-- It has only stored photos, and none that's hidden or is vetoed for that household (4, 12).
+- It has only stored photos, and none that's hidden or is vetoed for that household (4, 11).
 - The parents are told every wish that it misses, the cover and pins included, and none that it
   meets. Each has the right `wanted` and `got`, and a true `reason`, and `selection_full` means that
   it has its whole count (6).
-- Its `cover` is the party's cover if it has that picture, and is otherwise left out (17).
+- Its `cover` is the party's cover if it has that picture, and is otherwise left out (15).
 - A request for one selection is refused just if the household doesn't exist, or a guest asks for
   another's. A guest who asks for their own is told no unmet wish.
 - `GET /selections` leaves no household out.
@@ -198,7 +209,7 @@ whenever it can, and a guest getting the same pictures that the parents checked.
   and households, as corrected, without any household that was removed. It's marked hidden just if
   its file is, and has a key moment just if it was taken during one.
 - `GET /photos` is refused just to guests. With a `sender`, it lists just the photos that have that
-  sender's vote, as they are in the whole list (11). That a photo has the votes of just those who
+  sender's vote, as they are in the whole list (7). That a photo has the votes of just those who
   sent it is only tested.
 - A burst ends just where the pause between two shots is longer than the parents allow.
 - Adding a file changes no photo but the one with its hash, and leaves its correction and what's
@@ -208,35 +219,34 @@ whenever it can, and a guest getting the same pictures that the parents checked.
 - In whatever order its copies arrive, a photo that isn't corrected gets the earliest of their times
   from 2010 on, or the earliest of all if there's none (9).
 - A download is refused if the photo isn't in the pool. A guest is also refused one that's hidden or
-  is vetoed for their household (4, 12). Nothing else is refused, as long as the file can be read.
+  is vetoed for their household (4, 11). Nothing else is refused, as long as the file can be read.
 - Key moments are ranked by importance, and then by which starts first. That selections follow that
   order is only tested.
 
 **Proved of picks:**
 - Reading, saving and keeping are refused to guests, and for a household that isn't the party's
-  (13). Saving also refuses a repeated id and an unknown one. Within the limits, nothing else is
+  (7). Saving also refuses a repeated id and an unknown one. Within the limits, nothing else is
   refused.
-- A refused save changes nothing (14). Any other stores the lists that were given, keeps one that
-  was left out (19), and changes nothing but that household's picks.
+- A refused save changes nothing (10). Any other stores the lists that were given, keeps one that
+  was left out (11), and changes nothing but that household's picks.
 - Keeping pins just the selection's pictures, except a cover that wasn't pinned, and leaves the
-  vetoes alone (14, 19). The pins' order is only tested, and so is that keeping doesn't change the
+  vetoes alone (11, 13). The pins' order is only tested, and so is that keeping doesn't change the
   selection.
-- Keeping marks the cover to go after the pins just if it's eligible and the selection lacks it. A
-  save removes that mark just if it has `pinned`. That selections follow the mark is only tested.
+- Keeping defers the cover just if it's eligible and the selection lacks it. A save ends that just
+  if it has `pinned`. That selections put a deferred cover after the pins is only tested.
 
 **Proved of the cover:**
 - Reading gives the stored cover. It's refused just to guests, and if the party has none.
 - The parents can set any photo in their pool, and that changes nothing else. Any other id is
-  refused, and changes nothing (15).
+  refused, and changes nothing (10).
 
 **Proved of every change,** by any route or background task. These are checked again as each change
 is saved, on the rows that it touches:
 - Only a party's parents change its households, picks, cover, key moments and settings, what's
-  hidden, or which household a key belongs to. Only they and their guests change its photos (4, 7,
-  13, 15).
+  hidden, or which household a key belongs to. Only they and their guests change its photos (4, 7).
 - A cover is saved only for a photo of that party, and that photo is never removed while it's the
-  cover (17).
-- A change that sets or clears a cover changes no picks of a household that remains (16).
+  cover (15).
+- A change that sets or clears a cover changes no picks of a household that remains (14).
 - Picks are saved only for a household that exists, and their record is removed just when it is.
 - A guest never removes a photo, makes or changes a correction, changes another's vote or drops a
   household from a photo. They make its time later only from before 2010 to 2010 or after (7).
@@ -248,8 +258,8 @@ is saved, on the rows that it touches:
 **Proved of secrets,** for the nine GETs in src/privacy.stet, and not for writes or how long a reply
 takes:
 - No reply or refusal depends on another party's data (7).
-- What a guest is told doesn't depend on another household's `count`, `own_pictures` or picks (13).
-- A selection that's asked for by itself doesn't depend on another household's picks (13).
+- What a guest is told doesn't depend on another household's `count`, `own_pictures` or picks (12).
+- A selection that's asked for by itself doesn't depend on another household's picks (12).
 
 For `GET /selections`, just the first of these is proved, and just when the parents ask.
 
@@ -261,19 +271,19 @@ For `GET /selections`, just the first of these is proved, and just when the pare
 - That guests can't use `GET /settings` or `GET /selections`, which has every household's pictures
   and unmet wishes. That `GET /selections` agrees with each selection asked for by itself.
 - That a key stops working when it's replaced, or its household or party is removed.
-- That a wrong password deletes nothing (18).
+- That a wrong password deletes nothing (16).
 - That a write's reply gives nothing away.
 - That an unknown query field is refused, and that a refused upload changes nothing (10).
 - That a file stays hidden when the parents delete its photo, and that only showing it again ends
   that (4).
 - That picks stay when a photo is hidden, deleted or uploaded again, or the household is edited or
-  gets a new key (19). That neither an upload's reply nor a download's 404 mentions a veto (12).
+  gets a new key (11). That neither an upload's reply nor a download's 404 mentions a veto (11).
 - That `DELETE /cover` clears the cover, and that it outlasts new settings, hiding, vetoes and the
   deletion of other photos.
 - That no allowed selection meets the wishes better, pins and cover included, and that ratings
   choose as described above, against a full search on 100,000 small parties, with and without picks
   and a cover.
-- That new photos displace a kept picture only as rule 20 allows, on 15,000 kept selections.
+- That new photos displace a kept picture only as rule 13 allows, on 15,000 kept selections.
 - The average rating and the number of senders, a selection's `name`, the order of its pictures and
   unmet wishes, the wording of the explanations, and the type that a file is served as.
 - That no acknowledged photo or vote is lost in a crash or a race.
