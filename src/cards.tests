@@ -2,14 +2,14 @@
 // 2, the Lees, no key moments and six photos. F shares a burst with A, the Kims' only picture. With
 // no cover or picks the Kims get A and D.
 import server/scenarios { kill, start }
-import ./lettered { download, hold_party, lists, Party }
-import ./scenes { with_server }
+import ./lettered { hold_party, lists, Party }
+import ./scenes { download, with_server }
 
 with scenarios
 
 fn with_party(scene: fn(Party)) {
   with_server(() => {
-    party = hold_party(kim_count: 2, lee_count: 8, has_doljabi: false)
+    party = hold_party(kim_count: 2, lee_count: 8)
     Party { kim, lee, .. } = party
     _ = lee.send("A", "03:05:00", 3, [kim.id])
     _ = lee.send("F", "03:05:01", 3)
@@ -134,8 +134,7 @@ test "a cover that goes after the pins still goes ahead of the key moments" {
     party.set_count(1)
     party.set_cover("H")
     expect party.keep() == lists(pin: "A")
-    form = `{"name":"the doljabi","starts":"2027-01-02T03:30:00Z","ends":"2027-01-02T03:40:00Z"}`
-    expect party.parents.post("/moments", form).status() == 201
+    _ = party.add_doljabi()
     party.set_count(2)
     expect party.kim.gets() == "AH, cover H" and party.unmet() == ["moment selection_full"]
   })

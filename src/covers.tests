@@ -2,8 +2,8 @@
 // and six photos. With no cover the Kims get A, C and D, and the Lees get B and D.
 import tasks
 import server/scenarios { kill, start }
-import ./lettered { add_family, cover_form, download, hold_party, id_of, lists, Party }
-import ./scenes { sign_up, with_server }
+import ./lettered { add_family, cover_form, hold_party, lists, Party }
+import ./scenes { download, id_of, sign_up, with_server }
 
 with scenarios
 
@@ -11,6 +11,7 @@ fn with_party(scene: fn(Party)) {
   with_server(() => {
     party = hold_party(kim_count: 3, lee_count: 2)
     Party { kim, lee, .. } = party
+    _ = party.add_doljabi()
     _ = lee.send("A", "03:05:00", 5, [kim.id])
     _ = lee.send("B", "03:10:00", 4, [lee.id])
     _ = lee.send("C", "03:15:00", 3, [kim.id])
@@ -30,7 +31,7 @@ fn Party.has_no_cover(self) -> Bool { @parents.get("/cover").status() == 404 }
 
 fn Party.expect_first_selections(self) {
   expect @kim.gets() == "ACD" and @unmet() == []
-  expect @lee.gets() == "BD" and @unmet_of_lees() == []
+  expect @lee.gets() == "BD" and @unmet_of(@lee) == []
   expect not @parents.get("/selections").body.contains("cover")
 }
 
@@ -127,7 +128,8 @@ test "the cover takes a place in each selection, whatever its rating" {
     }
 
     expect party.kim.gets() == "ADF, cover F" and party.unmet() == []
-    expect party.lee.gets() == "BF, cover F" and party.unmet_of_lees() == ["moment selection_full"]
+    expect party.lee.gets() == "BF, cover F"
+      and party.unmet_of(party.lee) == ["moment selection_full"]
   })
 }
 
@@ -136,11 +138,12 @@ test "the cover counts toward every wish that it meets" {
     party.set_cover("F")
     party.set_cover("E")
     expect party.kim.gets() == "ADE, cover E" and party.unmet() == []
-    expect party.lee.gets() == "BE, cover E" and party.unmet_of_lees() == []
+    expect party.lee.gets() == "BE, cover E" and party.unmet_of(party.lee) == []
 
     party.set_cover("A")
     expect party.kim.gets() == "ACD, cover A" and party.unmet() == []
-    expect party.lee.gets() == "AB, cover A" and party.unmet_of_lees() == ["moment selection_full"]
+    expect party.lee.gets() == "AB, cover A"
+      and party.unmet_of(party.lee) == ["moment selection_full"]
   })
 }
 
@@ -210,7 +213,7 @@ test "a hidden cover is in no selection until it's shown again" {
     if not hides_first { party.hide("F") }
     expect party.has_cover("F") and download(party.kim.client, "F").status() == 404
     expect party.kim.gets() == "ACD" and party.unmet() == ["cover F hidden"]
-    expect party.lee.gets() == "BD" and party.unmet_of_lees() == ["cover F hidden"]
+    expect party.lee.gets() == "BD" and party.unmet_of(party.lee) == ["cover F hidden"]
 
     party.show("F")
     expect party.kim.gets() == "ADF, cover F"

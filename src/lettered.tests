@@ -1,16 +1,12 @@
 // Steps for scenes of a party with the Kims and the Lees. A photo's file is one letter, so "AD"
 // stands for the ids of two photos.
-import codec
-import json { Json }
-import sha256
+import json
 import server/scenarios { Reply, TestClient }
-import ./scenes { invite, sign_up }
+import ./scenes { id_of, invite, list_selections, selection_of, sign_up, upload_dated }
 import ./thanks { ThankYou }
 
 pub data Family { id: Text, client: TestClient }
 pub data Party { parents: TestClient, kim: Family, lee: Family }
-
-pub fn id_of(file: Str) -> Text { codec.hex(sha256.sha256(file)) }
 
 pub fn ids_of(letters: Str) -> List<Text> { letters.char_list().map(letter => id_of("{letter}")) }
 
@@ -18,25 +14,32 @@ fn letter_of(id: Str) -> Text {
   "{"ABCDEFGH".char_list().first_where(letter => id_of("{letter}") == id) else panic("it's a letter's")}"
 }
 
+fn household_form(name: Str, count: Int) -> Text {
+  json.object().put("name", "the {name}s").put("count", count).put("own_pictures", 1).finish()
+}
+
 pub fn add_family(parents: TestClient, name: Str, count: Int) -> Family {
-  form = json.object().put("name", "the {name}s").put("count", count).put("own_pictures", 1)
-  id = parents.post("/households", form.finish()).text_at("id")
+  id = parents.post("/households", household_form(name, count)).text_at("id")
   Family { id, client: invite(parents, id, name) }
 }
 
-// The party has no photos yet, and the doljabi is the only key moment that it may have.
-pub fn hold_party(kim_count: Int, lee_count: Int, has_doljabi: Bool = true) -> Party {
+// The party has no photos or key moments yet.
+pub fn hold_party(kim_count: Int, lee_count: Int) -> Party {
   parents = sign_up("ann")
   (kim, lee) = (add_family(parents, "Kim", kim_count), add_family(parents, "Lee", lee_count))
-  form = `{"name":"the doljabi","starts":"2027-01-02T03:30:00Z","ends":"2027-01-02T03:40:00Z"}`
-  if has_doljabi { expect parents.post("/moments", form).status() == 201 }
   Party { parents, kim, lee }
 }
 
+// Returns the new key moment's id.
+pub fn Party.add_doljabi(self) -> Text {
+  form = `{"name":"the doljabi","starts":"2027-01-02T03:30:00Z","ends":"2027-01-02T03:40:00Z"}`
+  reply = @parents.post("/moments", form)
+  expect reply.status() == 201
+  reply.text_at("id")
+}
+
 pub fn Family.send(self, file: Str, time: Str, rating: Int, shows: [Text] = []) -> Reply {
-  pictured = shows.map(id => "&household={id}").join("")
-  query = "taken_at=2027-01-02T{time}Z&rating={rating}{pictured}"
-  @client.call_with_bytes("POST", "/photos?{query}", file)
+  upload_dated(@client, file, "2027-01-02T{time}Z", rating, shows)
 }
 
 pub fn Family.picks_path(self) -> Text { "/households/{@id}/picks" }
@@ -64,10 +67,6 @@ pub fn Party.keep(self) -> Text {
   reply.body
 }
 
-fn selection_of(client: TestClient, household: Str) -> ThankYou {
-  json.decode<ThankYou>(client.get("/households/{household}/selection").body)
-}
-
 // The selection, as the household's own key gets it. "BF, cover F" is one that names a cover.
 pub fn Family.gets(self) -> Text {
   selection = selection_of(@client, @id)
@@ -76,26 +75,19 @@ pub fn Family.gets(self) -> Text {
   if selection.cover is some(id) { "{letters}, cover {letter_of(id)}" } else { letters }
 }
 
-data Selections is Json { selections: List<ThankYou> }
+pub fn Party.unmet(self) -> List<Text> { @unmet_of(@kim) }
 
-// Each wish that the Kims miss, with the reason.
-pub fn Party.unmet(self) -> List<Text> { @unmet_of(@kim, 0) }
-
-pub fn Party.unmet_of_lees(self) -> List<Text> { @unmet_of(@lee, 1) }
-
-// `place` is the household's position in `GET /selections`.
-fn Party.unmet_of(self, family: Family, place: Int) -> List<Text> {
+// Each wish that the household misses, with the reason.
+pub fn Party.unmet_of(self, family: Family) -> List<Text> {
   selection = selection_of(@parents, family.id)
   expect ThankYou { ..selection, unmet: none } == selection_of(family.client, family.id)
-  expect json.decode<Selections>(@parents.get("/selections").body).selections[place] == selection
+  expect list_selections(@parents).filter(listed => listed.household == family.id) == [selection]
   (selection.unmet else panic("the parents are told what's unmet")).map(entry => {
     expect entry.wanted == 1 and entry.got == 0
     of = if entry.photo is some(id) { " {letter_of(id)}" } else { "" }
     "{entry.wish.name}{of} {entry.reason.name}"
   })
 }
-
-pub fn download(client: TestClient, file: Str) -> Reply { client.get("/photos/{id_of(file)}") }
 
 pub fn Party.hide(self, file: Str) {
   expect @parents.put("/photos/{id_of(file)}/hidden", "").status() == 204
@@ -110,8 +102,7 @@ pub fn Party.delete(self, file: Str) {
 }
 
 pub fn Party.set_count(self, count: Int) {
-  form = json.object().put("name", "the Kims").put("count", count).put("own_pictures", 1).finish()
-  expect @parents.put("/households/{@kim.id}", form).status() == 200
+  expect @parents.put("/households/{@kim.id}", household_form("Kim", count)).status() == 200
 }
 
 pub fn cover_form(file: Str) -> Text { json.object().put("photo", id_of(file)).finish() }

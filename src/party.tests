@@ -1,15 +1,10 @@
-import json
 import server/scenarios { TestClient }
-import ./scenes { add_household, invite, party_time, sign_up, upload, with_server }
+import ./scenes { add_household, invite, only_photo, party_time, sign_up, upload, with_server }
 
 with scenarios
 
-fn pictures(parents: TestClient) -> List<Picture> {
-  json.decode<PoolView>(parents.get("/photos").body).photos
-}
-
 fn burst_numbers(parents: TestClient) -> List<Int> {
-  pictures(parents).map(picture => picture.burst)
+  scenes.list_photos(parents).map(picture => picture.burst)
 }
 
 test "the pool lists a forwarded photo once, with what all of its senders said" {
@@ -19,14 +14,14 @@ test "the pool lists a forwarded photo once, with what all of its senders said" 
     guest = invite(parents, kim)
     _ = upload(guest, "cake", seconds: 900, stars: 5, households: [kim, kim])
     _ = upload(invite(parents, lee), "cake", seconds: 10, stars: 4, households: [lee])
-    [cake] = pictures(parents) else panic("there should be one photo")
+    cake = only_photo(parents)
     expect cake.taken_at == party_time(10) and cake.rating == 4.50 and cake.senders == 2
     expect cake.households.keys() == [kim, lee]
     expect guest.get("/photos").status() == 401
 
     expect parents.delete("/households/{kim}").status() == 204
-    expect pictures(parents)[0].households.keys() == [lee]
-    expect pictures(parents)[0].rating == 4.50
+    expect only_photo(parents).households.keys() == [lee]
+    expect only_photo(parents).rating == 4.50
   })
 }
 
@@ -42,11 +37,11 @@ test "a correction outweighs every copy until it's withdrawn" {
     correction = "\{\"taken_at\":\"{party_time(500)}\",\"households\":[\"{lee}\"]}"
     expect parents.put(path, correction).status() == 204
     _ = upload(guest, "cake", seconds: 10, households: [kim])
-    corrected = pictures(parents)[0]
+    corrected = only_photo(parents)
     expect corrected.taken_at == party_time(500) and corrected.households.keys() == [lee]
 
     expect parents.put(path, `{}`).status() == 204
-    restored = pictures(parents)[0]
+    restored = only_photo(parents)
     expect restored.taken_at == party_time(10) and restored.households.keys() == [kim]
   })
 }
@@ -60,7 +55,8 @@ test "a late upload joins two bursts, and hiding it doesn't part them" {
     expect burst_numbers(parents) == [1, 1, 1, 2]
     expect parents.put("/photos/{middle}/hidden", "").status() == 204
     expect burst_numbers(parents) == [1, 1, 1, 2]
-    expect pictures(parents).map(picture => picture.is_hidden) == [false, true, false, false]
+    expect scenes.list_photos(parents).map(picture => picture.is_hidden)
+      == [false, true, false, false]
   })
 }
 

@@ -6,9 +6,9 @@ import server/attachments
 import server/saved_state
 import server/scenarios { kill, start }
 import ./details { Details, Report }
-import ./lettered { download, hold_party, id_of, ids_of, lists, Party }
+import ./lettered { hold_party, ids_of, lists, Party }
 import ./pool
-import ./scenes { invite, sign_up, with_server }
+import ./scenes { download, id_of, invite, sign_up, with_server }
 import ./state { Cover, Hidden, Household, KeyMoment, Photo }
 
 with scenarios
@@ -17,6 +17,7 @@ fn with_party(scene: fn(Party)) {
   with_server(() => {
     party = hold_party(kim_count: 2, lee_count: 1)
     Party { kim, lee, .. } = party
+    _ = party.add_doljabi()
     _ = lee.send("A", "03:05:00", 5, [kim.id])
     _ = lee.send("B", "03:05:01", 2)
     _ = lee.send("C", "03:10:00", 3, [kim.id])

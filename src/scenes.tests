@@ -1,7 +1,12 @@
-// Steps that the tests of the routes share.
-import json
+// The steps that tests of the routes share. Use these for a scene that sets up its own party. For
+// one about picks, keeping or the cover, start from the party in lettered.tests instead.
+import codec
+import json { Json }
+import sha256
 import server/scenarios { Reply, TestClient, anonymous, as_user }
 import ./main
+import ./pool { Picture }
+import ./thanks { ThankYou }
 
 pub fn with_server(scene: fn()) { scenarios.run(main.main, scene) }
 
@@ -32,12 +37,49 @@ pub fn upload(
   households: [Text] = [],
   more_query: Str = "",
 ) -> Reply {
+  upload_dated(client, file, "{party_time(seconds)}", stars, households, more_query)
+}
+
+// Like `upload`, with the time written as the sender would write it.
+pub fn upload_dated(
+  client: TestClient,
+  file: Str,
+  taken_at: Str,
+  stars: Int = 3,
+  households: [Text] = [],
+  more_query: Str = "",
+) -> Reply {
   pictured = households.map(id => "&household={id}").join("")
-  client.call_with_bytes(
-    "POST",
-    "/photos?taken_at={party_time(seconds)}&rating={stars}{pictured}{more_query}",
-    file,
-  )
+  query = "taken_at={taken_at.percent_encode()}&rating={stars}{pictured}{more_query}"
+  client.call_with_bytes("POST", "/photos?{query}", file)
+}
+
+pub fn id_of(file: Str) -> Text { codec.hex(sha256.sha256(file)) }
+
+pub fn download(client: TestClient, file: Str) -> Reply { client.get("/photos/{id_of(file)}") }
+
+data Pool is Json { photos: List<Picture> }
+
+// The pool, or just what one household sent.
+pub fn list_photos(parents: TestClient, sender: Str? = none) -> List<Picture> {
+  reply = parents.get(if sender is some(id) { "/photos?sender={id}" } else { "/photos" })
+  expect reply.status() == 200
+  json.decode<Pool>(reply.body).photos
+}
+
+pub fn only_photo(parents: TestClient) -> Picture {
+  [photo] = list_photos(parents) else panic("there should be one photo")
+  photo
+}
+
+pub fn selection_of(client: TestClient, household: Str) -> ThankYou {
+  json.decode<ThankYou>(client.get("/households/{household}/selection").body)
+}
+
+data Selections is Json { selections: List<ThankYou> }
+
+pub fn list_selections(parents: TestClient) -> List<ThankYou> {
+  json.decode<Selections>(parents.get("/selections").body).selections
 }
 
 pub fn moment_form(name: Str, starts: Int, ends: Int, importance: Int = 3) -> Text {

@@ -1,11 +1,9 @@
 import server/scenarios { TestClient }
-import ./scenes { add_household, add_moment, invite, sign_up, upload, with_server }
+import ./scenes {
+  add_household, add_moment, invite, list_selections, selection_of, sign_up, upload, with_server,
+}
 
 with scenarios
-
-fn selection_of(client: TestClient, household: Str) -> ThankYou {
-  json.decode<ThankYou>(client.get("/households/{household}/selection").body)
-}
 
 // What the selection's files hold, as this client downloads them.
 fn files_of(client: TestClient, household: Str) -> List<Text> {
@@ -44,8 +42,7 @@ test "each household is thanked with itself and the key moments, and what's miss
       "Every other picture of the party that isn't hidden shares a burst with one that was chosen.",
     ]
 
-    expect json.decode<ThankYouList>(parents.get("/selections").body).selections
-      == [kim, lee, park].map(id => selection_of(parents, id))
+    expect list_selections(parents) == [kim, lee, park].map(id => selection_of(parents, id))
   })
 }
 
