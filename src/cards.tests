@@ -1,25 +1,9 @@
-// Scenes in which picks, keeping and the cover meet. Each is a party with the Kims, whose count is
-// 2, the Lees, no key moments and six photos. F shares a burst with A, the Kims' only picture. With
-// no cover or picks the Kims get A and D.
+// Scenes in which picks, keeping and the cover meet, on the party in lettered.tests.
 import server/scenarios { kill, start }
-import ./lettered { hold_party, lists, Party }
-import ./scenes { download, with_server }
+import ./lettered { lists, Party, with_party }
+import ./scenes { download }
 
 with scenarios
-
-fn with_party(scene: fn(Party)) {
-  with_server(() => {
-    party = hold_party(kim_count: 2, lee_count: 8)
-    Party { kim, lee, .. } = party
-    _ = lee.send("A", "03:05:00", 3, [kim.id])
-    _ = lee.send("F", "03:05:01", 3)
-    _ = lee.send("G", "03:20:00", 1)
-    _ = lee.send("D", "03:35:00", 5)
-    _ = lee.send("E", "03:36:00", 4)
-    _ = lee.send("H", "03:50:00", 1)
-    scene(party)
-  })
-}
 
 test "a list that a PUT leaves out stays as it is, and is checked with the other" {
   with_party(party => {
@@ -95,24 +79,24 @@ test "a hidden cover is missed before its pin, and once it's shown it goes ahead
 test "an upload doesn't let in a cover that the selection was kept without" {
   with_party(party => {
     party.set_cover("F")
-    expect party.has_kept_pictures()
+    expect party.gets_a_and_d_without_cover_f()
     expect party.keep() == lists(pin: "AD")
-    _ = party.lee.send("C", "03:15:00", 5, [party.kim.id])
-    expect party.has_kept_pictures()
+    party.send("M")
+    expect party.gets_a_and_d_without_cover_f()
 
     kill()
     start([])
-    expect party.has_kept_pictures()
-    expect party.keep() == lists(pin: "AD") and party.has_kept_pictures()
-    expect party.put_only("vetoed", "E").status() == 200 and party.has_kept_pictures()
-    expect party.put_only("pinned", "E").status() == 400 and party.has_kept_pictures()
+    expect party.gets_a_and_d_without_cover_f()
+    expect party.keep() == lists(pin: "AD") and party.gets_a_and_d_without_cover_f()
+    expect party.put_only("vetoed", "E").status() == 200 and party.gets_a_and_d_without_cover_f()
+    expect party.put_only("pinned", "E").status() == 400 and party.gets_a_and_d_without_cover_f()
 
-    expect party.put_only("pinned", "AD").status() == 200 and party.kim.gets() == "FC, cover F"
+    expect party.put_only("pinned", "AD").status() == 200 and party.kim.gets() == "FM, cover F"
     expect party.unmet() == ["pin A same_burst", "pin D selection_full"]
   })
 }
 
-fn Party.has_kept_pictures(self) -> Bool {
+fn Party.gets_a_and_d_without_cover_f(self) -> Bool {
   @kim.gets() == "AD" and @unmet() == ["cover F same_burst"]
 }
 
@@ -120,12 +104,12 @@ test "only the cover that a selection was kept without goes after its pins" {
   with_party(party => {
     party.set_cover("F")
     _ = party.keep()
-    _ = party.lee.send("C", "03:15:00", 5, [party.kim.id])
+    party.send("M")
     party.set_cover("H")
     expect party.kim.gets() == "AH, cover H" and party.unmet() == ["pin D selection_full"]
     expect party.picks() == lists(pin: "AD")
     party.set_cover("F")
-    expect party.has_kept_pictures() and party.picks() == lists(pin: "AD")
+    expect party.gets_a_and_d_without_cover_f() and party.picks() == lists(pin: "AD")
   })
 }
 
@@ -147,7 +131,7 @@ test "a cover goes after the pins whatever happens to it, until the selection is
   with_party(party => {
     party.set_cover("F")
     _ = party.keep()
-    _ = party.lee.send("C", "03:15:00", 5, [party.kim.id])
+    party.send("M")
     match interlude {
       :another_cover => party.set_cover("D")
       :no_cover => party.clear_cover()
@@ -157,10 +141,10 @@ test "a cover goes after the pins whatever happens to it, until the selection is
     }
 
     if keeps_again { _ = party.keep() }
-    _ = party.lee.send("F", "03:05:01", 3)
+    _ = party.send_as(party.lee, "F")
     party.show("F")
     expect party.put_only("vetoed", "").body == lists(pin: "AD")
     party.set_cover("F")
-    expect party.kim.gets() == if keeps_again { "FC, cover F" } else { "AD" }
+    expect party.kim.gets() == if keeps_again { "FM, cover F" } else { "AD" }
   })
 }

@@ -1,9 +1,34 @@
-// Steps for scenes of a party with the Kims and the Lees. A photo's file is one letter, so "AD"
-// stands for the ids of two photos.
+// The party that scenes of picks, keeping and the cover start from, and the steps that they take.
+// It has the Kims and the Lees, who each have a count of 2 and wish for one picture of themselves,
+// and no key moments. At first the Kims get A and D.
+//
+// A photo's file is one letter, so "AD" stands for two photos. A letter is the same photo in every
+// scene. For anything that isn't here, use scenes.tests.
 import json
 import server/scenarios { Reply, TestClient }
-import ./scenes { id_of, invite, list_selections, selection_of, sign_up, upload_dated }
+import ./scenes { id_of, invite, list_selections, selection_of, sign_up, upload_dated, with_server }
 import ./thanks { ThankYou }
+
+type Pictured = nobody | kims | lees
+
+// The photos, in order of time. The party starts with those in `first_photos`.
+table Photo | time: Str  | stars: Int | shows: Pictured {
+  a         | "03:05:00" | 3          | :kims
+  f         | "03:05:01" | 3          | :nobody  // in A's burst
+  b         | "03:05:03" | 2          | :nobody  // joined to A's burst by F
+  l         | "03:10:00" | 4          | :lees
+  k         | "03:12:00" | 2          | :kims  // worse than A
+  m         | "03:14:00" | 5          | :kims  // better than A
+  c         | "03:15:00" | 1          | :nobody
+  g         | "03:20:00" | 1          | :nobody
+  d         | "03:35:00" | 5          | :nobody  // during the doljabi
+  e         | "03:36:00" | 4          | :nobody  // during the doljabi
+  p         | "03:37:00" | 1          | :nobody  // during the doljabi
+  h         | "03:50:00" | 1          | :nobody
+  j         | "03:50:01" | 5          | :nobody  // in H's burst
+}
+
+const first_photos = "AFGDEH"
 
 pub data Family { id: Text, client: TestClient }
 pub data Party { parents: TestClient, kim: Family, lee: Family }
@@ -11,23 +36,32 @@ pub data Party { parents: TestClient, kim: Family, lee: Family }
 pub fn ids_of(letters: Str) -> List<Text> { letters.char_list().map(letter => id_of("{letter}")) }
 
 fn letter_of(id: Str) -> Text {
-  "{"ABCDEFGH".char_list().first_where(letter => id_of("{letter}") == id) else panic("it's a letter's")}"
+  letters = Photo.all.map(photo => photo.name.upper_ascii())
+  letters.first_where(letter => id_of(letter) == id) else panic("the id is a letter's")
 }
 
 fn household_form(name: Str, count: Int) -> Text {
   json.object().put("name", "the {name}s").put("count", count).put("own_pictures", 1).finish()
 }
 
-pub fn add_family(parents: TestClient, name: Str, count: Int) -> Family {
-  id = parents.post("/households", household_form(name, count)).text_at("id")
+pub fn add_family(parents: TestClient, name: Str) -> Family {
+  id = parents.post("/households", household_form(name, 2)).text_at("id")
   Family { id, client: invite(parents, id, name) }
 }
 
-// The party has no photos or key moments yet.
-pub fn hold_party(kim_count: Int, lee_count: Int) -> Party {
-  parents = sign_up("ann")
-  (kim, lee) = (add_family(parents, "Kim", kim_count), add_family(parents, "Lee", lee_count))
-  Party { parents, kim, lee }
+pub fn with_party(scene: fn(Party)) {
+  with_empty_party(party => {
+    party.send(first_photos)
+    scene(party)
+  })
+}
+
+// The same party, before any photo has arrived.
+pub fn with_empty_party(scene: fn(Party)) {
+  with_server(() => {
+    parents = sign_up("ann")
+    scene(Party { parents, kim: add_family(parents, "Kim"), lee: add_family(parents, "Lee") })
+  })
 }
 
 // Returns the new key moment's id.
@@ -38,8 +72,20 @@ pub fn Party.add_doljabi(self) -> Text {
   reply.text_at("id")
 }
 
-pub fn Family.send(self, file: Str, time: Str, rating: Int, shows: [Text] = []) -> Reply {
-  upload_dated(@client, file, "2027-01-02T{time}Z", rating, shows)
+pub fn Party.send_as(self, sender: Family, letter: Str) -> Reply {
+  photo = Photo.from_name(letter.lower_ascii()) else panic("the letter is a photo's")
+  pictured: List<Text> = match photo.shows {
+    :nobody => []
+    :kims => [@kim.id]
+    :lees => [@lee.id]
+  }
+
+  upload_dated(sender.client, letter, "2027-01-02T{photo.time}Z", photo.stars, pictured)
+}
+
+// The Lees send these photos, which aren't in the pool yet.
+pub fn Party.send(self, letters: Str) {
+  for letter in letters.chars { expect @send_as(@lee, "{letter}").status() == 201 }
 }
 
 pub fn Family.picks_path(self) -> Text { "/households/{@id}/picks" }

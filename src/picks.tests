@@ -1,44 +1,28 @@
-// Each scene is a party with the Kims, whose count is 2, the Lees, whose count is 1, the doljabi
-// and six photos. A photo's file is one letter, so "AD" stands for the ids of two photos.
+// These scenes start from the party in lettered.tests.
 import random
 import tasks
 import server/attachments
 import server/saved_state
 import server/scenarios { kill, start }
 import ./details { Details, Report }
-import ./lettered { hold_party, ids_of, lists, Party }
+import ./lettered { Party, ids_of, lists, with_party }
 import ./pool
-import ./scenes { download, id_of, invite, sign_up, with_server }
+import ./scenes { download, id_of, invite, sign_up }
 import ./state { Cover, Hidden, Household, KeyMoment, Photo }
 
 with scenarios
-
-fn with_party(scene: fn(Party)) {
-  with_server(() => {
-    party = hold_party(kim_count: 2, lee_count: 1)
-    Party { kim, lee, .. } = party
-    _ = party.add_doljabi()
-    _ = lee.send("A", "03:05:00", 5, [kim.id])
-    _ = lee.send("B", "03:05:01", 2)
-    _ = lee.send("C", "03:10:00", 3, [kim.id])
-    _ = lee.send("D", "03:35:00", 5)
-    _ = lee.send("E", "03:36:00", 2)
-    _ = lee.send("F", "03:50:00", 1)
-    scene(party)
-  })
-}
 
 test "picks are empty at first, and a PUT replaces just the lists that it has, for one household" {
   with_party(party => {
     expect party.picks() == `{"pinned":[],"vetoed":[]}`
     party.hide("E")
-    party.pick(pin: "FEC", veto: "DA")
-    expect party.picks() == lists(pin: "FEC", veto: "DA")
+    party.pick(pin: "HEG", veto: "DA")
+    expect party.picks() == lists(pin: "HEG", veto: "DA")
     expect party.parents.get(party.lee.picks_path()).body == lists()
 
-    expect party.put_only("vetoed", "AD").body == lists(pin: "FEC", veto: "AD")
-    expect party.parents.put(party.kim.picks_path(), `{}`).body == lists(pin: "FEC", veto: "AD")
-    expect party.picks() == lists(pin: "FEC", veto: "AD")
+    expect party.put_only("vetoed", "AD").body == lists(pin: "HEG", veto: "AD")
+    expect party.parents.put(party.kim.picks_path(), `{}`).body == lists(pin: "HEG", veto: "AD")
+    expect party.picks() == lists(pin: "HEG", veto: "AD")
     party.pick()
     expect party.picks() == lists()
   })
@@ -50,7 +34,7 @@ test "picks that make no sense are refused, and change nothing" {
     party.pick(pin: "E")
     for (body, code) in [
       (lists(pin: "AA"), "repeated_photo"),
-      (lists(veto: "ABA"), "repeated_photo"),
+      (lists(veto: "AFA"), "repeated_photo"),
       (lists(pin: "A", veto: "A"), "repeated_photo"),
       (lists(pin: "ZZ"), "repeated_photo"),
       (lists(veto: "Z"), "unknown_photo"),
@@ -68,7 +52,7 @@ test "picks that make no sense are refused, and change nothing" {
 test "a list may have 200 ids, whatever the household's count" {
   with_party(party => {
     ids = List.filled_by(5_000, i => id_of("{i}"))
-    for i in 0..201 { _ = party.lee.send("{i}", "04:00:00", 3) }
+    for i in 0..201 { _ = scenes.upload(party.lee.client, "{i}") }
     for name in ["pinned", "vetoed"] {
       party.pick()
       for (size, status) in [(200, 200), (201, 400), (5_000, 400)] {
@@ -97,16 +81,16 @@ test "only the party's own parents read or change picks" {
 
 test "picks outlast their photos, an edit, a new key and a crash, but not their household" {
   with_party(party => {
-    party.pick(pin: "FE", veto: "CD")
-    party.pick(pin: "FE", veto: "DC")
-    for file in ["F", "D"] { party.hide(file) }
-    for file in ["F", "E", "D", "C"] { party.delete(file) }
-    for file in ["E", "C"] { _ = party.lee.send(file, "03:00:00", 3) }
+    party.pick(pin: "HE", veto: "GD")
+    party.pick(pin: "HE", veto: "DG")
+    for file in ["H", "D"] { party.hide(file) }
+    for file in ["H", "E", "D", "G"] { party.delete(file) }
+    party.send("EG")
     party.set_count(1)
     _ = invite(party.parents, party.kim.id)
     kill()
     start([])
-    expect party.picks() == lists(pin: "FE", veto: "DC")
+    expect party.picks() == lists(pin: "HE", veto: "DG")
 
     expect party.parents.delete("/households/{party.kim.id}").status() == 204
     expect party.parents.get(party.kim.picks_path()).status() == 404
@@ -115,32 +99,33 @@ test "picks outlast their photos, an edit, a new key and a crash, but not their 
 
 test "a deleted photo can be picked only while it's among that household's picks" {
   with_party(party => {
-    party.pick(pin: "F")
-    party.delete("F")
-    party.pick(pin: "F")
-    expect party.parents.put(party.lee.picks_path(), lists(pin: "F")).text_at("error")
+    party.pick(pin: "H")
+    party.delete("H")
+    party.pick(pin: "H")
+    expect party.parents.put(party.lee.picks_path(), lists(pin: "H")).text_at("error")
       == "unknown_photo"
 
-    party.pick(veto: "F")
-    party.pick(pin: "F")
+    party.pick(veto: "H")
+    party.pick(pin: "H")
     party.pick()
-    expect party.parents.put(party.kim.picks_path(), lists(pin: "F")).text_at("error")
+    expect party.parents.put(party.kim.picks_path(), lists(pin: "H")).text_at("error")
       == "unknown_photo"
   })
 }
 
 test "a veto keeps a photo from one household alone, even if they upload it again" {
   with_party(party => {
+    _ = party.add_doljabi()
     Party { parents, kim, lee } = party
-    expect kim.gets() == "AD" and lee.gets() == "D"
+    expect kim.gets() == "AD" and lee.gets() == "DE"
     party.pick(veto: "D")
-    expect kim.gets() == "AE" and party.unmet() == [] and lee.gets() == "D"
+    expect kim.gets() == "AE" and party.unmet() == [] and lee.gets() == "DE"
     expect download(kim.client, "D").status() == 404
     expect download(kim.client, "D").body == download(kim.client, "Z").body
     expect download(lee.client, "D").body == "D" and download(parents, "D").body == "D"
 
     party.delete("D")
-    again = kim.send("D", "03:35:00", 5)
+    again = party.send_as(kim, "D")
     expect again.status() == 201 and again.json_at("is_hidden") == "false"
     expect kim.gets() == "AE" and download(kim.client, "D").status() == 404
 
@@ -151,8 +136,10 @@ test "a veto keeps a photo from one household alone, even if they upload it agai
 
 test "a moment is missed as vetoed until all of its pictures are hidden" {
   with_party(party => {
+    _ = party.add_doljabi()
+    party.send("K")
     party.pick(veto: "DE")
-    expect party.kim.gets() == "AC" and party.unmet() == ["moment vetoed"]
+    expect party.kim.gets() == "AK" and party.unmet() == ["moment vetoed"]
     party.hide("D")
     expect party.unmet() == ["moment vetoed"]
     party.hide("E")
@@ -162,90 +149,100 @@ test "a moment is missed as vetoed until all of its pictures are hidden" {
 
 test "a veto outweighs a household's only pictures" {
   with_party(party => {
-    party.pick(veto: "AC")
+    _ = party.add_doljabi()
+    party.send("K")
+    party.pick(veto: "AK")
     expect party.kim.gets() == "DE" and party.unmet() == ["own_pictures vetoed"]
   })
 }
 
 test "a vetoed photo still holds its burst together" {
   with_party(party => {
-    _ = party.lee.send("G", "03:05:03", 4)
+    party.send("B")
     party.set_count(8)
-    party.pick(veto: "B")
-    expect party.kim.gets() == "ACDEF"
+    party.pick(veto: "F")
+    expect party.kim.gets() == "AGDEH"
   })
 }
 
 test "a pin counts for its moment, and gives way only to the household's first picture" {
   with_party(party => {
+    _ = party.add_doljabi()
+    party.send("K")
     party.pick(pin: "E")
-    expect party.kim.gets() == "AE" and party.unmet() == [] and party.lee.gets() == "D"
-    party.pick(pin: "B")
-    expect party.kim.gets() == "BC" and party.unmet() == ["moment selection_full"]
-    party.pick(pin: "B", veto: "C")
-    expect party.kim.gets() == "AD" and party.unmet() == ["pin B same_burst"]
+    expect party.kim.gets() == "AE" and party.unmet() == [] and party.lee.gets() == "DE"
+    party.pick(pin: "F")
+    expect party.kim.gets() == "FK" and party.unmet() == ["moment selection_full"]
+    party.pick(pin: "F", veto: "K")
+    expect party.kim.gets() == "AD" and party.unmet() == ["pin F same_burst"]
   })
 }
 
 test "pins are granted in the order listed, as far as the count allows" {
   with_party(party => {
-    party.pick(pin: "FEC")
-    expect party.kim.gets() == "CF"
+    _ = party.add_doljabi()
+    party.send("K")
+    party.pick(pin: "HEK")
+    expect party.kim.gets() == "KH"
     expect party.unmet() == ["pin E selection_full", "moment selection_full"]
 
     party.set_count(1)
-    expect party.picks() == lists(pin: "FEC") and party.kim.gets() == "C"
+    expect party.picks() == lists(pin: "HEK") and party.kim.gets() == "K"
     expect party.unmet()
-      == ["pin F selection_full", "pin E selection_full", "moment selection_full"]
+      == ["pin H selection_full", "pin E selection_full", "moment selection_full"]
   })
 }
 
 test "a pin is missed while its photo is hidden or deleted" {
   with_party(party => {
-    party.pick(pin: "F")
-    expect party.kim.gets() == "AF"
-    party.hide("F")
-    expect party.kim.gets() == "AD" and party.unmet() == ["pin F hidden"]
-    party.delete("F")
-    expect party.kim.gets() == "AD" and party.unmet() == ["pin F not_enough_photos"]
+    _ = party.add_doljabi()
+    party.pick(pin: "H")
+    expect party.kim.gets() == "AH"
+    party.hide("H")
+    expect party.kim.gets() == "AD" and party.unmet() == ["pin H hidden"]
+    party.delete("H")
+    expect party.kim.gets() == "AD" and party.unmet() == ["pin H not_enough_photos"]
 
-    _ = party.lee.send("F", "03:50:00", 1)
-    party.show("F")
-    expect party.kim.gets() == "AF"
+    party.send("H")
+    party.show("H")
+    expect party.kim.gets() == "AH"
   })
 }
 
 test "a selection that's kept outlasts a better upload and a restart" {
   with_party(party => {
-    party.pick(pin: "EF", veto: "C")
-    expect party.kim.gets() == "AE" and party.unmet() == ["pin F selection_full"]
-    expect party.keep() == lists(pin: "EA", veto: "C")
+    _ = party.add_doljabi()
+    party.send("K")
+    party.pick(pin: "EH", veto: "K")
+    expect party.kim.gets() == "AE" and party.unmet() == ["pin H selection_full"]
+    expect party.keep() == lists(pin: "EA", veto: "K")
 
-    _ = party.lee.send("G", "03:01:00", 5, [party.kim.id])
+    party.send("M")
     expect party.kim.gets() == "AE" and party.unmet() == []
     kill()
     start([])
     expect party.kim.gets() == "AE" and party.unmet() == []
 
     party.pick()
-    expect party.kim.gets() == "GD"
+    expect party.kim.gets() == "MD"
   })
 }
 
 test "keeping lists the pins first, in their order, and then the rest in order of time" {
   with_party(party => {
     party.set_count(8)
-    party.pick(pin: "FD")
-    for _ in 0..2 { expect party.keep() == lists(pin: "FDACE") }
+    party.pick(pin: "HD")
+    for _ in 0..2 { expect party.keep() == lists(pin: "HDAGE") }
   })
 }
 
 test "a veto that races a keep and a copy of its photo isn't lost" {
   with_party(party => {
+    _ = party.add_doljabi()
     _ = simulate(only: [], () => tasks.map_index(3, i => match i {
       0 => { _ = party.keep() }
       1 => party.pick(veto: "D")
-      else => { expect party.kim.send("D", "03:35:00", 5).status() == 200 }
+      else => { expect party.send_as(party.kim, "D").status() == 200 }
     }))
 
     expect [lists(veto: "D"), lists(pin: "AE", veto: "D")].has(party.picks())

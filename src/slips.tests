@@ -2,27 +2,23 @@
 import tasks
 import time
 import server/scenarios { Reply }
-import ./lettered { hold_party, Party }
-import ./scenes { list_photos, list_selections, only_photo, sign_up, upload_dated, with_server }
+import ./lettered { with_empty_party }
+import ./scenes { list_photos, list_selections, only_photo, sign_up, upload_dated }
 
 with scenarios
 
 fn at(text: Str) -> Moment { time.parse(text) else panic("a test's time is RFC 3339") }
 
-fn with_party(scene: fn(Party)) {
-  with_server(() => scene(hold_party(kim_count: 8, lee_count: 8)))
-}
-
 test "a copy with no real date leaves a photo in its key moment, whichever comes first" {
   order = each([0, 1], [1, 0])
-  with_party(party => {
+  with_empty_party(party => {
     doljabi = party.add_doljabi()
     statuses = order.map(sender => if sender == 0 {
-      upload_dated(party.kim.client, "A", "2027-01-02T03:35:00Z", stars: 5).status()
+      upload_dated(party.kim.client, "cake", "2027-01-02T03:35:00Z", stars: 5).status()
     } else {
       upload_dated(
         party.lee.client,
-        "A",
+        "cake",
         "1970-01-01T00:00:00Z",
         more_query: "&household={party.lee.id}",
       ).status()
@@ -43,7 +39,7 @@ test "a copy with no real date leaves a photo in its key moment, whichever comes
 }
 
 test "a photo has its earliest time from 2010 on, or else the earliest of all" {
-  with_party(party => {
+  with_empty_party(party => {
     for (sent, listed) in [
       ("2009-12-31T23:59:59Z", "2009-12-31T23:59:59Z"),
       ("1970-01-01T00:00:00Z", "1970-01-01T00:00:00Z"),
@@ -51,30 +47,30 @@ test "a photo has its earliest time from 2010 on, or else the earliest of all" {
       ("2010-01-01T08:59:59+09:00", "2027-01-02T03:05:00Z"),
       ("2010-01-01T00:00:00Z", "2010-01-01T00:00:00Z"),
     ] {
-      expect upload_dated(party.kim.client, "A", sent).status() is 200 | 201
+      expect upload_dated(party.kim.client, "cake", sent).status() is 200 | 201
       expect only_photo(party.parents).taken_at == at(listed)
     }
   })
 }
 
 test "copies that arrive at once give the same time, whichever is saved first" {
-  with_party(party => {
+  with_empty_party(party => {
     times = ["1970-01-01T00:00:00Z", "2027-01-02T03:35:00Z", "2027-01-02T04:00:00Z"]
     families = [party.kim, party.lee]
     _ = simulate(
       only: [],
-      () => tasks.map_index(3, i => upload_dated(families[i % 2].client, "A", times[i])),
+      () => tasks.map_index(3, i => upload_dated(families[i % 2].client, "cake", times[i])),
     )
     expect only_photo(party.parents).taken_at == at("2027-01-02T03:35:00Z")
   })
 }
 
 test "a correction outweighs every sender, whatever its year" {
-  with_party(party => {
+  with_empty_party(party => {
     doljabi = party.add_doljabi()
-    path = "/photos/{upload_dated(party.kim.client, "A", "1970-01-01T00:00:00Z").text_at("id")}/correction"
+    path = "/photos/{upload_dated(party.kim.client, "cake", "1970-01-01T00:00:00Z").text_at("id")}/correction"
     expect party.parents.put(path, `{"taken_at":"1992-05-01T00:00:00Z"}`).status() == 204
-    expect upload_dated(party.lee.client, "A", "2027-01-02T03:35:00Z").status() == 200
+    expect upload_dated(party.lee.client, "cake", "2027-01-02T03:35:00Z").status() == 200
     expect only_photo(party.parents).taken_at == at("1992-05-01T00:00:00Z")
 
     expect party.parents.put(path, `{}`).status() == 204
@@ -90,10 +86,10 @@ fn is_unknown_name(reply: Reply, field: Str) -> Bool {
 }
 
 test "an upload with a misspelt field is refused, and works once it's spelt right" {
-  with_party(party => {
+  with_empty_party(party => {
     misspelt = upload_dated(
       party.kim.client,
-      "A",
+      "cake",
       "2027-01-02T03:05:00Z",
       more_query: "&households={party.kim.id}",
     )
@@ -102,7 +98,7 @@ test "an upload with a misspelt field is refused, and works once it's spelt righ
 
     mended = upload_dated(
       party.kim.client,
-      "A",
+      "cake",
       "2027-01-02T03:05:00Z",
       more_query: "&household={party.kim.id}",
     )
@@ -112,11 +108,11 @@ test "an upload with a misspelt field is refused, and works once it's spelt righ
 }
 
 test "a copy with an unknown field leaves its photo as it was" {
-  with_party(party => {
-    expect upload_dated(party.kim.client, "A", "2027-01-02T03:35:00Z", stars: 5).status() == 201
+  with_empty_party(party => {
+    expect upload_dated(party.kim.client, "cake", "2027-01-02T03:35:00Z", stars: 5).status() == 201
     more = "&household={party.lee.id}&caption=hi"
     expect is_unknown_name(
-      upload_dated(party.lee.client, "A", "2027-01-02T03:05:00Z", 1, more_query: more),
+      upload_dated(party.lee.client, "cake", "2027-01-02T03:05:00Z", 1, more_query: more),
       "caption",
     )
 
@@ -151,12 +147,12 @@ fn Stray.in_upload(self, household: Str) -> Text {
 }
 
 test "no field of an upload is passed over in silence" (strays: List<Stray>) {
-  with_party(party => {
+  with_empty_party(party => {
     for stray in strays {
       name = stray.spelling.written()
       if name.is_empty() or Field.from_name(name) is not none { continue }
       path = "/photos?{stray.in_upload(party.kim.id)}"
-      expect is_unknown_name(party.kim.client.call_with_bytes("POST", path, "A"), name)
+      expect is_unknown_name(party.kim.client.call_with_bytes("POST", path, "cake"), name)
     }
 
     expect list_photos(party.parents).is_empty()
@@ -164,13 +160,13 @@ test "no field of an upload is passed over in silence" (strays: List<Stray>) {
 }
 
 test "a value with no name is refused, but not an escaped name or a spare &" {
-  with_party(party => {
+  with_empty_party(party => {
     nameless =
-      upload_dated(party.kim.client, "A", "2027-01-02T03:05:00Z", more_query: "&={party.kim.id}")
+      upload_dated(party.kim.client, "cake", "2027-01-02T03:05:00Z", more_query: "&={party.kim.id}")
     expect nameless.status() == 400 and nameless.text_at("error") == "unknown_name"
     escaped = upload_dated(
       party.kim.client,
-      "A",
+      "cake",
       "2027-01-02T03:05:00Z",
       more_query: "&&h%6Fusehold={party.kim.id}&",
     )
@@ -180,11 +176,11 @@ test "a value with no name is refused, but not an escaped name or a spare &" {
 }
 
 test "the parents see what one household sent, even if it's hidden or they're removed" {
-  with_party(party => {
-    a = upload_dated(party.kim.client, "A", "2027-01-02T03:00:00Z").text_at("id")
-    b = upload_dated(party.lee.client, "B", "2027-01-02T03:00:10Z").text_at("id")
-    c = upload_dated(party.kim.client, "C", "2027-01-02T03:00:20Z").text_at("id")
-    expect upload_dated(party.lee.client, "C", "2027-01-02T03:00:20Z").status() == 200
+  with_empty_party(party => {
+    a = upload_dated(party.kim.client, "cake", "2027-01-02T03:00:00Z").text_at("id")
+    b = upload_dated(party.lee.client, "thread", "2027-01-02T03:00:10Z").text_at("id")
+    c = upload_dated(party.kim.client, "bow", "2027-01-02T03:00:20Z").text_at("id")
+    expect upload_dated(party.lee.client, "bow", "2027-01-02T03:00:20Z").status() == 200
     expect party.parents.put("/photos/{b}/hidden", "").status() == 204
 
     whole = list_photos(party.parents)
@@ -199,8 +195,8 @@ test "the parents see what one household sent, even if it's hidden or they're re
 }
 
 test "a slip in asking what a household sent never lists the whole pool" {
-  with_party(party => {
-    expect upload_dated(party.kim.client, "A", "2027-01-02T03:00:00Z").status() == 201
+  with_empty_party(party => {
+    expect upload_dated(party.kim.client, "cake", "2027-01-02T03:00:00Z").status() == 201
     for id in ["nobody", ""] { expect list_photos(party.parents, sender: id).is_empty() }
     expect is_unknown_name(party.parents.get("/photos?senders={party.kim.id}"), "senders")
     expect party.parents.get("/photos?sender={party.kim.id}&sender={party.lee.id}").status() == 400
@@ -208,13 +204,13 @@ test "a slip in asking what a household sent never lists the whole pool" {
 }
 
 test "only a party's own parents can list what a household sent" {
-  with_party(party => {
-    expect upload_dated(party.kim.client, "A", "2027-01-02T03:00:00Z").status() == 201
+  with_empty_party(party => {
+    expect upload_dated(party.kim.client, "cake", "2027-01-02T03:00:00Z").status() == 201
     expect party.kim.client.get("/photos?sender={party.kim.id}").status() == 401
 
     others = sign_up("bo")
     expect list_photos(others, sender: party.kim.id).is_empty()
-    expect scenes.upload(others, "A").status() == 201
+    expect scenes.upload(others, "cake").status() == 201
     expect list_photos(others, sender: party.kim.id).is_empty()
   })
 }
