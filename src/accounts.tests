@@ -1,5 +1,5 @@
 import json
-import server/scenarios { wait }
+import server/scenarios { day, wait }
 import ./scenes { add_household, invite, sign_up, upload, with_server }
 
 with scenarios
@@ -65,4 +65,13 @@ test "no JSON value passes for the password" (sent: json.Sample) {
 test "a party can be closed with no password for just ten minutes after signing in" {
   (age, body) = (each(0s, 9m, 11m), each("", `{}`, `{"password":null}`, "sure=yes"))
   with_server(() => { expect closes_party(age, body) == (age < 10m) })
+}
+
+test "an old session needs the password to delete the account" {
+  with_server(() => {
+    ann = sign_up("ann")
+    wait(day)
+    expect ann.delete("/me").status() == 403
+    expect ann.call("DELETE", "/me", `{"password":"ann password"}`).status() == 204
+  })
 }

@@ -185,19 +185,6 @@ test "a pin loses its burst to the cover" {
   })
 }
 
-test "keeping a selection pins all but its cover, whose place is free once it's cleared" {
-  with_party(party => {
-    party.add_rival_wishes()
-    party.send("P")
-    party.set_cover("H")
-    expect party.keep() == lists(pin: "AD") and party.kim.gets() == "ADH, cover H"
-    party.set_cover("P")
-    expect party.kim.gets() == "ADP, cover P" and party.unmet() == []
-    party.clear_cover()
-    expect party.kim.gets() == "ADE" and party.picks() == lists(pin: "AD")
-  })
-}
-
 test "a household isn't given a cover that's vetoed for it, or told its id" {
   with_party(party => {
     party.add_rival_wishes()
@@ -252,5 +239,21 @@ test "the cover takes a burst from a picture of the household only if they have 
     expect party.kim.gets() == "FKD, cover F" and party.unmet() == []
     party.pick(veto: "K")
     expect party.kim.gets() == "ADE" and party.unmet() == ["cover F same_burst"]
+  })
+}
+
+test "the parents are told why a card has no cover" {
+  with_party(party => {
+    party.set_cover("H")
+    party.hide("H")
+    expect party.kim.gets() == "AD" and party.unmet() == ["cover H hidden"]
+    party.show("H")
+    party.pick(veto: "H")
+    expect party.kim.gets() == "AD" and party.unmet() == ["cover H vetoed"]
+    party.pick()
+    party.set_count(1)
+    expect party.kim.gets() == "A" and party.unmet() == ["cover H selection_full"]
+    party.clear_cover()
+    expect party.unmet() == []
   })
 }

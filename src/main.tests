@@ -3,7 +3,7 @@
 import json
 import server/access_test { Customer }
 import server/request_search
-import server/scenarios { TestClient, anonymous, as_user, day, wait }
+import server/scenarios { TestClient, anonymous, as_user }
 import server/two_worlds
 import ./scenes { add_household, add_moment, invite, sign_up, upload, with_server }
 
@@ -92,14 +92,5 @@ test "a guest can't tell how large another household's share is" with scenarios 
       () => ann.put("/households/{lee}", `{"name":"Lee","count":1}`),
       () => ann.put("/households/{lee}", `{"name":"Lee","count":20}`),
     )
-  })
-}
-
-test "an old session needs the password to delete the account" with scenarios {
-  with_server(() => {
-    ann = sign_up("ann")
-    wait(day)
-    expect ann.delete("/me").status() == 403
-    expect ann.call("DELETE", "/me", `{"password":"ann password"}`).status() == 204
   })
 }

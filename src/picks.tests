@@ -28,6 +28,22 @@ test "picks are empty at first, and a PUT replaces just the lists that it has, f
   })
 }
 
+test "a list that a PUT leaves out stays as it is, and is checked with the other" {
+  with_party(party => {
+    expect party.put_only("vetoed", "D").body == lists(veto: "D")
+    expect party.put_only("pinned", "A").body == lists(pin: "A", veto: "D")
+    expect party.kim.gets() == "AE" and download(party.kim.client, "D").status() == 404
+    expect party.parents.put(party.kim.picks_path(), `{}`).body == lists(pin: "A", veto: "D")
+
+    for reply in [party.put_only("pinned", "D"), party.put_only("vetoed", "A")] {
+      expect reply.status() == 400 and reply.text_at("error") == "repeated_photo"
+    }
+
+    expect party.picks() == lists(pin: "A", veto: "D")
+    expect party.put_only("vetoed", "").body == lists(pin: "A") and party.kim.gets() == "AD"
+  })
+}
+
 test "picks that make no sense are refused, and change nothing" {
   with_party(party => {
     expect scenes.upload(sign_up("bo"), "Z").status() == 201
@@ -206,47 +222,6 @@ test "a pin is missed while its photo is hidden or deleted" {
     party.send("H")
     party.show("H")
     expect party.kim.gets() == "AH"
-  })
-}
-
-test "a selection that's kept outlasts a better upload and a restart" {
-  with_party(party => {
-    _ = party.add_doljabi()
-    party.send("K")
-    party.pick(pin: "EH", veto: "K")
-    expect party.kim.gets() == "AE" and party.unmet() == ["pin H selection_full"]
-    expect party.keep() == lists(pin: "EA", veto: "K")
-
-    party.send("M")
-    expect party.kim.gets() == "AE" and party.unmet() == []
-    kill()
-    start([])
-    expect party.kim.gets() == "AE" and party.unmet() == []
-
-    party.pick()
-    expect party.kim.gets() == "MD"
-  })
-}
-
-test "keeping lists the pins first, in their order, and then the rest in order of time" {
-  with_party(party => {
-    party.set_count(8)
-    party.pick(pin: "HD")
-    for _ in 0..2 { expect party.keep() == lists(pin: "HDAGE") }
-  })
-}
-
-test "a veto that races a keep and a copy of its photo isn't lost" {
-  with_party(party => {
-    _ = party.add_doljabi()
-    _ = simulate(only: [], () => tasks.map_index(3, i => match i {
-      0 => { _ = party.keep() }
-      1 => party.pick(veto: "D")
-      else => { expect party.send_as(party.kim, "D").status() == 200 }
-    }))
-
-    expect [lists(veto: "D"), lists(pin: "AE", veto: "D")].has(party.picks())
-    expect party.kim.gets() == "AE" and download(party.kim.client, "D").status() == 404
   })
 }
 

@@ -1,23 +1,64 @@
-// Scenes in which picks, keeping and the cover meet, on the party in lettered.tests.
+// Scenes of keeping a selection, with and without a cover. They start from the party in
+// lettered.tests.
+import tasks
 import server/scenarios { kill, start }
 import ./lettered { lists, Party, with_party }
 import ./scenes { download }
 
 with scenarios
 
-test "a list that a PUT leaves out stays as it is, and is checked with the other" {
+test "a selection that's kept outlasts a better upload and a restart" {
   with_party(party => {
-    expect party.put_only("vetoed", "D").body == lists(veto: "D")
-    expect party.put_only("pinned", "A").body == lists(pin: "A", veto: "D")
+    _ = party.add_doljabi()
+    party.send("K")
+    party.pick(pin: "EH", veto: "K")
+    expect party.kim.gets() == "AE" and party.unmet() == ["pin H selection_full"]
+    expect party.keep() == lists(pin: "EA", veto: "K")
+
+    party.send("M")
+    expect party.kim.gets() == "AE" and party.unmet() == []
+    kill()
+    start([])
+    expect party.kim.gets() == "AE" and party.unmet() == []
+
+    party.pick()
+    expect party.kim.gets() == "MD"
+  })
+}
+
+test "keeping lists the pins first, in their order, and then the rest in order of time" {
+  with_party(party => {
+    party.set_count(8)
+    party.pick(pin: "HD")
+    for _ in 0..2 { expect party.keep() == lists(pin: "HDAGE") }
+  })
+}
+
+test "a veto that races a keep and a copy of its photo isn't lost" {
+  with_party(party => {
+    _ = party.add_doljabi()
+    _ = simulate(only: [], () => tasks.map_index(3, i => match i {
+      0 => { _ = party.keep() }
+      1 => party.pick(veto: "D")
+      else => { expect party.send_as(party.kim, "D").status() == 200 }
+    }))
+
+    expect [lists(veto: "D"), lists(pin: "AE", veto: "D")].has(party.picks())
     expect party.kim.gets() == "AE" and download(party.kim.client, "D").status() == 404
-    expect party.parents.put(party.kim.picks_path(), `{}`).body == lists(pin: "A", veto: "D")
+  })
+}
 
-    for reply in [party.put_only("pinned", "D"), party.put_only("vetoed", "A")] {
-      expect reply.status() == 400 and reply.text_at("error") == "repeated_photo"
-    }
-
-    expect party.picks() == lists(pin: "A", veto: "D")
-    expect party.put_only("vetoed", "").body == lists(pin: "A") and party.kim.gets() == "AD"
+test "keeping a selection pins all but its cover, whose place is free once it's cleared" {
+  with_party(party => {
+    _ = party.add_doljabi()
+    party.send("KP")
+    party.set_count(3)
+    party.set_cover("H")
+    expect party.keep() == lists(pin: "AD") and party.kim.gets() == "ADH, cover H"
+    party.set_cover("P")
+    expect party.kim.gets() == "ADP, cover P" and party.unmet() == []
+    party.clear_cover()
+    expect party.kim.gets() == "ADE" and party.picks() == lists(pin: "AD")
   })
 }
 
@@ -48,22 +89,6 @@ test "a cover that was already pinned stays pinned when its selection is kept" {
   })
 }
 
-test "the parents are told why a card has no cover" {
-  with_party(party => {
-    party.set_cover("H")
-    party.hide("H")
-    expect party.kim.gets() == "AD" and party.unmet() == ["cover H hidden"]
-    party.show("H")
-    party.pick(veto: "H")
-    expect party.kim.gets() == "AD" and party.unmet() == ["cover H vetoed"]
-    party.pick()
-    party.set_count(1)
-    expect party.kim.gets() == "A" and party.unmet() == ["cover H selection_full"]
-    party.clear_cover()
-    expect party.unmet() == []
-  })
-}
-
 test "a hidden cover is missed before its pin, and once it's shown it goes ahead of what was kept" {
   with_party(party => {
     party.pick(pin: "H")
@@ -74,6 +99,10 @@ test "a hidden cover is missed before its pin, and once it's shown it goes ahead
     party.show("H")
     expect party.kim.gets() == "AH, cover H" and party.unmet() == ["pin D selection_full"]
   })
+}
+
+fn Party.gets_a_and_d_without_cover_f(self) -> Bool {
+  @kim.gets() == "AD" and @unmet() == ["cover F same_burst"]
 }
 
 test "an upload doesn't let in a cover that the selection was kept without" {
@@ -94,10 +123,6 @@ test "an upload doesn't let in a cover that the selection was kept without" {
     expect party.put_only("pinned", "AD").status() == 200 and party.kim.gets() == "FM, cover F"
     expect party.unmet() == ["pin A same_burst", "pin D selection_full"]
   })
-}
-
-fn Party.gets_a_and_d_without_cover_f(self) -> Bool {
-  @kim.gets() == "AD" and @unmet() == ["cover F same_burst"]
 }
 
 test "only the cover that a selection was kept without goes after its pins" {
