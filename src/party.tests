@@ -1,4 +1,5 @@
 import server/scenarios { TestClient }
+import ./lettered { with_empty_party }
 import ./scenes { add_household, invite, only_photo, party_time, sign_up, upload, with_server }
 
 with scenarios
@@ -68,5 +69,47 @@ test "the parents choose how rapid a burst is" {
     expect parents.get("/settings").int_at("burst_seconds") == 2
     expect parents.put("/settings", `{"burst_seconds":5}`).status() == 200
     expect burst_numbers(parents) == [1, 1]
+  })
+}
+
+test "the parents see what one household sent, even if it's hidden or they're removed" {
+  with_empty_party(party => {
+    a = upload(party.kim.client, "cake").text_at("id")
+    b = upload(party.lee.client, "thread", seconds: 10).text_at("id")
+    c = upload(party.kim.client, "bow", seconds: 20).text_at("id")
+    expect upload(party.lee.client, "bow", seconds: 20).status() == 200
+    expect party.parents.put("/photos/{b}/hidden", "").status() == 204
+
+    whole = scenes.list_photos(party.parents)
+    expect whole.map(photo => (photo.id, photo.burst, photo.is_hidden, photo.senders))
+      == [(a, 1, false, 1), (b, 2, true, 1), (c, 3, false, 2)]
+    expect scenes.list_photos(party.parents, sender: party.lee.id) == [whole[1], whole[2]]
+    expect scenes.list_photos(party.parents, sender: party.kim.id) == [whole[0], whole[2]]
+
+    expect party.parents.delete("/households/{party.lee.id}").status() == 204
+    expect scenes.list_photos(party.parents, sender: party.lee.id) == [whole[1], whole[2]]
+  })
+}
+
+test "a slip in asking what a household sent never lists the whole pool" {
+  with_empty_party(party => {
+    expect upload(party.kim.client, "cake").status() == 201
+    for id in ["nobody", ""] {
+      expect scenes.list_photos(party.parents, sender: id).is_empty()
+    }
+
+    expect party.parents.get("/photos?sender={party.kim.id}&sender={party.lee.id}").status() == 400
+  })
+}
+
+test "only a party's own parents can list what a household sent" {
+  with_empty_party(party => {
+    expect upload(party.kim.client, "cake").status() == 201
+    expect party.kim.client.get("/photos?sender={party.kim.id}").status() == 401
+
+    others = sign_up("bo")
+    expect scenes.list_photos(others, sender: party.kim.id).is_empty()
+    expect upload(others, "cake").status() == 201
+    expect scenes.list_photos(others, sender: party.kim.id).is_empty()
   })
 }
