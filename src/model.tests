@@ -1,10 +1,9 @@
 // Runs generated parties on the server and on a plain model, which is written from SPEC.md and
 // NOTES.md and shares no code with it. This checks what the proofs leave out: that each route hands
-// on what it was sent, and sends back what the proved functions return.
-import codec
+// on what it was sent, and sends back what the proved functions return. It has its own party and
+// reply types, since lettered.tests reads replies with the program's.
 import json { Json }
 import random
-import sha256
 import server/scenarios { Reply, TestClient, kill, start }
 import ./scenes { add_household, add_moment, invite, party_time, sign_up, upload, with_server }
 
@@ -34,7 +33,7 @@ data Upload {
 data Correction { file: File, seconds: Seconds?, pictured: Pictured? }
 
 type Files = List<File> where it.size <= 3
-data Picks { family: Family, pinned: Files = [], vetoed: Files = [], kept_without: File? = none }
+data Picks { family: Family, pinned: Files = [], vetoed: Files = [], deferred_cover: File? = none }
 
 // A PUT of picks, which leaves out a list that's none.
 data Lists { family: Family, pinned: Files?, vetoed: Files? }
@@ -67,7 +66,7 @@ fn Upload.dated(self) -> Int {
   clock.reads + @seconds - party_time(0).seconds()
 }
 
-fn File.id(self) -> Text { codec.hex(sha256.sha256(@name)) }
+fn File.id(self) -> Text { scenes.id_of(@name) }
 
 // The model merges nothing. It keeps what was sent, and works out the rest when it's asked.
 data Model {
@@ -149,7 +148,7 @@ fn Model.apply(edit self, action: Action, selections: [List<File>]) -> Int {
     :pick(sent) => {
       earlier = @picks(sent.family)
       var picks = copy earlier
-      if sent.pinned is some(pinned) { picks = Picks { ..picks, pinned, kept_without: none } }
+      if sent.pinned is some(pinned) { picks = Picks { ..picks, pinned, deferred_cover: none } }
       if sent.vetoed is some(vetoed) { picks.vetoed = vetoed }  // Nothing else ends a veto.
       files = picks.pinned + picks.vetoed
       known = had + earlier.pinned + earlier.vetoed
@@ -164,8 +163,8 @@ fn Model.apply(edit self, action: Action, selections: [List<File>]) -> Int {
       (earlier, got) = (@picks(family), selections[Int(family)])
       pinned = earlier.pinned.filter(file => got.has(file))
         + got.filter(file => not earlier.pinned.has(file) and @cover != file)
-      kept_without = @eligible(family).first_where(file => @cover == file and not got.has(file))
-      @picked.push(Picks { ..earlier, pinned, kept_without })
+      deferred_cover = @eligible(family).first_where(file => @cover == file and not got.has(file))
+      @picked.push(Picks { ..earlier, pinned, deferred_cover })
       return 200
     }
     :set_cover(file) => {
@@ -333,10 +332,11 @@ fn check_guest(party: Party, model: Model, family: Family) -> List<File> {
     == eligible.any(file => model.shows(file, family))
 
   // It has an eligible cover if that fits beside a picture of the household, and beside the pins
-  // that it got if it was kept without that cover.
+  // that it got if that cover is deferred.
   own = eligible.filter(file => model.shows(file, family))
   due = eligible.first_where(file => {
-    needed = files.filter(other => picks.kept_without == file and picks.pinned.has(other)) + [file]
+    needed =
+      files.filter(other => picks.deferred_cover == file and picks.pinned.has(other)) + [file]
     model.cover == file
       and model.fits(family, needed)
       and (own.is_empty() or own.any(other => model.fits(family, needed + [other])))
@@ -409,6 +409,9 @@ fn random_files(edit rng: random.Rng, most: Int) -> List<File> {
   List.filled_by(rng.below(most + 1), _ => File.all[rng.below(4)])
 }
 
+// How many outcomes `random_action` draws from. A common kind of action has several of them.
+const action_draws = 23
+
 fn random_action(edit rng: random.Rng) -> Action {
   (file, seconds, family) = (File.all[rng.below(4)], rng.below(10), Family.all[rng.below(2)])
   choices: List<Pictured> = [:nobody, :one(:kim), :one(:lee), :both]
@@ -422,7 +425,7 @@ fn random_action(edit rng: random.Rng) -> Action {
     pictured,
   }
 
-  match rng.below(23) {
+  match rng.below(action_draws) {
     0..=4 => :upload(sent)
     5..=7 => :correct(Correction {
       file,
@@ -444,9 +447,11 @@ fn random_action(edit rng: random.Rng) -> Action {
   }
 }
 
-// Generated parties are short, and seldom correct one photo twice.
+// Generated parties are short, and seldom correct one photo twice. This one is long enough to
+// correct each photo many times. It has 37 actions for each outcome of the draw, so that adding a
+// kind of action makes no other rarer.
 test "it still agrees through a long party" with scenarios {
   set_time_limit(2m)
   var rng = random.new(1)
-  play(List.filled_by(835, _ => random_action(edit rng)))
+  play(List.filled_by(37 * action_draws, _ => random_action(edit rng)))
 }
