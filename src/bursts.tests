@@ -1,3 +1,6 @@
+import server/scenarios
+import ./lettered { with_party }
+
 fn bursts_at(milliseconds: [Int], gap: Duration) -> List<Int> {
   number(milliseconds.map(ms => Moment.from_ms(ms)), gap)
 }
@@ -14,4 +17,16 @@ test "with no gap, only shots of the same instant share a burst" {
 
 test "a camera whose clock is thousands of years off gets its own burst" {
   expect bursts_at([-60_000_000_000_000, 0, 250_000_000_000_000], 2s) == [1, 2, 3]
+}
+
+test "deleting the shot that joins two others parts their burst, and hiding it doesn't"
+    with scenarios {
+  with_party(party => {
+    party.set_count(6)
+    party.send("B")
+    party.hide("F")
+    expect party.kim.gets() == "AGDEH" and party.unmet() == ["count 5/6 same_burst"]
+    party.delete("F")
+    expect party.kim.gets() == "ABGDEH" and party.unmet() == []
+  })
 }

@@ -1,7 +1,7 @@
 import tasks
 import time
 import server/scenarios
-import ./lettered { with_empty_party }
+import ./lettered { add_family, with_empty_party, with_party }
 import ./scenes { list_selections, only_photo, upload_dated }
 
 fn report(sender: Str, seconds: u16, stars: Stars, households: [Text] = []) -> Report {
@@ -102,5 +102,20 @@ test "a correction outweighs every sender, whatever its year" with scenarios {
     expect party.parents.put(path, `{}`).status() == 204
     photo = only_photo(party.parents)
     expect photo.taken_at == at("2027-01-02T03:35:00Z") and photo.moment == doljabi
+  })
+}
+
+test "an average rating that's halfway between two hundredths goes to the even one" with scenarios {
+  with_party(party => {
+    senders = List.filled_by(7, i => add_family(party.parents, "Park{i}").client)
+    taken_at = "2027-01-02T03:05:01Z"
+    for i, sender in senders {
+      _ = upload_dated(sender, "F", taken_at, if i == 0 { 4 } else { 3 })
+    }
+
+    expect party.listed("F").senders == 8 and party.listed("F").rating == 3.12
+
+    for sender in senders[1..3] { _ = upload_dated(sender, "F", taken_at, 4) }
+    expect party.listed("F").senders == 8 and party.listed("F").rating == 3.38
   })
 }

@@ -34,6 +34,26 @@ test "keeping lists the pins first, in their order, and then the rest in order o
   })
 }
 
+test "a kept selection grows when a PUT of just its household's name resets the count" {
+  with_party(party => {
+    _ = party.keep()
+    reply = party.parents.put("/households/{party.kim.id}", `{"name":"the Kim family"}`)
+    expect reply.int_at("count") == 8 and reply.int_at("own_pictures") == 4
+    expect party.kim.gets() == "AGDEH" and party.picks() == lists(pin: "AD")
+    expect party.unmet() == ["own_pictures 1/4 not_enough_photos", "count 5/8 same_burst"]
+  })
+}
+
+test "a kept selection with room to spare takes a new photo, without pinning it" {
+  with_party(party => {
+    party.set_count(6)
+    expect party.keep() == lists(pin: "AGDEH")
+    party.send("C")
+    expect party.kim.gets() == "ACGDEH" and party.unmet() == []
+    expect party.picks() == lists(pin: "AGDEH")
+  })
+}
+
 test "a veto that races a keep and a copy of its photo isn't lost" {
   with_party(party => {
     _ = party.add_doljabi()

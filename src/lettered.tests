@@ -6,7 +6,10 @@
 // scene. For anything that isn't here, use scenes.tests.
 import json
 import server/scenarios { Reply, TestClient }
-import ./scenes { id_of, invite, list_selections, selection_of, sign_up, upload_dated, with_server }
+import ./pool { Picture }
+import ./scenes {
+  id_of, invite, list_photos, list_selections, selection_of, sign_up, upload_dated, with_server,
+}
 import ./thanks { ThankYou }
 
 type Pictured = nobody | kims | lees
@@ -88,6 +91,11 @@ pub fn Party.send(self, letters: Str) {
   for letter in letters.chars { expect @send_as(@lee, "{letter}").status() == 201 }
 }
 
+// The photo's entry in `GET /photos`.
+pub fn Party.listed(self, letter: Str) -> Picture {
+  list_photos(@parents).first_where(photo => photo.id == id_of(letter)) else panic("it's listed")
+}
+
 pub fn Family.picks_path(self) -> Text { "/households/{@id}/picks" }
 
 pub fn lists(pin: Str = "", veto: Str = "") -> Text {
@@ -123,15 +131,16 @@ pub fn Family.gets(self) -> Text {
 
 pub fn Party.unmet(self) -> List<Text> { @unmet_of(@kim) }
 
-// Each wish that the household misses, with the reason.
+// Each wish that the household misses, as in "pin D selection_full". One for several pictures also
+// says how many it got, as in "count 5/8 same_burst".
 pub fn Party.unmet_of(self, family: Family) -> List<Text> {
   selection = selection_of(@parents, family.id)
   expect ThankYou { ..selection, unmet: none } == selection_of(family.client, family.id)
   expect list_selections(@parents).filter(listed => listed.household == family.id) == [selection]
   (selection.unmet else panic("the parents are told what's unmet")).map(entry => {
-    expect entry.wanted == 1 and entry.got == 0
     of = if entry.photo is some(id) { " {letter_of(id)}" } else { "" }
-    "{entry.wish.name}{of} {entry.reason.name}"
+    how_far = if entry.wanted == 1 and entry.got == 0 { "" } else { " {entry.got}/{entry.wanted}" }
+    "{entry.wish.name}{of}{how_far} {entry.reason.name}"
   })
 }
 

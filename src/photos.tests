@@ -1,6 +1,9 @@
+import json
 import tasks
+import time
 import server/scenarios { kill, start }
-import ./scenes { add_household, invite, sign_up, with_server }
+import ./lettered { with_party }
+import ./scenes { add_household, id_of, invite, sign_up, with_server }
 
 with scenarios
 
@@ -104,6 +107,19 @@ test "a hidden file stays hidden when it's sent again, even after it was deleted
   })
 }
 
+test "a photo that was only deleted can't be hidden, and comes back as a new one" {
+  with_party(party => {
+    party.delete("D")
+    expect party.kim.gets() == "AE"
+    expect party.parents.put("/photos/{id_of("D")}/hidden", "").status() == 404
+
+    again = party.send_as(party.lee, "D")
+    expect again.status() == 201
+    expect again.json_at("is_copy") == "false" and again.json_at("is_hidden") == "false"
+    expect party.kim.gets() == "AD"
+  })
+}
+
 test "a copy that arrives while its photo is being hidden is hidden too" {
   with_server(() => {
     parents = sign_up("ann")
@@ -159,6 +175,18 @@ test "a file's type counts even if it's sent with a parameter" {
   })
 }
 
+test "a file is served with the type that it was sent as, and named by its id and that type" {
+  with_party(party => {
+    for kind in ["heic", "webp", "gif"] {
+      sender = party.lee.client.with_header("content-type", "image/{kind}")
+      expect scenes.upload(sender, kind).status() == 201
+      reply = scenes.download(party.kim.client, kind)
+      expect reply.body == kind and reply.header("content-type") == "image/{kind}"
+      expect reply.header("content-disposition").contains("filename=\"{id_of(kind)}.{kind}\"")
+    }
+  })
+}
+
 test "an upload that races the end of its key is saved just if it's acknowledged" {
   with_server(() => {
     parents = sign_up("ann")
@@ -190,5 +218,20 @@ test "no vote is lost when several guests rate one file at once" {
     )
     pool = parents.get("/photos")
     expect pool.int_at("photos.0.senders") == 3 and pool.int_at("photos.0.households.size") == 3
+  })
+}
+
+test "a correction of just a photo's households withdraws the earlier one of its time" {
+  with_party(party => {
+    path = "/photos/{id_of("D")}/correction"
+    expect party.parents.put(path, `{"taken_at":"2027-01-02T03:05:02Z"}`).status() == 204
+    expect party.kim.gets() == "AE"
+
+    form = json.object().put("households", [party.lee.id]).finish()
+    expect party.parents.put(path, form).status() == 204
+    photo = party.listed("D")
+    expect photo.taken_at == time.parse("2027-01-02T03:35:00Z")
+    expect photo.households.keys() == [party.lee.id]
+    expect party.kim.gets() == "AD"
   })
 }

@@ -65,6 +65,23 @@ test "picks that make no sense are refused, and change nothing" {
   })
 }
 
+test "a PUT is refused for an unreadable body, then an unknown household, then a repeated photo" {
+  with_party(party => {
+    unreadable = party.parents.put("/households/nobody/picks", `{"pinned":null}`)
+    expect unreadable.status() == 400 and unreadable.text_at("error") == "bad_request"
+    repeated = json.object().put("pinned", ids_of("AA")).finish()
+    expect party.parents.put("/households/nobody/picks", repeated).status() == 404
+  })
+}
+
+test "a PUT's body may have 1 MiB" {
+  with_party(party => {
+    for (size, status) in [(1_048_576, 200), (1_048_577, 413)] {
+      expect party.parents.put(party.kim.picks_path(), `{}`.pad_end(size)).status() == status
+    }
+  })
+}
+
 test "a list may have 200 ids, whatever the household's count" {
   with_party(party => {
     ids = List.filled_by(5_000, i => id_of("{i}"))

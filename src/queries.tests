@@ -1,5 +1,5 @@
 import server/scenarios { Reply }
-import ./lettered { with_empty_party }
+import ./lettered { with_empty_party, with_party }
 import ./scenes { list_photos, only_photo, party_time, upload }
 
 with scenarios
@@ -85,5 +85,12 @@ test "a misspelt sender is refused, and doesn't list the whole pool" {
   with_empty_party(party => {
     expect upload(party.kim.client, "cake").status() == 201
     expect is_unknown_name(party.parents.get("/photos?senders={party.kim.id}"), "senders")
+  })
+}
+
+test "a route that reads no query ignores one" {
+  with_party(party => {
+    reply = party.parents.get("/selections?x=1")
+    expect reply.status() == 200 and reply.body == party.parents.get("/selections").body
   })
 }
