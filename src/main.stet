@@ -14,10 +14,10 @@ import server/private_rows
 import server/saved_state
 import ./access
 import ./accounts
+import ./burst_settings
 import ./covers
 import ./households
 import ./moments
-import ./party
 import ./photos
 import ./picks
 import ./privacy
@@ -36,10 +36,10 @@ const max_party_bytes = 20 << 30
 
 fn add_routes(edit router: http.Router<Text>) {
   accounts.add_routes(edit router)
+  burst_settings.add_routes(edit router)
   covers.add_routes(edit router)
   households.add_routes(edit router)
   moments.add_routes(edit router)
-  party.add_routes(edit router)
   photos.add_routes(edit router)
   picks.add_routes(edit router)
   thanks.add_routes(edit router)

@@ -1,4 +1,5 @@
-// The routes that take photos into the pool and hand them out.
+// The routes that take photos into the pool, list them and hand them out, and by which the parents
+// correct, hide and delete them.
 import error
 import json { Json }
 import server/attachments
@@ -7,12 +8,14 @@ import server/rules
 import server/verbs { Verbs }
 import ./access { Viewer }
 import ./details { Details, is_time_of, Report, Stars }
+import ./pool { Picture }
 import ./queries
 import ./state { Correction, database, Format, Hidden, Photo, SentTime, State }
 
 const max_photo_bytes = 50 << 20
 
 pub fn add_routes(edit router: http.Router<Text>) {
+  router.read("GET /photos", list)
   router.with(access.open_to_guests, group => {
     group.stream("GET /photos/:id", download)
     group.with(http.Options { max_body: max_photo_bytes, stream_body: true }, uploads => {
@@ -24,6 +27,45 @@ pub fn add_routes(edit router: http.Router<Text>) {
   router.write("PUT /photos/:id/correction", correct)
   router.write("PUT /photos/:id/hidden", hide)
   router.write("DELETE /photos/:id/hidden", show_again)
+}
+
+// A blank `sender=` lists nothing, so the whole pool can't be taken for one household's photos.
+data PoolQuery { sender: Text? }
+PoolQuery is http.Query { null_is_none = false }
+
+data PoolView is Json { photos: List<Picture> }
+
+fn list(caller: SignedIn<Text>, request: Request, sent: http.Later<PoolQuery>) -> PoolView {
+  query = queries.read_strictly(request, sent)
+  database.read(request, state => PoolView {
+    photos: photos_for(state, access.viewer_for(state, caller), query.sender),
+  })
+}
+
+// The pool, or just the photos of which `sender` sent a copy. Bursts are those of the whole pool.
+pub fn photos_for(state: State, viewer: Viewer, sender: Text?) -> List<Picture> {
+  claim fails == viewer.is_guest()
+  claim if succeeds {
+    identical(result, match sender {
+      some(id) =>
+        pool.load(state, viewer).filter(picture => has_vote(state, viewer, picture.id, id))
+      none => pool.load(state, viewer)
+    })
+  }
+
+  access.refuse_guests(viewer)
+  var pictures = pool.load(state, viewer)
+  if sender is some(id) {
+    pictures.retain(picture => {
+      access.photo(state, viewer, picture.id) is some(photo) and photo.details.was_sent_by(id)
+    })
+  }
+
+  pictures
+}
+
+spec fn has_vote(state: State, viewer: Viewer, photo_id: Str, sender: Str) -> Bool {
+  access.stored_photo(state, viewer, photo_id) is some(photo) and photo.details.stars.has(sender)
 }
 
 data UploadQuery is http.Query { taken_at: SentTime, rating: Stars, household: List<Text> = [] }

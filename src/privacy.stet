@@ -9,7 +9,7 @@ import ./access { Viewer }
 import ./covers { cover_for }
 import ./households
 import ./moments
-import ./party { photos_for }
+import ./photos { photos_for }
 import ./picks { picks_for }
 import ./pool
 import ./state { State }

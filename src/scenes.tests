@@ -72,6 +72,10 @@ pub fn only_photo(parents: TestClient) -> Picture {
   photo
 }
 
+pub fn burst_numbers(parents: TestClient) -> List<Int> {
+  list_photos(parents).map(picture => picture.burst)
+}
+
 pub fn selection_of(client: TestClient, household: Str) -> ThankYou {
   json.decode<ThankYou>(client.get("/households/{household}/selection").body)
 }
