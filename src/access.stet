@@ -1,5 +1,6 @@
 // Who may see what. Handlers look inside rows only through these functions.
 import error
+import server/api_keys
 import server/http
 import server/private_rows { Private, Reader }
 import server/saved_state { Tx }
@@ -8,6 +9,12 @@ import ./state { Household, KeyMoment, PartyTable, Photo, Picks, Settings, State
 
 // The options of the routes that guests may use too. Any other route gives a guest's key 401.
 pub const open_to_guests = http.Options { caller_kinds: ["_", "team_key"] }
+
+// server/api_keys signs a key in as the caller whose id is this and then the key's own id. The ids
+// that server/members gives to accounts never begin with it.
+const key_caller_prefix = "key:"
+
+pub fn caller_id_of(key: api_keys.Key) -> Text { "{key_caller_prefix}{key.id}" }
 
 // Who is asking: the parents, or a guest from `household`. The fields are private, so that handlers
 // can't test a role or read a row themselves.
@@ -57,7 +64,7 @@ fn look_up(state: State, caller_id: Str) -> Viewer {
   }
 
   // A key can be revoked after its request has signed in.
-  if caller_id.starts_with("key:") { fail error.new(401, code: "key_revoked") }
+  if caller_id.starts_with(key_caller_prefix) { fail error.new(401, code: "key_revoked") }
   Viewer { reader: private_rows.read_as(caller_id), household: none }
 }
 

@@ -4,6 +4,7 @@ import json { Json }
 import server/http { Request, Response, SignedIn }
 import server/verbs { Verbs }
 import ./access { Viewer }
+import ./photos { unknown_photo }
 import ./state { Cover, database, State }
 
 pub fn add_routes(edit router: http.Router<Text>) {
@@ -43,9 +44,7 @@ fn save(edit state: State, viewer: Viewer, photo: Str) {
   claim state.covers.differs_only_at(old state.covers, viewer.party())
   claim identical(state, State { ..old state, covers: state.covers })
 
-  if not state.photos.has(viewer.key(photo)) {
-    fail error.bad_request("The pool has no such photo.", code: "unknown_photo")
-  }
+  if not state.photos.has(viewer.key(photo)) { fail unknown_photo() }
 
   state.covers.put(viewer.party(), viewer.own(Cover { photo }))
 }

@@ -91,7 +91,7 @@ fn issue_key(caller: SignedIn<Text>, request: Request, id: Str) -> Response {
     state.revoke_key(edit tx, viewer.party(), id)
     token = auth.new_token()
     key = api_keys.add(edit tx, caller, "guests", token, rights: :team(id))
-    state.guests.insert("key:{key.id}", Guest { party: viewer.party(), household: id })
+    state.guests.insert(access.caller_id_of(key), Guest { party: viewer.party(), household: id })
     http.json(201, json.object().put("household", id).finish()).with_token("key", token)
   })
 }

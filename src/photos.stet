@@ -29,6 +29,11 @@ pub fn add_routes(edit router: http.Router<Text>) {
   router.write("DELETE /photos/:id/hidden", show_again)
 }
 
+// The refusal of a body that names a photo which isn't in the pool. One in a path gets 404.
+pub fn unknown_photo() -> error.Error {
+  error.bad_request("The pool has no such photo.", code: "unknown_photo")
+}
+
 // A blank `sender=` lists nothing, so the whole pool can't be taken for one household's photos.
 data PoolQuery { sender: Text? }
 PoolQuery is http.Query { null_is_none = false }

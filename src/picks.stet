@@ -4,6 +4,7 @@ import json { Json }
 import server/http { Request, Response, SignedIn }
 import server/verbs { Verbs }
 import ./access { Viewer }
+import ./photos { unknown_photo }
 import ./state { database, max_picks, Picks, State }
 import ./thanks
 
@@ -97,7 +98,7 @@ fn save(edit state: State, viewer: Viewer, id: Str, form: PicksForm) {
   // A deleted photo can stay picked, or changing any other pick would lift its veto.
   were_picked = Set.of(earlier.pinned + earlier.vetoed.keys())
   if not photos.all(photo => state.photos.has(viewer.key(photo)) or were_picked.has(photo)) {
-    fail error.bad_request("The pool has no such photo.", code: "unknown_photo")
+    fail unknown_photo()
   }
 
   deferred_cover = if form.pinned is none { earlier.deferred_cover } else { none }

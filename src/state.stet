@@ -102,7 +102,7 @@ pub type State {
   pub photos: PartyTable<Photo> = store.Table(),
   // Also by SHA-256. It's apart from the photos so that a file stays hidden after it's deleted.
   pub hidden: PartyTable<Hidden> = store.Table(),
-  // By the caller's id that the key signs in with.
+  // By the caller's id that the key signs in with, which is `access.caller_id_of` it.
   pub guests: store.Table<Text, Guest, store.InMemory, GuestIndexes> = store.Table(),
 }
 
