@@ -1,9 +1,11 @@
-// Signing up, logging in and leaving.
+// Signing up, logging in and leaving, which deletes the party.
 import json
 import server/account
 import server/http { Anyone, NoLimit, Request, Response, SignedIn }
 import server/members
+import server/saved_state { Tx }
 import server/verbs { Verbs }
+import ./households
 import ./state { database, State }
 
 pub fn add_routes(edit router: http.Router<Text>) {
@@ -16,7 +18,7 @@ pub fn add_routes(edit router: http.Router<Text>) {
     group.write("DELETE /me", leave)
   })
 
-  members.on_removed(edit router, database, State.remove_member)
+  members.on_removed(edit router, database, delete_party)
 }
 
 // server/members limits these two itself. Give any other route that lets anyone write a rate limit
@@ -45,4 +47,32 @@ fn leave(caller: SignedIn<Text>, request: Request, body: http.Body) -> Response 
 fn has_json_password(body: http.Body) -> Bool {
   sent = json.parse(body.bytes) catch _ { return false }
   sent.at("password").has_value()
+}
+
+// Deletes the party of an account that was closed. The library calls it as that member.
+fn delete_party(edit state: State, edit tx: Tx, _member_id: Str) {
+  party = copy tx.user_id
+  if state.guests.has(party) { panic("a guest's key has no account to close") }
+
+  // A new table won't compile until it's listed here.
+  State {
+    settings: _,
+    covers: _,
+    households: _,
+    picks: _,
+    moments: _,
+    photos: _,
+    hidden: _,
+    guests: _,
+  } = state
+
+  state.settings.remove(party)
+  state.covers.remove(party)
+  _ = state.picks.remove_range(:under(party))
+  _ = state.moments.remove_range(:under(party))
+  _ = state.photos.remove_range(:under(party))
+  _ = state.hidden.remove_range(:under(party))
+  for ((_, household_id), _) in state.households.remove_range(:under(party)) {
+    households.revoke_key(edit state, edit tx, party, household_id)
+  }
 }

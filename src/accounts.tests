@@ -1,5 +1,7 @@
 import json
+import server/saved_state
 import server/scenarios { day, wait }
+import ./sample_states { add_party, cake_id, set_cover }
 import ./scenes { add_household, invite, sign_up, upload, with_server }
 
 with scenarios
@@ -74,4 +76,22 @@ test "an old session needs the password to delete the account" {
     expect ann.delete("/me").status() == 403
     expect ann.call("DELETE", "/me", `{"password":"ann password"}`).status() == 204
   })
+}
+
+test "a closed account's party is deleted, and no other is" {
+  var state = State {}, tx = saved_state.fake_tx("ann", Moment.epoch())
+  for party in ["ann", "bo"] {
+    add_party(edit state, party)
+    set_cover(edit state, party, cake_id())
+  }
+
+  delete_party(edit state, edit tx, "ann")
+  expect state.covers.all().keys() == ["bo"]
+  expect state.households.all().keys() == [("bo", "0")]
+  expect state.picks.all().keys() == [("bo", "0")]
+  expect state.photos.all().keys() == [("bo", cake_id())]
+  expect state.hidden.all().keys() == [("bo", "0")]
+  expect state.settings.all().keys() == ["bo"]
+  expect state.moments.all().keys() == [("bo", "0")]
+  expect state.guests.all().keys() == ["key:bo"]
 }

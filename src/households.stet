@@ -4,6 +4,7 @@ import json { Json }
 import server/api_keys
 import server/auth
 import server/http { Created, Reply, Request, Response, SignedIn }
+import server/saved_state { Tx }
 import server/verbs { Verbs }
 import ./access { Viewer }
 import ./state { database, Count, Guest, Household, Name, State }
@@ -76,7 +77,7 @@ fn delete(caller: SignedIn<Text>, request: Request, id: Str) -> Response {
   database.write(request, caller, (state, tx) => {
     viewer = access.parents_for(state, tx)
     _ = access.household(state, viewer, id)
-    state.revoke_key(edit tx, viewer.party(), id)
+    revoke_key(edit state, edit tx, viewer.party(), id)
     state.households.remove(viewer.key(id))
     state.picks.remove(viewer.key(id))
     http.empty(204)
@@ -88,10 +89,17 @@ fn issue_key(caller: SignedIn<Text>, request: Request, id: Str) -> Response {
   database.write(request, caller, (state, tx) => {
     viewer = access.parents_for(state, tx)
     _ = access.household(state, viewer, id)
-    state.revoke_key(edit tx, viewer.party(), id)
+    revoke_key(edit state, edit tx, viewer.party(), id)
     token = auth.new_token()
     key = api_keys.add(edit tx, caller, "guests", token, rights: :team(id))
     state.guests.insert(access.caller_id_of(key), Guest { party: viewer.party(), household: id })
     http.json(201, json.object().put("household", id).finish()).with_token("key", token)
   })
+}
+
+// Ends a household's key, if it has one. To server/api_keys, each household is a team.
+pub fn revoke_key(edit state: State, edit tx: Tx, party: Str, household_id: Str) {
+  (caller_id, _) = state.guests.find(it => it.household, (party, household_id)) else return
+  state.guests.remove(caller_id)
+  api_keys.revoke_team_keys(edit tx, household_id)
 }

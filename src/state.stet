@@ -2,7 +2,6 @@
 //
 // An account is one party, so a party's id is its parents' member id. That id begins the key of
 // each of the party's rows, and is the row's owner.
-import server/api_keys
 import server/attachments
 import server/private_rows { Private, Reader }
 import server/saved_state { Tx }
@@ -109,41 +108,6 @@ pub type State {
 pub State is store.Tables
 
 pub const database = saved_state.Database<State>.new()
-
-// Ends a household's key, if it has one. To server/api_keys, each household is a team.
-pub fn State.revoke_key(edit self, edit tx: Tx, party: Str, household: Str) {
-  (caller_id, _) = @guests.find(it => it.household, (party, household)) else return
-  @guests.remove(caller_id)
-  api_keys.revoke_team_keys(edit tx, household)
-}
-
-// Deletes the party of an account that was closed. The library calls it as that member.
-pub fn State.remove_member(edit self, edit tx: Tx, _member_id: Str) {
-  party = copy tx.user_id
-  if @guests.has(party) { panic("a guest's key has no account to close") }
-
-  // A new table won't compile until it's listed here.
-  State {
-    settings: _,
-    covers: _,
-    households: _,
-    picks: _,
-    moments: _,
-    photos: _,
-    hidden: _,
-    guests: _,
-  } = self
-
-  @settings.remove(party)
-  @covers.remove(party)
-  _ = @picks.remove_range(:under(party))
-  _ = @moments.remove_range(:under(party))
-  _ = @photos.remove_range(:under(party))
-  _ = @hidden.remove_range(:under(party))
-  for ((_, household), _) in @households.remove_range(:under(party)) {
-    @revoke_key(edit tx, party, household)
-  }
-}
 
 // Whether every row that was added, edited or removed is this party's.
 fn changed_within<T: Copy + Owned + Equal>(

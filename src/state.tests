@@ -1,5 +1,9 @@
 // These tests break each rule in `State.rules` on purpose. The routes never do, so nothing else
 // would notice if a rule were weakened or removed.
+import ./sample_states {
+  add_household, add_moment, add_party, add_photo, cake, cake_id, hide, kim, photo_of, put_moment,
+  put_photo, report_by, set_cover, veto_cake,
+}
 
 // Whether the rules let `user_id` make this edit to a State that has Ann's party.
 fn is_allowed(user_id: Str, make_edit: fn(edit State)) -> Bool {
@@ -13,77 +17,6 @@ fn is_allowed_from(before: State, user_id: Str, make_edit: fn(edit State)) -> Bo
   make_edit(edit after)
   saved_state.run_rules(before, after, edit tx)
   tx.broken_rule is none
-}
-
-// Gives the party one row in each table, but no cover.
-fn add_party(edit state: State, party: Str) {
-  state.settings.put(party, Private(party, Settings {}))
-  add_household(edit state, party, 0)
-  veto_cake(edit state, party, "0")
-  add_moment(edit state, party, 0)
-  put_photo(edit state, party, cake())
-  hide(edit state, party, 0)
-  state.guests.put("key:{party}", Guest { party, household: "0" })
-}
-
-const kim = Household { name: "Kim", count: 2, own_pictures: 1 }
-
-fn add_household(edit state: State, party: Str, number: Int) {
-  state.households.put((party, "{number}"), Private(party, kim))
-}
-
-fn veto_cake(edit state: State, party: Str, household: Str) {
-  state.picks.put((party, household), Private(party, Picks { vetoed: Set.of([cake_id()]) }))
-}
-
-fn add_moment(edit state: State, party: Str, number: Int) {
-  put_moment(edit state, party, "{number}", number * 10, number * 10 + 10)
-}
-
-fn put_moment(edit state: State, party: Str, id: Str, from: Int, to: Int) {
-  (starts, ends) = (Moment.from_seconds(from), Moment.from_seconds(to))
-  state.moments.put((party, id), Private(party, KeyMoment {
-    name: "Cake",
-    starts,
-    ends,
-    importance: 3,
-  }))
-}
-
-fn report_by(sender: Str, seconds: Int = 60, households: [Text] = []) -> details.Report {
-  details.Report { sender, taken_at: Moment.from_seconds(seconds), stars: 3, households }
-}
-
-// A photo as the guests of household "0" would send it.
-fn photo_of(contents: Str) -> Photo {
-  Photo { file: attachments.fake_file(contents), format: :jpeg, details: Details(report_by("0")) }
-}
-
-// The photo that each party starts with. The Lees sent it, and the parents have corrected it.
-fn cake() -> Photo {
-  Photo {
-    ..photo_of("cake"),
-    details: Details(report_by("lee", households: ["lee"])),
-    correction: Correction { taken_at: Moment.epoch() },
-  }
-}
-
-fn cake_id() -> Text { cake().file.sha256 }
-
-fn put_photo(edit state: State, party: Str, photo: Photo) {
-  state.photos.put((party, photo.file.sha256), Private(party, photo))
-}
-
-fn add_photo(edit state: State, party: Str, number: Int) {
-  put_photo(edit state, party, photo_of("{number}"))
-}
-
-fn set_cover(edit state: State, party: Str, photo: Str) {
-  state.covers.put(party, Private(party, Cover { photo }))
-}
-
-fn hide(edit state: State, party: Str, number: Int) {
-  state.hidden.put((party, "{number}"), Private(party, Hidden {}))
 }
 
 test "only its parents hide a party's photos, or show them again" {
@@ -297,22 +230,4 @@ test "a row belongs to the party in its key" {
 test "a party has at most 200 households" {
   expect is_allowed("ann", state => for i in 1..200 { add_household(edit state, "ann", i) })
   expect not is_allowed("ann", state => for i in 1..201 { add_household(edit state, "ann", i) })
-}
-
-test "a closed account's party is deleted, and no other is" {
-  var state = State {}, tx = saved_state.fake_tx("ann", Moment.epoch())
-  for party in ["ann", "bo"] {
-    add_party(edit state, party)
-    set_cover(edit state, party, cake_id())
-  }
-
-  state.remove_member(edit tx, "ann")
-  expect state.covers.all().keys() == ["bo"]
-  expect state.households.all().keys() == [("bo", "0")]
-  expect state.picks.all().keys() == [("bo", "0")]
-  expect state.photos.all().keys() == [("bo", cake_id())]
-  expect state.hidden.all().keys() == [("bo", "0")]
-  expect state.settings.all().keys() == ["bo"]
-  expect state.moments.all().keys() == [("bo", "0")]
-  expect state.guests.all().keys() == ["key:bo"]
 }
