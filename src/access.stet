@@ -144,8 +144,13 @@ pub spec fn is_stored_as_hidden(state: State, viewer: Viewer, id: Str) -> Bool {
   state.hidden.row((viewer.reader.owner, id)) is not none
 }
 
-pub spec fn is_stored_as_vetoed(state: State, viewer: Viewer, id: Str, household: Str) -> Bool {
-  stored_picks(state, viewer, household).vetoed.has(id)
+pub spec fn is_stored_as_vetoed(state: State, viewer: Viewer, id: Str, household_id: Str) -> Bool {
+  stored_picks(state, viewer, household_id).vetoed.has(id)
+}
+
+pub spec fn may_get(state: State, viewer: Viewer, photo_id: Str, household_id: Str) -> Bool {
+  not is_stored_as_hidden(state, viewer, photo_id)
+    and not is_stored_as_vetoed(state, viewer, photo_id, household_id)
 }
 
 pub fn settings(state: State, viewer: Viewer) -> Settings {
@@ -221,8 +226,16 @@ pub fn photo_ids(state: State, viewer: Viewer) -> List<Text> {
 
 pub fn is_hidden(state: State, viewer: Viewer, id: Str) -> Bool { state.hidden.has(viewer.key(id)) }
 
-// A photo whose file the viewer may have. To a guest, one that's hidden or is vetoed for their
-// household doesn't exist.
+// Whether the photo may go to this household. `Picture.is_eligible` answers the same for the pool.
+pub fn is_eligible(state: State, viewer: Viewer, photo_id: Str, household_id: Str) -> Bool {
+  claim result == may_get(state, viewer, photo_id, household_id)
+
+  not is_hidden(state, viewer, photo_id)
+    and not picks(state, viewer, household_id).vetoed.has(photo_id)
+}
+
+// A photo whose file the viewer may have. To a guest, one that isn't eligible for their household
+// doesn't exist.
 pub fn photo_to_send(state: State, viewer: Viewer, id: Str) -> Photo {
   claim fails
     == (stored_photo(state, viewer, id) is none
@@ -231,8 +244,7 @@ pub fn photo_to_send(state: State, viewer: Viewer, id: Str) -> Photo {
           or is_stored_as_vetoed(state, viewer, id, own))))
   claim if succeeds { identical(stored_photo(state, viewer, id), some(result)) }
 
-  if viewer.household is some(own)
-      and (is_hidden(state, viewer, id) or picks(state, viewer, own).vetoed.has(id)) {
+  if viewer.household is some(own) and not is_eligible(state, viewer, id, own) {
     fail error.not_found()
   }
 

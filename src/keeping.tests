@@ -1,8 +1,12 @@
-// Scenes of keeping a selection, with and without a cover. They start from the party in
+// Tests of keeping a selection, with and without a cover. The scenes start from the party in
 // lettered.tests.
+import random
 import tasks
+import server/saved_state
 import server/scenarios { kill, start }
+import ./drawn_states { add_random_photo, random_party, rearrange }
 import ./lettered { lists, Party, with_party }
+import ./pool
 import ./scenes { download }
 
 with scenarios
@@ -192,4 +196,28 @@ test "a cover goes after the pins whatever happens to it, until the selection is
     party.set_cover("F")
     expect party.kim.gets() == if keeps_again { "FM, cover F" } else { "AD" }
   })
+}
+
+// This takes too many parties for scenes, so it draws them as States.
+test "new photos displace no kept picture, unless they join two or are the household's first" {
+  viewer = access.writer_for(State {}, saved_state.fake_tx("ann", Moment.epoch()))
+  var rng = random.new(1)
+  for _ in 0..5_000 {
+    var state = random_party(edit rng, viewer)
+    for _ in 0..3 {
+      for _ in 0..rng.below(3) { rearrange(edit rng, edit state, viewer) }
+      kept = thanks.selection_for(state, viewer, "kim").pictures
+      state.picks.put(viewer.key("kim"), viewer.own(picks_after_keeping(state, viewer, "kim")))
+      expect thanks.selection_for(state, viewer, "kim").pictures == kept
+
+      for _ in 0..=rng.below(3) { add_random_photo(edit rng, edit state, viewer) }
+      now = thanks.selection_for(state, viewer, "kim").pictures
+      ids = Set.of(kept.map(picture => picture.id))
+      in_pool = pool.load(state, viewer).filter(picture => ids.has(picture.id))
+      joins_bursts = Set.of(in_pool.map(picture => picture.burst)).size < kept.size
+      brings_first = now.any(picture => picture.shows_household)
+        and not kept.any(picture => picture.shows_household)
+      expect Set.of(now.map(picture => picture.id)).has_all(ids) or joins_bursts or brings_first
+    }
+  }
 }

@@ -17,6 +17,7 @@ import ./accounts
 import ./burst_settings
 import ./covers
 import ./households
+import ./keeping
 import ./moments
 import ./photos
 import ./picks
@@ -39,6 +40,7 @@ fn add_routes(edit router: http.Router<Text>) {
   burst_settings.add_routes(edit router)
   covers.add_routes(edit router)
   households.add_routes(edit router)
+  keeping.add_routes(edit router)
   moments.add_routes(edit router)
   photos.add_routes(edit router)
   picks.add_routes(edit router)

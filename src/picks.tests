@@ -1,14 +1,8 @@
 // These scenes start from the party in lettered.tests.
-import random
 import tasks
-import server/attachments
-import server/saved_state
 import server/scenarios { kill, start }
-import ./details { Details, Report }
 import ./lettered { Party, ids_of, lists, with_party }
-import ./pool
 import ./scenes { download, id_of, invite, sign_up }
-import ./state { Cover, Hidden, Household, KeyMoment, Photo }
 
 with scenarios
 
@@ -252,75 +246,4 @@ test "a pin and a veto that are sent at the same time are both saved" {
 
     expect party.picks() == lists(pin: "E", veto: "D")
   })
-}
-
-// The rest of this file draws parties as States, since it takes too many for scenes. A photo's id
-// is its place in the order of arrival, and the party is short, so that photos often share a burst.
-fn add_random_photo(edit rng: random.Rng, edit state: State, viewer: Viewer) {
-  id = "{state.photos.count_under(viewer.party())}"
-  details = Details(Report {
-    sender: "lee",
-    taken_at: Moment.from_seconds(rng.below(40)),
-    stars: 1 + rng.below(5),
-    households: [if rng.below(3) == 0 { "kim" } else { "lee" }],
-  })
-
-  photo = Photo { file: attachments.fake_file(id), format: :jpeg, details }
-  state.photos.put(viewer.key(id), viewer.own(photo))
-}
-
-fn random_household(edit rng: random.Rng) -> Household {
-  count = 1 + rng.below(4)
-  Household { name: "Kim", count, own_pictures: 1 + rng.below(count) }
-}
-
-fn random_party(edit rng: random.Rng, viewer: Viewer) -> State {
-  var state = State {}
-  state.households.put(viewer.key("kim"), viewer.own(random_household(edit rng)))
-  for i in 0..rng.below(3) {
-    starts = Moment.from_seconds(i * 10)
-    moment = KeyMoment { name: "Cake", starts, ends: starts + 10s, importance: 1 + rng.below(5) }
-    state.moments.put(viewer.key("{i}"), viewer.own(moment))
-  }
-
-  for _ in 0..=rng.below(6) { add_random_photo(edit rng, edit state, viewer) }
-  state.covers.put(viewer.party(), viewer.own(Cover { photo: "0" }))
-  state
-}
-
-// Makes one of the changes that the parents can.
-fn rearrange(edit rng: random.Rng, edit state: State, viewer: Viewer) {
-  photo = "{rng.below(state.photos.count_under(viewer.party()))}"
-  match rng.below(8) {
-    0 | 1 => state.covers.put(viewer.party(), viewer.own(Cover { photo }))
-    2 => state.covers.remove(viewer.party())
-    3 => state.hidden.put(viewer.key(photo), viewer.own(Hidden {}))
-    4 => state.hidden.remove(viewer.key(photo))
-    5 => save(edit state, viewer, "kim", PicksForm { pinned: [photo], vetoed: [] })
-    6 => save(edit state, viewer, "kim", PicksForm { pinned: [], vetoed: [photo] })
-    else => state.households.put(viewer.key("kim"), viewer.own(random_household(edit rng)))
-  }
-}
-
-test "new photos displace no kept picture, unless they join two or are the household's first" {
-  viewer = access.writer_for(State {}, saved_state.fake_tx("ann", Moment.epoch()))
-  var rng = random.new(1)
-  for _ in 0..5_000 {
-    var state = random_party(edit rng, viewer)
-    for _ in 0..3 {
-      for _ in 0..rng.below(3) { rearrange(edit rng, edit state, viewer) }
-      kept = thanks.selection_for(state, viewer, "kim").pictures
-      state.picks.put(viewer.key("kim"), viewer.own(with_selection_pinned(state, viewer, "kim")))
-      expect thanks.selection_for(state, viewer, "kim").pictures == kept
-
-      for _ in 0..=rng.below(3) { add_random_photo(edit rng, edit state, viewer) }
-      now = thanks.selection_for(state, viewer, "kim").pictures
-      ids = Set.of(kept.map(picture => picture.id))
-      in_pool = pool.load(state, viewer).filter(picture => ids.has(picture.id))
-      joins_bursts = Set.of(in_pool.map(picture => picture.burst)).size < kept.size
-      brings_first = now.any(picture => picture.shows_household)
-        and not kept.any(picture => picture.shows_household)
-      expect Set.of(now.map(picture => picture.id)).has_all(ids) or joins_bursts or brings_first
-    }
-  }
 }

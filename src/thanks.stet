@@ -38,7 +38,7 @@ spec fn keeps_rules(state: State, viewer: Viewer, thanks: ThankYou, pictures: [P
   thanks.pictures.size <= household.count
     and (every sent in thanks.pictures {
       access.stored_photo(state, viewer, sent.id) is not none
-        and may_get(state, viewer, sent.id, thanks.household)
+        and access.may_get(state, viewer, sent.id, thanks.household)
         and any picture in pictures {
           picture.id == sent.id
             and picture.taken_at == sent.taken_at
@@ -51,7 +51,8 @@ spec fn keeps_rules(state: State, viewer: Viewer, thanks: ThankYou, pictures: [P
       }
     })
     and if any id: Text {
-      shows(state, viewer, id, thanks.household) and may_get(state, viewer, id, thanks.household)
+      shows(state, viewer, id, thanks.household)
+        and access.may_get(state, viewer, id, thanks.household)
     } {
       any sent in thanks.pictures { shows(state, viewer, sent.id, thanks.household) }
     }
@@ -64,11 +65,6 @@ spec fn names_cover(thanks: ThankYou, cover: Text?) -> Bool {
   } else {
     thanks.cover is none
   }
-}
-
-pub spec fn may_get(state: State, viewer: Viewer, photo_id: Str, household: Str) -> Bool {
-  not access.is_stored_as_hidden(state, viewer, photo_id)
-    and not access.is_stored_as_vetoed(state, viewer, photo_id, household)
 }
 
 spec fn shows(state: State, viewer: Viewer, photo_id: Str, household: Str) -> Bool {
