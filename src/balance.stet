@@ -9,22 +9,13 @@
 // to their first picture, which they're promised whatever the cover is. A cover that their
 // selection was kept without comes just after their pins instead.
 import ./pool { Picture }
-import ./state { Count, Picks }
-
-// `moments` has the key moments' ids, the most important first.
-pub data Wishes {
-  household: Text,
-  count: Count,
-  own_pictures: Count,
-  moments: List<Text>,
-  picks: Picks,
-  cover: Text?,
-}
+import ./wishes { Wishes }
 
 // Their ids, in the order of their turns.
-fn Wishes.pins_and_cover(self) -> List<Text> {
-  cover = @cover else return @picks.pinned
-  if @picks.deferred_cover == cover { @picks.pinned + [cover] } else { [cover] + @picks.pinned }
+fn pins_and_cover(wishes: Wishes) -> List<Text> {
+  picks = wishes.picks
+  cover = wishes.cover else return picks.pinned
+  if picks.deferred_cover == cover { picks.pinned + [cover] } else { [cover] + picks.pinned }
 }
 
 // What choosing a picture does for the household's wish to be pictured, from best to worst. It
@@ -69,22 +60,22 @@ fn Room.grant_pins(edit self, pins: [Candidate]) -> List<Candidate> {
 // Returns the positions of the pictures that meet the granted wishes. The pool has to be in order
 // of time, so that each burst's pictures are together, and so are each moment's.
 pub fn propose(pool: [Picture], wishes: Wishes) -> List<Size> {
-  candidates = best_rated_first(pool, wishes.household, wishes.picks.vetoed)
+  candidates = best_rated_first(pool, wishes.household_id, wishes.picks.vetoed)
   of_household = candidates.filter(candidate => candidate.effect is :helps)
   of_moments = wishes.moments
     .map(
-      id => candidates.filter(
+      ((id, _)) => candidates.filter(
         candidate => pool[candidate.at].moment is some(moment) and moment == id
       )
     )
     .filter(of_moment => not of_moment.is_empty())
 
   own_bursts = Set.of(of_household.map(candidate => candidate.burst)).size
-  var room = Room { count: wishes.count, own_bursts }
-  pins = room.grant_pins(with_ids(pool, candidates, wishes.pins_and_cover()))
+  var room = Room { count: wishes.household.count, own_bursts }
+  pins = room.grant_pins(with_ids(pool, candidates, pins_and_cover(wishes)))
   granted = take_turns(
     room,
-    wishes.own_pictures,
+    wishes.household.own_pictures,
     of_moments.map(of_moment => left_by_pins(of_moment, pins)),
   )
   var chosen = pins + with_better_ratings(room, granted)
@@ -96,17 +87,17 @@ pub fn propose(pool: [Picture], wishes: Wishes) -> List<Size> {
   chosen.map(candidate => candidate.at)
 }
 
-fn best_rated_first(pool: [Picture], household: Str, vetoed: Set<Text>) -> List<Candidate> {
+fn best_rated_first(pool: [Picture], household_id: Str, vetoed: Set<Text>) -> List<Candidate> {
   var own_bursts = Set<Int>(), candidates = List<Candidate>()
   for picture in pool {
-    if picture.is_eligible(vetoed) and picture.households.has(household) {
+    if picture.is_eligible(vetoed) and picture.households.has(household_id) {
       own_bursts.add(picture.burst)
     }
   }
 
   for at, picture in pool {
     if not picture.is_eligible(vetoed) { continue }
-    effect: Effect = if picture.households.has(household) {
+    effect: Effect = if picture.households.has(household_id) {
       :helps
     } else if own_bursts.has(picture.burst) {
       :blocks

@@ -1,19 +1,10 @@
 import random
-import ./sample_pools { party_of, pool_of, Shot, Step }
+import ./sample_pools { kim_wishes, party_of, pool_of, Shot, Step }
 import ./selection
+import ./state { Picks }
 
 fn selected(pool: [Picture], wishes: Wishes) -> List<Size> {
-  selection.assemble(
-    pool,
-    wishes.household,
-    wishes.count,
-    wishes.picks.vetoed,
-    propose(pool, wishes),
-  ).sorted()
-}
-
-fn kim_wishes(count: Count, own_pictures: Count, moments: [Text]) -> Wishes {
-  Wishes { household: "kim", count, own_pictures, moments, picks: Picks {}, cover: none }
+  selection.assemble(pool, wishes, propose(pool, wishes)).sorted()
 }
 
 test "the household and the moments take turns" {
@@ -86,7 +77,7 @@ test "a moment that a pin has met still takes its turn" {
     Shot { burst: 4, shows_kim: true },
   ])
 
-  wishes = Wishes { ..kim_wishes(3, 2, ["doljabi", "song"]), picks: Picks { pinned: ["0"] } }
+  wishes = kim_wishes(3, 2, ["doljabi", "song"], Picks { pinned: ["0"] })
   expect selected(pool, wishes) == [0, 2, 3]
 }
 
@@ -108,17 +99,17 @@ fn best_selections(pool: [Picture], wishes: Wishes) -> List<List<Size>> {
   for at, picture in pool {
     if is_ruled_out(picture, wishes) { continue }
     with_room = left.filter(
-      chosen => chosen.size < wishes.count
+      chosen => chosen.size < wishes.household.count
         and chosen.all(other => pool[other].burst != picture.burst)
     )
     for chosen in with_room { left.push(chosen + [at]) }
   }
 
-  moments = wishes.moments.filter(
-    id => pool.any(picture => picture.moment == id and not is_ruled_out(picture, wishes))
-  )
-  for turn in 0..wishes.own_pictures + moments.size {
-    if turn < wishes.own_pictures {
+  moments = wishes.moments
+    .map(((id, _)) => id)
+    .filter(id => pool.any(picture => picture.moment == id and not is_ruled_out(picture, wishes)))
+  for turn in 0..wishes.household.own_pictures + moments.size {
+    if turn < wishes.household.own_pictures {
       prefer(edit left, chosen => chosen.count(at => pool[at].households.has("kim")) > turn)
     }
 
@@ -161,7 +152,7 @@ fn best_rated_selection(pool: [Picture], wishes: Wishes) -> List<Size> {
   )
   by_rating = List.filled_by(pool.size, at => Size(at)).sorted_by(at => -pool[at].rating)
   of_kim = by_rating.filter(at => pool[at].households.has("kim"))
-  for id in wishes.moments {
+  for (id, _) in wishes.moments {
     if picked.any(at => pool[at].moment == id) { continue }
     for at in by_rating.filter(at => pool[at].moment == id) {
       prefer(edit left, chosen => chosen.has(at))
@@ -173,7 +164,7 @@ fn best_rated_selection(pool: [Picture], wishes: Wishes) -> List<Size> {
   }
 
   for at in of_kim {
-    if of_kim.count(own => picked.has(own)) >= wishes.own_pictures { break }
+    if of_kim.count(own => picked.has(own)) >= wishes.household.own_pictures { break }
     prefer(edit left, chosen => chosen.has(at))
     if left[0].has(at) { picked.add(at) }
   }

@@ -27,10 +27,10 @@ pub fn Picture.is_eligible(self, vetoed: Set<Text>) -> Bool {
 }
 
 // The parents' correction outweighs what the senders said.
-pub spec fn is_pictured(photo: Photo, household: Str) -> Bool {
+pub spec fn is_pictured(photo: Photo, household_id: Str) -> Bool {
   match photo.correction.households {
-    some(corrected) => corrected.has(household)
-    none => photo.details.households.has(household)
+    some(corrected) => corrected.has(household_id)
+    none => photo.details.households.has(household_id)
   }
 }
 

@@ -1,6 +1,8 @@
 // Small pools, for the tests of how pictures are chosen. The household that's chosen for is "kim".
 import ./details { Rating, Stars }
 import ./pool { Picture }
+import ./state { Count, Household, KeyMoment, Picks }
+import ./wishes { Wishes }
 
 pub data Shot {
   burst: Int,
@@ -21,6 +23,24 @@ pub fn pool_of(shots: [Shot]) -> List<Picture> {
     moment: shots[at].moment,
     is_hidden: shots[at].is_hidden,
   })
+}
+
+// The Kims' wishes, with no cover. A moment's name is its id. Its times play no part, since each
+// shot says which moment it's of.
+pub fn kim_wishes(
+  count: Count,
+  own_pictures: Count = 1,
+  moments: [Text] = [],
+  picks: Picks = Picks {},
+) -> Wishes {
+  (starts, ends) = (Moment.epoch(), Moment.epoch() + 1s)
+  Wishes {
+    household_id: "kim",
+    household: Household { name: "Kim", count, own_pictures },
+    moments: moments.map(id => (id, KeyMoment { name: id, starts, ends, importance: 3 })),
+    picks,
+    cover: none,
+  }
 }
 
 // One value in four hides a photo, so that most are left to choose from.

@@ -4,41 +4,39 @@
 // way that pictures are proposed can change freely.
 import ./pool { Picture }
 import ./state { Count }
+import ./wishes { Wishes }
 
 // Takes the proposed pictures in order, leaving out any that would break a rule, and then fills
 // the room that's left from the rest of the pool.
-pub fn assemble(
-  pool: [Picture],
-  household: Str,
-  count: Count,
-  vetoed: Set<Text>,
-  proposal: [Size],
-) -> List<Size> {
+pub fn assemble(pool: [Picture], wishes: Wishes, proposal: [Size]) -> List<Size> {
   require proposal.all(at => at < pool.size)
-  claim result.size <= count
-  claim every at in result { at < pool.size and pool[at].is_eligible(vetoed) }
+  claim result.size <= wishes.household.count
+  claim every at in result { at < pool.size and pool[at].is_eligible(wishes.picks.vetoed) }
   claim every j in 0..result.size {
     every i in 0..j { pool[result[i]].burst != pool[result[j]].burst }
   }
 
   claim if any picture in pool {
-    picture.is_eligible(vetoed) and picture.households.has(household)
+    picture.is_eligible(wishes.picks.vetoed) and picture.households.has(wishes.household_id)
   } {
-    any at in result { pool[at].households.has(household) }
+    any at in result { pool[at].households.has(wishes.household_id) }
   }
 
   // It's short only if nothing more could go in.
-  claim result.size == count or every picture in pool {
-    not picture.is_eligible(vetoed) or any at in result { pool[at].burst == picture.burst }
+  claim result.size == wishes.household.count or every picture in pool {
+    not picture.is_eligible(wishes.picks.vetoed)
+      or any at in result { pool[at].burst == picture.burst }
   }
 
-  var order = (proposal + fillers(pool, household)).filter(at => pool[at].is_eligible(vetoed))
-  if order.first_where(at => pool[at].households.has(household)) is some(own) {
+  household_id = wishes.household_id
+  vetoed = wishes.picks.vetoed
+  var order = (proposal + fillers(pool, household_id)).filter(at => pool[at].is_eligible(vetoed))
+  if order.first_where(at => pool[at].households.has(household_id)) is some(own) {
     order = [own] + order
   }
 
   prove every at, picture in pool { not picture.is_eligible(vetoed) or order.has(at) }
-  one_per_burst(pool, order, count)
+  one_per_burst(pool, order, wishes.household.count)
 }
 
 // The first picture of each burst in `order`, up to `count` of them.
@@ -74,12 +72,12 @@ fn one_per_burst(pool: [Picture], order: [Size], count: Count) -> List<Size> {
 
 // The whole pool, best rated first, with pictures of the household or of a key moment ahead of all
 // the others.
-fn fillers(pool: [Picture], household: Str) -> List<Size> {
+fn fillers(pool: [Picture], household_id: Str) -> List<Size> {
   claim every at in result { at < pool.size }
   claim every at in 0..pool.size { result.has(at) }
 
   List.filled_by(pool.size, at => Size(at)).sorted_by(at => {
     picture = pool[at]
-    (picture.moment is none and not picture.households.has(household), -picture.rating)
+    (picture.moment is none and not picture.households.has(household_id), -picture.rating)
   })
 }

@@ -1,6 +1,7 @@
-import ./sample_pools { pool_of, Shot }
+import ./sample_pools { kim_wishes, pool_of, Shot }
+import ./state { Picks }
 
-expect assemble([], "kim", 3, Set(), []) == []
+expect assemble([], kim_wishes(count: 3), []) == []
 
 test "a burst gives its best picture that isn't hidden" {
   pool = pool_of([
@@ -10,7 +11,7 @@ test "a burst gives its best picture that isn't hidden" {
     Shot { burst: 1, stars: 4 },
   ])
 
-  expect assemble(pool, "kim", 3, Set(), []) == [2]
+  expect assemble(pool, kim_wishes(count: 3), []) == [2]
 }
 
 test "a bad proposal breaks no rule" {
@@ -22,8 +23,9 @@ test "a bad proposal breaks no rule" {
     Shot { burst: 4 },
   ])
 
-  expect assemble(pool, "kim", 2, Set(), [0, 2, 4, 4, 3]) == [1, 4]
-  expect assemble(pool, "kim", 2, Set.of<Text>(["1", "4"]), [1, 0, 2, 4, 3]) == [0, 3]
+  expect assemble(pool, kim_wishes(count: 2), [0, 2, 4, 4, 3]) == [1, 4]
+  picks = Picks { vetoed: Set.of<Text>(["1", "4"]) }
+  expect assemble(pool, kim_wishes(count: 2, picks: picks), [1, 0, 2, 4, 3]) == [0, 3]
 }
 
 test "pictures of other households fill a selection last" {
@@ -34,5 +36,5 @@ test "pictures of other households fill a selection last" {
     Shot { burst: 4, stars: 3, shows_kim: true },
   ])
 
-  expect assemble(pool, "kim", 9, Set(), []) == [3, 2, 1, 0]
+  expect assemble(pool, kim_wishes(count: 9), []) == [3, 2, 1, 0]
 }

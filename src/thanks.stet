@@ -7,8 +7,9 @@ import ./balance
 import ./details { Rating }
 import ./pool { Picture }
 import ./selection
-import ./state { database, Household, KeyMoment, Picks, State }
+import ./state { database, Household, KeyMoment, State }
 import ./unmet { UnmetWish }
+import ./wishes { Wishes }
 
 pub fn add_routes(edit router: http.Router<Text>) {
   router.with(access.open_to_guests, group => group.read("GET /households/:id/selection", show))
@@ -32,14 +33,14 @@ pub data Chosen {
   moment: Text?,
 }
 
-// Whether the selection keeps the spec's rules for the stored rows. `pictures` is the party's pool.
-spec fn keeps_rules(state: State, viewer: Viewer, thanks: ThankYou, pictures: [Picture]) -> Bool {
+// Whether the selection keeps the spec's rules for the stored rows.
+spec fn keeps_rules(state: State, viewer: Viewer, thanks: ThankYou, pool: [Picture]) -> Bool {
   household = access.stored_household(state, viewer, thanks.household) else return false
   thanks.pictures.size <= household.count
     and (every sent in thanks.pictures {
       access.stored_photo(state, viewer, sent.id) is not none
         and access.may_get(state, viewer, sent.id, thanks.household)
-        and any picture in pictures {
+        and any picture in pool {
           picture.id == sent.id
             and picture.taken_at == sent.taken_at
             and picture.burst == sent.burst
@@ -67,8 +68,9 @@ spec fn names_cover(thanks: ThankYou, cover: Text?) -> Bool {
   }
 }
 
-spec fn shows(state: State, viewer: Viewer, photo_id: Str, household: Str) -> Bool {
-  access.stored_photo(state, viewer, photo_id) is some(photo) and pool.is_pictured(photo, household)
+spec fn shows(state: State, viewer: Viewer, photo_id: Str, household_id: Str) -> Bool {
+  access.stored_photo(state, viewer, photo_id) is some(photo)
+    and pool.is_pictured(photo, household_id)
 }
 
 // Two pictures of a selection are of different bursts, so they're never the same photo, or two
@@ -84,26 +86,34 @@ spec fn are_apart(state: State, viewer: Viewer, one: Chosen, other: Chosen) -> B
     )
 }
 
+spec fn stored_wishes(
+  state: State,
+  viewer: Viewer,
+  household_id: Str,
+  household: Household,
+  moments: [(Text, KeyMoment)],
+) -> Wishes {
+  Wishes {
+    household_id,
+    household,
+    moments,
+    picks: access.stored_picks(state, viewer, household_id),
+    cover: access.stored_cover(state, viewer),
+  }
+}
+
 // Whether it has every wish that the household misses among the party's photos, and only those.
 spec fn is_explained(
   state: State,
   viewer: Viewer,
   thanks: ThankYou,
-  pictures: [Picture],
+  pool: [Picture],
   moments: [(Text, KeyMoment)],
 ) -> Bool {
   household = access.stored_household(state, viewer, thanks.household) else return false
   listed = thanks.unmet else return false
-  unmet.is_full_account(
-    listed,
-    pictures,
-    positions(thanks.pictures, pictures),
-    access.stored_cover(state, viewer),
-    thanks.household,
-    household,
-    access.stored_picks(state, viewer, thanks.household),
-    moments,
-  )
+  wishes = stored_wishes(state, viewer, thanks.household, household, moments)
+  unmet.is_full_account(listed, pool, wishes, positions(thanks.pictures, pool))
     and every entry in listed {
       if entry.reason is :selection_full { thanks.pictures.size == household.count }
     }
@@ -130,9 +140,8 @@ pub fn selection_for(state: State, viewer: Viewer, id: Str) -> ThankYou {
   }
 
   household = access.household(state, viewer, id)
-  (picks, cover) = (access.picks(state, viewer, id), access.cover(state, viewer))
-  var thanks =
-    thank(pool.load(state, viewer), ranked_moments(state, viewer), cover, id, household, picks)
+  wishes = wishes_of(state, viewer, id, household, ranked_moments(state, viewer))
+  var thanks = thank(pool.load(state, viewer), wishes)
 
   // The explanations would tell a guest that the parents hid or vetoed the pictures of them.
   if viewer.is_guest() { thanks.unmet = none }
@@ -160,19 +169,37 @@ pub fn all_selections(state: State, viewer: Viewer) -> List<ThankYou> {
     }
   }
 
-  (pictures, moments) = (pool.load(state, viewer), ranked_moments(state, viewer))
-  cover = access.cover(state, viewer)
+  (pool, moments) = (pool.load(state, viewer), ranked_moments(state, viewer))
   access.households(state, viewer).map(((id, household)) => {
-    thanks = thank(pictures, moments, cover, id, household, access.picks(state, viewer, id))
+    thanks = thank(pool, wishes_of(state, viewer, id, household, moments))
     prove every j in 0..thanks.pictures.size {
       every i in 0..j {
         are_apart(state, viewer, thanks.pictures[i], thanks.pictures[j])
       }
     }
 
-    prove keeps_rules(state, viewer, thanks, pictures)
+    prove keeps_rules(state, viewer, thanks, pool)
     thanks
   })
+}
+
+// `moments` is passed in so that they're ranked once for all of a party's households.
+fn wishes_of(
+  state: State,
+  viewer: Viewer,
+  household_id: Str,
+  household: Household,
+  moments: [(Text, KeyMoment)],
+) -> Wishes {
+  claim identical(result, stored_wishes(state, viewer, household_id, household, moments))
+
+  Wishes {
+    household_id,
+    household,
+    moments,
+    picks: access.picks(state, viewer, household_id),
+    cover: access.cover(state, viewer),
+  }
 }
 
 // The most important first, and then the earliest.
@@ -190,84 +217,57 @@ fn ranked_moments(state: State, viewer: Viewer) -> List<(Text, KeyMoment)> {
 }
 
 // Where in the pool each picture that's sent is.
-spec fn positions(sent: [Chosen], pictures: [Picture]) -> [Int] {
-  sent.map(one => pictures.find_where(picture => picture.id == one.id) else 0)
+spec fn positions(sent: [Chosen], pool: [Picture]) -> [Int] {
+  sent.map(one => pool.find_where(picture => picture.id == one.id) else 0)
 }
 
-fn thank(
-  pictures: [Picture],
-  moments: [(Text, KeyMoment)],
-  cover: Text?,
-  id: Str,
-  household: Household,
-  picks: Picks,
-) -> ThankYou {
-  proved require pictures.all_distinct(picture => picture.id)
-  claim result.household == id
-  claim names_cover(result, cover)
+fn thank(pool: [Picture], wishes: Wishes) -> ThankYou {
+  proved require pool.all_distinct(picture => picture.id)
+  claim result.household == wishes.household_id
+  claim names_cover(result, wishes.cover)
 
   // These carry the selection's rules through to the reply.
-  claim result.pictures.size <= household.count
+  claim result.pictures.size <= wishes.household.count
   claim every j in 0..result.pictures.size {
     every i in 0..j { result.pictures[i].burst != result.pictures[j].burst }
   }
 
   claim every sent in result.pictures {
-    any picture in pictures {
+    any picture in pool {
       picture.id == sent.id
         and picture.taken_at == sent.taken_at
         and picture.burst == sent.burst
         and picture.moment == sent.moment
-        and picture.is_eligible(picks.vetoed)
-        and picture.households.has(id) == sent.shows_household
+        and picture.is_eligible(wishes.picks.vetoed)
+        and picture.households.has(wishes.household_id) == sent.shows_household
     }
   }
 
-  claim if any picture in pictures {
-    picture.is_eligible(picks.vetoed) and picture.households.has(id)
+  claim if any picture in pool {
+    picture.is_eligible(wishes.picks.vetoed) and picture.households.has(wishes.household_id)
   } {
     any sent in result.pictures { sent.shows_household }
   }
 
   claim result.unmet is some(listed)
-    and unmet.is_full_account(
-      listed,
-      pictures,
-      positions(result.pictures, pictures),
-      cover,
-      id,
-      household,
-      picks,
-      moments,
-    )
+    and unmet.is_full_account(listed, pool, wishes, positions(result.pictures, pool))
   claim result.unmet is some(listed) and every entry in listed {
-    if entry.reason is :selection_full { result.pictures.size == household.count }
+    if entry.reason is :selection_full { result.pictures.size == wishes.household.count }
   }
 
-  Household { name, count, own_pictures } = household
-  wishes = balance.Wishes {
-    household: id,
-    count,
-    own_pictures,
-    moments: moments.map(moment => moment.0),
-    picks,
-    cover,
-  }
-
-  proposal = balance.propose(pictures, wishes)
-  chosen = selection.assemble(pictures, id, count, picks.vetoed, proposal).sorted()
-  sent = chosen.map(at => view(pictures[at], id))
-  prove positions(sent, pictures) == chosen
+  chosen = selection.assemble(pool, wishes, balance.propose(pool, wishes)).sorted()
+  sent = chosen.map(at => view(pool[at], wishes.household_id))
+  prove positions(sent, pool) == chosen
   ThankYou {
-    household: id,
-    name,
-    cover: if sent.any(picture => cover == picture.id) { cover } else { none },
+    household: wishes.household_id,
+    name: wishes.household.name,
+    cover: if sent.any(picture => wishes.cover == picture.id) { wishes.cover } else { none },
     pictures: sent,
-    unmet: unmet.list(pictures, chosen, cover, id, household, picks, moments),
+    unmet: unmet.list(pool, wishes, chosen),
   }
 }
 
-fn view(picture: Picture, household: Str) -> Chosen {
+fn view(picture: Picture, household_id: Str) -> Chosen {
   Picture { id, taken_at, rating, burst, moment, households, .. } = picture
-  Chosen { id, taken_at, rating, burst, moment, shows_household: households.has(household) }
+  Chosen { id, taken_at, rating, burst, moment, shows_household: households.has(household_id) }
 }

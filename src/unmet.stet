@@ -1,15 +1,20 @@
 // Finds the wishes that a selection doesn't meet, and why.
 import ./pool { Picture }
-import ./state { Household, KeyMoment, Picks }
+import ./wishes { Wishes }
 
-// What a wish asks for pictures of.
-type Subject = cover(Text) | pin(Text) | household(Text) | moment(Text) | anything
+// What a wish asks for pictures of. A household or a moment has the name that messages call it by.
+type Subject =
+  | cover(id: Text)
+  | pin(id: Text)
+  | household(id: Text, name: Text)
+  | moment(id: Text, name: Text)
+  | anything
 
 fn Subject.is_in(self, picture: Picture) -> Bool {
   match self {
     :cover(id) | :pin(id) => picture.id == id
-    :household(id) => picture.households.has(id)
-    :moment(id) => picture.moment is some(moment) and moment == id
+    :household(id, _) => picture.households.has(id)
+    :moment(id, _) => picture.moment is some(moment) and moment == id
     :anything => true
   }
 }
@@ -23,8 +28,8 @@ spec fn shows(picture: Picture, subject: Subject) -> Bool {
   subject is :anything
     or (subject is :cover(cover) and picture.id == cover)
     or (subject is :pin(pin) and picture.id == pin)
-    or (subject is :household(household) and picture.households.has(household))
-    or (subject is :moment(moment) and picture.moment == moment)
+    or (subject is :household(household_id, _) and picture.households.has(household_id))
+    or (subject is :moment(moment_id, _) and picture.moment == moment_id)
 }
 
 spec fn pictures_of(pool: [Picture], chosen: [Int], subject: Subject) -> Int {
@@ -135,6 +140,15 @@ fn shortfall(
   Shortfall { wanted, got, reason, has_vetoes }
 }
 
+fn Shortfall.message(self, subject: Subject) -> Text {
+  match subject {
+    :cover(_) => photo_sentence(@reason, "cover")
+    :pin(_) => photo_sentence(@reason, "pinned picture")
+    :household(_, name) | :moment(_, name) => @sentence("of {name}")
+    :anything => @sentence("of the party")
+  }
+}
+
 // `of` names the subject, as in "of Doljabi".
 fn Shortfall.sentence(self, of: Str) -> Text {
   other = if @got == 0 { "" } else { " other" }
@@ -176,8 +190,8 @@ spec fn UnmetWish.is_about(self, subject: Subject) -> Bool {
   match subject {
     :cover(id) => @wish is :cover and @photo == id and @moment is none
     :pin(id) => @wish is :pin and @photo == id and @moment is none
-    :household(_) => @wish is :own_pictures and @photo is none and @moment is none
-    :moment(id) => @wish is :moment and @photo is none and @moment == id
+    :household(_, _) => @wish is :own_pictures and @photo is none and @moment is none
+    :moment(id, _) => @wish is :moment and @photo is none and @moment == id
     :anything => @wish is :count and @photo is none and @moment is none
   }
 }
@@ -212,65 +226,53 @@ spec fn is_met_or_listed(
 pub spec fn is_full_account(
   listed: [UnmetWish],
   pool: [Picture],
+  wishes: Wishes,
   chosen: [Int],
-  cover: Text?,
-  id: Str,
-  household: Household,
-  picks: Picks,
-  moments: [(Text, KeyMoment)],
 ) -> Bool {
+  Wishes { household_id, household, moments, picks, cover } = wishes
   vetoed = picks.vetoed
+  themselves = Subject.household(household_id, household.name)
   (if cover is some(photo) { is_met_or_listed(listed, pool, chosen, :cover(photo), 1) })
     and (every pin in picks.pinned { is_met_or_listed(listed, pool, chosen, :pin(pin), 1) })
-    and is_met_or_listed(listed, pool, chosen, :household(id), household.own_pictures)
-    and (every moment in moments { is_met_or_listed(listed, pool, chosen, :moment(moment.0), 1) })
+    and is_met_or_listed(listed, pool, chosen, themselves, household.own_pictures)
+    and (every (id, moment) in moments {
+      is_met_or_listed(listed, pool, chosen, :moment(id, moment.name), 1)
+    })
     and is_met_or_listed(listed, pool, chosen, :anything, household.count)
     and every entry in listed {
       (cover is some(photo) and entry.tells_of(pool, vetoed, chosen, :cover(photo), 1))
         or (any pin in picks.pinned { entry.tells_of(pool, vetoed, chosen, :pin(pin), 1) })
-        or entry.tells_of(pool, vetoed, chosen, :household(id), household.own_pictures)
-        or (any moment in moments { entry.tells_of(pool, vetoed, chosen, :moment(moment.0), 1) })
+        or entry.tells_of(pool, vetoed, chosen, themselves, household.own_pictures)
+        or (any (id, moment) in moments {
+          entry.tells_of(pool, vetoed, chosen, :moment(id, moment.name), 1)
+        })
         or entry.tells_of(pool, vetoed, chosen, :anything, household.count)
     }
 }
 
 // The wishes that a household's selection misses: for the cover, for each pin, for its own
 // pictures, for each moment in the order given, and for its count.
-pub fn list(
-  pool: [Picture],
-  chosen: [Size],
-  cover: Text?,
-  id: Str,
-  household: Household,
-  picks: Picks,
-  moments: [(Text, KeyMoment)],
-) -> List<UnmetWish> {
+pub fn list(pool: [Picture], wishes: Wishes, chosen: [Size]) -> List<UnmetWish> {
   require chosen.all(at => at < pool.size)
-  claim is_full_account(result, pool, chosen, cover, id, household, picks, moments)
+  claim is_full_account(result, pool, wishes, chosen)
 
+  Wishes { household_id, household, moments, picks, cover } = wishes
   vetoed = picks.vetoed
   var listed = List<UnmetWish>()
-  if cover is some(photo)
-      and explain(pool, vetoed, chosen, :cover(photo), "cover", 1) is some(entry) {
+  if cover is some(photo) and explain(pool, vetoed, chosen, :cover(photo), 1) is some(entry) {
+    listed.push(entry)
+  }
+
+  listed.extend(picks.pinned.filter_map(pin => explain(pool, vetoed, chosen, :pin(pin), 1)))
+  themselves = Subject.household(household_id, household.name)
+  if explain(pool, vetoed, chosen, themselves, household.own_pictures) is some(entry) {
     listed.push(entry)
   }
 
   listed.extend(
-    picks.pinned.filter_map(pin => explain(pool, vetoed, chosen, :pin(pin), "pinned picture", 1))
+    moments.filter_map(((id, moment)) => explain(pool, vetoed, chosen, :moment(id, moment.name), 1))
   )
-  if explain(pool, vetoed, chosen, :household(id), household.name, household.own_pictures)
-      is some(entry) {
-    listed.push(entry)
-  }
-
-  listed.extend(
-    moments.filter_map(
-      ((moment_id, moment)) => explain(pool, vetoed, chosen, :moment(moment_id), moment.name, 1)
-    )
-  )
-  if explain(pool, vetoed, chosen, :anything, "the party", household.count) is some(entry) {
-    listed.push(entry)
-  }
+  if explain(pool, vetoed, chosen, :anything, household.count) is some(entry) { listed.push(entry) }
 
   listed
 }
@@ -280,7 +282,6 @@ fn explain(
   vetoed: Set<Text>,
   chosen: [Size],
   subject: Subject,
-  name: Str,
   wanted: Int,
 ) -> UnmetWish? {
   require chosen.all(at => at < pool.size)
@@ -294,19 +295,15 @@ fn explain(
     wish: match subject {
       :cover(_) => :cover
       :pin(_) => :pin
-      :household(_) => :own_pictures
-      :moment(_) => :moment
+      :household(_, _) => :own_pictures
+      :moment(_, _) => :moment
       :anything => :count
     },
     photo: if subject is :cover(id) | :pin(id) { id } else { none },
-    moment: if subject is :moment(id) { id } else { none },
+    moment: if subject is :moment(id, _) { id } else { none },
     wanted: short.wanted,
     got: short.got,
     reason: short.reason,
-    message: if subject is :cover(_) | :pin(_) {
-      photo_sentence(short.reason, name)
-    } else {
-      short.sentence("of {name}")
-    },
+    message: short.message(subject),
   }
 }

@@ -1,8 +1,12 @@
-import ./sample_pools { pool_of, Shot }
+import ./sample_pools { kim_wishes, pool_of, Shot }
+import ./state { Picks }
+
+const of_kim = Subject.household("kim", "Kim")
 
 // Why a selection of just the first shot has no picture of the cake.
 fn why_no_cake(shots: [Shot], vetoed: [Text] = []) -> Text? {
-  shortfall(pool_of(shots), Set.of(vetoed), [0], :moment("cake"), 1)?.sentence("of the cake")
+  cake = Subject.moment("cake", "the cake")
+  shortfall(pool_of(shots), Set.of(vetoed), [0], cake, 1)?.message(cake)
 }
 
 test "a missed moment is explained by the picture that came closest to going in" {
@@ -33,23 +37,15 @@ test "a veto is mentioned only if it kept out a picture that could have met the 
 
 test "a wish that's partly met says how far" {
   pool = pool_of([Shot { burst: 1, shows_kim: true }, Shot { burst: 2 }])
-  short = shortfall(pool, Set(), [0, 1], :household("kim"), 3)
+  short = shortfall(pool, Set(), [0, 1], of_kim, 3)
   expect short == Shortfall { wanted: 3, got: 1, reason: :not_enough_photos }
-  expect short?.sentence("of Kim") == "The pool has no other picture of Kim."
+  expect short?.message(of_kim) == "The pool has no other picture of Kim."
   expect shortfall(pool, Set(), [0, 1], :anything, 2) is none
 }
 
 test "the household's wish is listed first, then each moment's, and the count's last" {
   pool = pool_of([Shot { burst: 1, shows_kim: true }, Shot { burst: 2, shows_kim: true }])
-  cake = KeyMoment {
-    name: "Cake",
-    starts: Moment.epoch(),
-    ends: Moment.epoch() + 1s,
-    importance: 3,
-  }
-
-  kim = Household { name: "Kim", count: 3, own_pictures: 3 }
-  expect list(pool, [0, 1], none, "kim", kim, Picks {}, [("cake", cake)])
+  expect list(pool, kim_wishes(3, 3, ["cake"]), [0, 1])
       .map(entry => (entry.wish, entry.wanted, entry.got))
     == [(:own_pictures, 3, 2), (:moment, 1, 0), (:count, 3, 2)]
 }
@@ -60,7 +56,7 @@ test "a full selection that has some pictures of the household has no room for a
     Shot { burst: 2, moment: "cake" },
     Shot { burst: 3, shows_kim: true },
   ])
-  expect shortfall(pool, Set(), [0, 1], :household("kim"), 2)?.sentence("of Kim")
+  expect shortfall(pool, Set(), [0, 1], of_kim, 2)?.message(of_kim)
     == "The selection is full, with no room for another picture of Kim."
 }
 
@@ -71,9 +67,8 @@ test "missed pins are listed before the other wishes, in their own order" {
     Shot { burst: 2, is_hidden: true },
     Shot { burst: 3 },
   ])
-  kim = Household { name: "Kim", count: 1, own_pictures: 1 }
   picks = Picks { pinned: ["0", "3", "deleted", "1", "2"] }
-  expect list(pool, [0], none, "kim", kim, picks, []).map(entry => entry.message) == [
+  expect list(pool, kim_wishes(count: 1, picks: picks), [0]).map(entry => entry.message) == [
     "The selection is full, with no room for the pinned picture.",
     "The pinned picture is no longer in the pool.",
     "The pinned picture shares a burst with one that was chosen.",
@@ -90,9 +85,8 @@ test "a missed cover's message speaks of the cover" {
     Shot { burst: 3 },
     Shot { burst: 4 },
   ])
-  kim = Household { name: "Kim", count: 1, own_pictures: 1 }
-  picks = Picks { vetoed: Set.of<Text>(["3"]) }
-  missed = pool.flat_map(cover => list(pool, [0], cover.id, "kim", kim, picks, []))
+  wishes = kim_wishes(count: 1, picks: Picks { vetoed: Set.of<Text>(["3"]) })
+  missed = pool.flat_map(cover => list(pool, Wishes { ..wishes, cover: cover.id }, [0]))
   expect missed.map(entry => entry.message) == [
     "The cover shares a burst with one that was chosen.",
     "The cover is hidden.",
