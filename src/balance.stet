@@ -1,21 +1,22 @@
 // Balances pictures of a household against the party's key moments.
 //
-// Wishes take turns: a picture of the household, each pin, the most important moment, another
-// picture of the household, the next moment, and so on. A wish is granted if any selection could
-// meet it along with those granted before it. Pictures other than pins are settled only afterward,
-// since settling on one early could use up the only burst that has a later moment.
+// Wishes take turns: a picture of the household, each named photo, the most important moment,
+// another picture of the household, the next moment, and so on. A wish is granted if any selection
+// could meet it along with those granted before it. Pictures other than named ones are settled only
+// afterward, since settling on one early could use up the only burst that has a later moment.
 //
-// The party's cover is treated as a pin that comes before the household's own. So it gives way only
-// to their first picture, which they're promised whatever the cover is. A cover that their
-// selection was kept without comes just after their pins instead.
+// A named photo is one that the parents ask for by its id: the party's cover, or a household's pin.
 import ./pool { Picture }
+import ./state { Picks }
 import ./wishes { Wishes }
 
-// Their ids, in the order of their turns.
-fn pins_and_cover(wishes: Wishes) -> List<Text> {
-  picks = wishes.picks
-  cover = wishes.cover else return picks.pinned
-  if picks.deferred_cover == cover { picks.pinned + [cover] } else { [cover] + picks.pinned }
+// The named photos' ids, in the order of their turns. The cover goes before the pins, or after them
+// if it's deferred. A pinned cover has just the earlier of its two turns, since a Set keeps the
+// first.
+fn named_photos(wishes: Wishes) -> Set<Text> {
+  Picks { pinned, deferred_cover, .. } = wishes.picks
+  cover = wishes.cover else return Set.of(pinned)
+  Set.of(if deferred_cover == cover { pinned + [cover] } else { [cover] + pinned })
 }
 
 // What choosing a picture does for the household's wish to be pictured, from best to worst. It
@@ -28,30 +29,30 @@ data Candidate { at: Size, burst: Int, effect: Effect }
 // A lineup is one picture for each of some moments, with no two from one burst.
 type Lineup = List<Candidate>
 
-// What a selection has to fit in, beside its pins. `own_bursts` is how many free bursts have a
-// picture of the household, and `own_pins` is how many of the pins show it.
-data Room { count: Int, own_bursts: Int, own_pins: Int = 0 }
+// What a selection has to fit in, beside the named photos that it has. `own_bursts` is how many
+// free bursts have a picture of the household, and `own_named` is how many of those photos show it.
+data Room { count: Int, own_bursts: Int, own_named: Int = 0 }
 
 // Whether some selection has this lineup and `own` pictures of the household, counting the
-// lineup's and the pins.
+// lineup's and the named ones.
 fn Room.fits(self, lineup: [Candidate], own: Int) -> Bool {
   helping = lineup.count(candidate => candidate.effect is :helps)
   blocking = lineup.count(candidate => candidate.effect is :blocks)
-  unpinned = own - @own_pins
-  unpinned <= @own_bursts - blocking and lineup.size + max(unpinned - helping, 0) <= @count
+  still_needed = own - @own_named
+  still_needed <= @own_bursts - blocking and lineup.size + max(still_needed - helping, 0) <= @count
 }
 
-// Returns the pins that are granted, and takes up their room. Only the household's first picture
-// goes before them, and any picture of the household will do for that.
-fn Room.grant_pins(edit self, pins: [Candidate]) -> List<Candidate> {
+// Returns the named photos that are granted, and takes up their room. Only the household's first
+// picture goes before them, and any picture of the household will do for that.
+fn Room.grant_named(edit self, named: [Candidate]) -> List<Candidate> {
   own = min(@own_bursts, 1)
   var granted = List<Candidate>()
-  for pin in pins {
-    if granted.any(other => other.burst == pin.burst) or not @fits([pin], own) { continue }
-    granted.push(pin)
+  for photo in named {
+    if granted.any(other => other.burst == photo.burst) or not @fits([photo], own) { continue }
+    granted.push(photo)
     @count -= 1
-    if pin.effect is not :neutral { @own_bursts -= 1 }
-    if pin.effect is :helps { @own_pins += 1 }
+    if photo.effect is not :neutral { @own_bursts -= 1 }
+    if photo.effect is :helps { @own_named += 1 }
   }
 
   granted
@@ -72,13 +73,13 @@ pub fn propose(pool: [Picture], wishes: Wishes) -> List<Size> {
 
   own_bursts = Set.of(of_household.map(candidate => candidate.burst)).size
   var room = Room { count: wishes.household.count, own_bursts }
-  pins = room.grant_pins(with_ids(pool, candidates, pins_and_cover(wishes)))
+  named = room.grant_named(with_ids(pool, candidates, named_photos(wishes)))
   granted = take_turns(
     room,
     wishes.household.own_pictures,
-    of_moments.map(of_moment => left_by_pins(of_moment, pins)),
+    of_moments.map(of_moment => still_open(of_moment, named)),
   )
-  var chosen = pins + with_better_ratings(room, granted)
+  var chosen = named + with_better_ratings(room, granted)
   for candidate in of_household {
     if chosen.count(other => other.effect is :helps) >= granted.own { break }
     if chosen.all(other => other.burst != candidate.burst) { chosen.push(candidate) }
@@ -112,17 +113,17 @@ fn best_rated_first(pool: [Picture], household_id: Str, vetoed: Set<Text>) -> Li
 }
 
 // The candidates that have these ids, in the order of the ids.
-fn with_ids(pool: [Picture], candidates: [Candidate], ids: [Text]) -> List<Candidate> {
+fn with_ids(pool: [Picture], candidates: [Candidate], ids: Set<Text>) -> List<Candidate> {
   if ids.is_empty() { return [] }  // This saves hashing every id in the pool.
-  wanted = Set.of(ids)
-  found = candidates.filter(candidate => wanted.has(pool[candidate.at].id))
+  found = candidates.filter(candidate => ids.has(pool[candidate.at].id))
   ids.filter_map(id => found.first_where(candidate => pool[candidate.at].id == id))
 }
 
-// The candidates that a moment still has to choose from. There are none if a pin is of that moment.
-fn left_by_pins(of_moment: [Candidate], pins: [Candidate]) -> List<Candidate> {
-  if pins.any(pin => of_moment.has(pin)) { return [] }
-  of_moment.filter(candidate => pins.all(pin => pin.burst != candidate.burst))
+// The candidates that a moment still has to choose from, once these named photos are granted. There
+// are none if one of those is of that moment.
+fn still_open(of_moment: [Candidate], named: [Candidate]) -> List<Candidate> {
+  if named.any(photo => of_moment.has(photo)) { return [] }
+  of_moment.filter(candidate => named.all(photo => photo.burst != candidate.burst))
 }
 
 // How many pictures of the household were granted, and the candidates of each moment that was.
@@ -134,7 +135,7 @@ fn take_turns(room: Room, own_wanted: Int, of_moments: [List<Candidate>]) -> Gra
     if turn < own_wanted and room.fits(so_far, granted.own + 1) { granted.own += 1 }
 
     of_moment = of_moments.get(turn) else continue
-    if of_moment.is_empty() { continue }  // The pins have met it or shut it out.
+    if of_moment.is_empty() { continue }  // A named photo has met it or shut it out.
     with_this = shortlists + [shortlist(of_moment)]
     if cheapest_lineup(with_this) is some(lineup) and room.fits(lineup, granted.own) {
       so_far = lineup

@@ -1,7 +1,6 @@
 import random
 import ./sample_pools { kim_wishes, party_of, pool_of, Shot, Step }
 import ./selection
-import ./state { Picks }
 
 fn selected(pool: [Picture], wishes: Wishes) -> List<Size> {
   selection.assemble(pool, wishes, propose(pool, wishes)).sorted()
@@ -90,6 +89,15 @@ test "a moment that the cover has met still takes its turn" {
   ])
 
   expect selected(pool, Wishes { ..kim_wishes(3, 2, ["doljabi", "song"]), cover: "0" }) == [0, 2, 3]
+}
+
+test "a pinned cover is named once, at the earlier of its turns" {
+  picks = Picks { pinned: ["a", "cover", "b"] }
+  wishes = Wishes { ..kim_wishes(count: 3, picks: picks), cover: "cover" }
+  expect named_photos(wishes).keys() == ["cover", "a", "b"]
+
+  deferred = Wishes { ..wishes, picks: Picks { ..picks, deferred_cover: "cover" } }
+  expect named_photos(deferred).keys() == ["a", "cover", "b"]
 }
 
 // The model lists every selection that the rules allow. Then each wish in turn throws out those

@@ -143,7 +143,10 @@ pub fn get_selections(a: State, b: State, viewer: Viewer) -> ProofOnly<Bool> fai
   rows_agree(a, b, viewer)
   (one, other) = (thanks.all_selections(a, viewer), thanks.all_selections(b, viewer))
   prove one.size == other.size
-  prove every id: Text { identical(access.stored_picks(a, viewer, id), access.stored_picks(b, viewer, id)) }
+  prove every id: Text {
+    identical(access.stored_picks(a, viewer, id), access.stored_picks(b, viewer, id))
+  }
+
   prove identical(access.stored_cover(a, viewer), access.stored_cover(b, viewer))
   prove every at in 0..one.size { identical(one[at], other[at]) }
   proof_only(identical(one, other))
