@@ -89,8 +89,33 @@ pub fn load(state: State, viewer: Viewer) -> List<Picture> {
   in_bursts(describe_all(state, viewer), access.settings(state, viewer).burst_seconds)
 }
 
-// The party's pictures in order of id, with no bursts yet.
-pub fn describe_all(state: State, viewer: Viewer) -> List<Picture> {
+// All of a Picture but its burst, which depends on the photos around it.
+pub data Description {
+  id: Text,
+  taken_at: Moment,
+  rating: Rating,
+  households: Set<Text>,
+  senders: Int,
+  moment: Text?,
+  is_hidden: Bool,
+}
+
+fn Description.in_burst(take self, burst: Int) -> Picture {
+  Description { id, taken_at, rating, households, senders, moment, is_hidden } = take self
+  Picture { id, taken_at, rating, households, senders, burst, moment, is_hidden }
+}
+
+// The party's photos, in order of id.
+pub fn describe_all(state: State, viewer: Viewer) -> List<Description> {
+  // Any burst will do here, since none is stored.
+  claim every photo in result { is_as_stored(state, viewer, photo.in_burst(1)) }
+  claim result.all_distinct(photo => photo.id)
+  claim every id: Text {
+    if state.photos.row(viewer.key(id)) is not none {
+      any photo in result { photo.id == id }
+    }
+  }
+
   invited = Set.of(access.households(state, viewer).map(((id, _)) => id))
   moments = access.moments(state, viewer)
   access.photo_ids(state, viewer).map(id => {
@@ -105,15 +130,14 @@ fn describe(
   is_hidden: Bool,
   invited: Set<Text>,
   moments: [(Text, KeyMoment)],
-) -> Picture {
+) -> Description {
   taken_at = photo.taken_at()
-  Picture {
+  Description {
     id,
     taken_at,
     rating: photo.details.rating(),
     households: photo.households().intersection(invited),
     senders: photo.details.stars.size,
-    burst: 0,
     moment: moments
       .first_where(((_, moment)) => moment.starts <= taken_at < moment.ends)
       .map(found => found.0),
@@ -121,12 +145,25 @@ fn describe(
   }
 }
 
-// Puts the pictures in order of time, and numbers their bursts.
-fn in_bursts(take pictures: List<Picture>, burst_seconds: BurstSeconds) -> List<Picture> {
-  pictures.sort_by(picture => picture.taken_at)
-  times = pictures.map(picture => picture.taken_at)
-  numbers = bursts.number(times, Duration.from_seconds(burst_seconds))
-  for at, edit picture in pictures { picture.burst = numbers[at] }
+// Puts the photos in order of time, and numbers their bursts.
+fn in_bursts(take photos: List<Description>, burst_seconds: BurstSeconds) -> List<Picture> {
+  claim if (old photos).all_distinct(photo => photo.id) {
+    result.all_distinct(picture => picture.id)
+  }
 
-  pictures
+  photos.sort_by(photo => photo.taken_at)
+  numbers = bursts.number(photos.map(photo => photo.taken_at), Duration.from_seconds(burst_seconds))
+
+  // Each description is moved, since a copy would double the memory that the pool takes.
+  var pool = List<Picture>()
+  pool.reserve(photos.size)
+  spec sorted = photos
+  for at, photo in take photos {
+    invariant pool.size == at
+    invariant every i in 0..at { identical(pool[i], sorted[i].in_burst(numbers[i])) }
+
+    pool.push(photo.in_burst(numbers[at]))
+  }
+
+  pool
 }

@@ -173,8 +173,8 @@ fn rows_agree(a: State, b: State, viewer: Viewer) {
   proof same_members_sorted(ids_a, ids_b, (one, other) => one < other)
 
   // The pools agree because all that they're made from does.
-  (pictures_a, pictures_b) = (pool.describe_all(a, viewer), pool.describe_all(b, viewer))
-  prove every at in 0..pictures_a.size { identical(pictures_a[at], pictures_b[at]) }
-  prove identical(pictures_a, pictures_b)
+  (described_a, described_b) = (pool.describe_all(a, viewer), pool.describe_all(b, viewer))
+  prove every at in 0..described_a.size { identical(described_a[at], described_b[at]) }
+  prove identical(described_a, described_b)
   _ = (pool.load(a, viewer), pool.load(b, viewer))
 }
