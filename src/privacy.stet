@@ -142,6 +142,8 @@ pub fn get_selections(a: State, b: State, viewer: Viewer) -> ProofOnly<Bool> fai
 
   rows_agree(a, b, viewer)
   (one, other) = (thanks.all_selections(a, viewer), thanks.all_selections(b, viewer))
+
+  // Each household's wishes agree, and so its selection does.
   prove one.size == other.size
   prove every id: Text {
     identical(access.stored_picks(a, viewer, id), access.stored_picks(b, viewer, id))
