@@ -36,7 +36,7 @@ These are the ones that neither SPEC.md nor README.md gives.
 - Selections and burst numbers are worked out for each request, so a later upload can change them.
 - Of two equally important moments the earlier goes first, and one with no eligible picture takes no turn. One that a pin or the cover has met or shut out still takes its turn.
 - A low rating never rules a picture out. Of two equally rated pictures the earlier is preferred, and a selection lists its pictures in order of time.
-- A guest sees only their own household's selection, without the explanations, and only the households' names. They can download any photo that's eligible for them if they know its id.
+- A guest sees only the households' names and ids, and can download any photo that's eligible for them if they know its id.
 
 ### Picks and the cover
 - Picks stay when a photo is hidden, deleted or uploaded again, and when the household is edited or gets a new key. They go when the household or the party does.

@@ -1,11 +1,17 @@
 # First Birthday Photo Pool
 
-An HTTP drop box for the photos of a doljanchi. Guests upload their pictures. The service merges
-identical copies, groups rapid shots into bursts, and builds a thank-you selection for each
-household. A selection balances pictures of that household with the party's key moments, and
-explains each wish that it couldn't meet.
+After a doljanchi, a Korean first birthday party, the parents have hundreds of pictures from their
+guests. This program is an HTTP service that pools those pictures, and chooses some for each
+household's thank-you card.
+
+Guests upload their photos. The service merges identical copies, groups rapid shots into bursts, and
+builds a *selection* for each household. A selection balances pictures of that household with the
+party's key moments, such as the doljabi, when the baby chooses an object. It also explains each
+wish that it couldn't meet.
 
 ## Running it
+
+Build the server and start it, from the top of the project:
 
     stet build
     tmp/main
@@ -17,9 +23,16 @@ need no account.
 Anyone who can reach the server may start a party, and each party may store 20 GiB. On an open
 network, put a gate in front of `POST /join`.
 
-This walk through a party uses curl and jq:
+### Getting a selection
+
+This walk through a party needs curl 7.82 or later, and jq. Run its three parts in order, in a second
+terminal and an empty folder, against a server that has no account named seoyeon yet.
 
 ```sh
+# The server never looks inside a file, so these four stand in for real photos.
+for name in photo tears smile portrait; do echo "$name" > $name.jpg; done
+
+# The parents start a party.
 url=http://127.0.0.1:8080
 token=$(curl -s $url/join --json '{"name":"seoyeon","password":"a long password"}' | jq -r .token)
 parents="Authorization: Bearer $token"
@@ -34,7 +47,8 @@ curl -s $url/moments -H "$parents" --json \
 photo=$(curl -s "$url/photos?taken_at=2027-01-02T12:05:00%2B09:00&rating=5&household=$kim" \
   -H "$guest" -H 'Content-Type: image/jpeg' --data-binary @photo.jpg | jq -r .id)
 
-curl -s $url/households/$kim/selection -H "$parents" | jq
+# The parents read the Kims' selection, and the Kims download their picture.
+curl -s $url/households/$kim/selection -H "$parents" | jq .
 curl -s $url/photos/$photo -H "$guest" -o thank-you.jpg
 ```
 
@@ -65,7 +79,7 @@ curl -s -X PUT $url/households/$kim/picks -H "$parents" \
 curl -s $url/households/$kim/selection -H "$parents" | jq -r '.pictures[].id'
 
 # They keep the result. Now $smile and $photo are pinned, and $tears is still vetoed.
-curl -s -X POST $url/households/$kim/picks/keep -H "$parents" | jq
+curl -s -X POST $url/households/$kim/picks/keep -H "$parents" | jq .
 ```
 
 A PUT replaces each list that it has, so **a `vetoed` list lifts any veto that isn't in it.** A list
@@ -100,6 +114,27 @@ If a selection is kept without a cover that's eligible for it, that cover is *de
 household. It goes after their pins whenever it's the cover, so no upload lets it push them out. That
 lasts until the parents save a PUT of its picks that has `pinned`, and keeping again decides it
 afresh.
+
+## Limits and pitfalls
+
+A party may have 200 households, 50 key moments, 5,000 photos and 20 GiB, and may hide 20,000 files,
+counting deleted ones. A file may have 50 MiB, and a count is from 1 to 200. A household may have 200
+pins and 200 vetoes. Households have no separate limit on uploads, so one can use up the party's.
+
+- Copies are identical only if their bytes are. **A copy that a messenger has recompressed is another
+  photo, and has to be hidden or vetoed separately.**
+- An intact copy doesn't mend a stored file that's damaged. The photo must be deleted and sent again.
+  Deleting it also drops its votes and its correction, and clears it as the cover.
+- Keeping pins what the selection has at that time, which an upload may have changed since the
+  parents checked it. So they should read its reply. A kept selection with room to spare can still
+  grow.
+- A copy that's dated in the wrong time zone can move a photo out of its burst, and so put two shots
+  of one burst on a card. The parents can correct its time.
+- A guest who uploads a photo that's vetoed for them can guess at the veto, since the reply says that
+  it isn't hidden, and yet they can't download it.
+- With everyone in every photo of the largest party, busy guests can make `GET /selections` time out.
+- To `DELETE /me`, a misspelt `password` field counts as none. So within ten minutes of signing in,
+  such a request deletes the party, whatever that field holds.
 
 ## Upgrading
 
@@ -139,14 +174,7 @@ Guests may use the routes marked *. Times are RFC 3339, and a failure has `error
 `POST /photos` and `GET /photos` refuse a query field that they don't know, as a JSON body does:
 400, with the `error` `unknown_name`, and the name in `field`. The other routes ignore a query.
 
-A party may have 200 households, 50 key moments, 5,000 photos and 20 GiB, and may hide 20,000 files,
-counting deleted ones. A file may have 50 MiB, and a count is from 1 to 200. A household may have 200
-pins and 200 vetoes. It has no limit of its own on uploads, so one household can use up the party's.
-
-## Copies and bursts
-
-Copies are identical only if their bytes are. **A copy that a messenger has recompressed is another
-photo, and has to be hidden or vetoed separately.**
+## Times and bursts
 
 A photo's time is the earliest that was sent for it from 2010-01-01T00:00:00Z on, or the earliest of
 all if there's none. So a copy dated 1970 can't displace a true time, and a photo listed in 1970 is
@@ -182,111 +210,87 @@ order. The cover and a pin have their id in `photo`, and a pinned cover is liste
 | `same_burst` | Each that's eligible shares a burst with a chosen picture |
 | `selection_full` | One could have gone in, but there's no room |
 
-## What's proved, and what isn't
+## What's proved, and what's only tested
 
-The numbers are those of the rules in NOTES.md. The proofs trust the library that signs callers in
-and stores the data, and say nothing of a request that panics. They cover the functions that work
-out a reply or a change, and not the handlers that call them, except under "every change".
+In short, it's proved that a selection keeps its rules and is truthfully explained, that only the
+right people change a party, and that what one party reads doesn't depend on another's data. Which
+of the allowed pictures a selection gets is only tested.
 
-**Proved of each selection,** whatever the photos, pins and cover:
-- It never has two pictures from one burst, and never exceeds its household's count (1, 2).
-- The household gets a picture of itself whenever one is eligible for it. Who is in a photo goes by
-  the parents' correction, if there is one (3).
-- It has only stored photos, and none that's hidden or is vetoed for that household (4, 11).
-- The parents are told every wish that it misses, the cover and pins included, and none that it
-  meets. Each has the right `wanted` and `got`, and a true `reason`, and `selection_full` means that
-  it has its whole count (6).
-- Its `cover` is the party's cover if it has that picture, and is otherwise left out (15).
-- A request for one selection is refused just if the household doesn't exist, or a guest asks for
-  another's. A guest who asks for their own is told no unmet wish.
-- `GET /selections` leaves no household out.
+The proofs trust the library that signs callers in and stores the data, and say nothing of a request
+that panics. Those under "Changes" cover every route. The others cover the functions that work out a
+reply or a change, and it's only tested that each route calls them properly. The numbers are those
+of the rules in NOTES.md.
 
-Which of the allowed pictures it gets is only tested. That includes getting the cover and the pins
-whenever it can, and a guest getting the same pictures that the parents checked.
+### Selections
 
-**Proved of the pool:**
-- It lists each stored photo once and nothing else, in order of time (5). Each photo has its time
-  and households, as corrected, without any household that was removed. It's marked hidden just if
-  its file is, and has a key moment just if it was taken during one.
-- `GET /photos` is refused just to guests. With a `sender`, it lists just the photos that have that
-  sender's vote, as they are in the whole list (7). That a photo has the votes of just those who
-  sent it is only tested.
-- A burst ends just where the pause between two shots is longer than the parents allow.
-- Adding a file changes no photo but the one with its hash, and leaves its correction and what's
-  hidden alone. The photo then has the sender's vote and, unless the parents have corrected its
-  households, every one that was named. That a copy from the parents keeps the other votes is only
-  tested.
-- In whatever order its copies arrive, a photo that isn't corrected gets the earliest of their times
-  from 2010 on, or the earliest of all if there's none (9).
-- A download is refused if the photo isn't in the pool. A guest is also refused one that's hidden or
-  is vetoed for their household (4, 11). Nothing else is refused, as long as the file can be read.
-- Key moments are ranked by importance, and then by which starts first. That selections follow that
-  order is only tested.
+It's proved that, whatever the photos, pins and cover:
+- A selection never has two pictures from one burst, and never exceeds its count (1, 2).
+- The household gets a picture of itself whenever one is eligible (3).
+- It gets only stored photos, and none that's hidden or is vetoed for it (4, 11).
+- The parents are told every wish that it misses and no other, with true numbers and reasons (6).
+- The selection names the cover just when it has that picture (15).
 
-**Proved of picks:**
-- Reading, saving and keeping are refused to guests, and for a household that isn't the party's
-  (7). Saving also refuses a repeated id and an unknown one. Within the limits, nothing else is
-  refused.
-- A refused save changes nothing (10). Any other stores the lists that were given, keeps one that
-  was left out (11), and changes nothing but that household's picks.
+Tests check the rest against a full search of 100,000 small parties: that it gets the cover and the
+pins whenever it can, and that wishes and ratings choose as described above. Its name, the order of
+its lists and the wording of its explanations are only tested too, and so is that a guest gets the
+same pictures that the parents checked.
+
+### Photos
+
+It's proved that:
+- The pool lists each stored photo once, in order of time, with its corrected time and households,
+  its key moment, and whether it's hidden (5).
+- A burst ends just where a pause is longer than the parents allow.
+- The order in which a photo's copies arrive doesn't change its time (9).
+- An upload changes no other photo, no correction and nothing that's hidden (4).
+- A guest can't download a photo that's hidden or is vetoed for them (4, 11).
+
+It's only tested that ratings are averaged properly, that a file stays hidden after its photo is
+deleted (4), that a refused upload changes nothing (10), and that no acknowledged photo or vote is
+lost in a crash or a race.
+
+### Picks, keeping and the cover
+
+It's proved that:
+- Saving picks stores the lists that were sent, and keeps one that was left out (11).
+- A refused save of picks or of the cover changes nothing (10).
 - Keeping pins just the selection's pictures, except a cover that wasn't pinned, and leaves the
-  vetoes alone (11, 13). The pins' order is only tested, and so is that keeping doesn't change the
-  selection.
-- Keeping defers the cover just if it's eligible and the selection lacks it. A save ends that just
-  if it has `pinned`. That selections put a deferred cover after the pins is only tested.
+  vetoes alone (13). It defers the cover just if that's eligible and the selection lacks it.
 
-**Proved of the cover:**
-- Reading gives the stored cover. It's refused just to guests, and if the party has none.
-- The parents can set any photo in their pool, and that changes nothing else. Any other id is
-  refused, and changes nothing (10).
+It's only tested that other routes leave a household's vetoes alone (11), that keeping leaves a
+selection as it was, and that new photos displace a kept picture only as rule 13 allows.
 
-**Proved of every change,** by any route or background task. These are checked again as each change
-is saved, on the rows that it touches:
+### Changes
+
+These are proved of every change, and are checked again on the rows that it touches:
 - Only a party's parents change its households, picks, cover, key moments and settings, what's
-  hidden, or which household a key belongs to. Only they and their guests change its photos (4, 7).
-- A cover is saved only for a photo of that party, and that photo is never removed while it's the
-  cover (15).
-- A change that sets or clears a cover changes no picks of a household that remains (14).
-- Picks are saved only for a household that exists, and their record is removed just when it is.
-- A guest never removes a photo, makes or changes a correction, changes another's vote or drops a
-  household from a photo. They make its time later only from before 2010 to 2010 or after (7).
-- Once a photo has a sender's time from 2010 on, none from before 2010 replaces it, except as a
-  correction (9).
-- A photo is added under the hash of its file, and that file is never replaced (4, 5).
+  hidden, or which household a key belongs to. Only they and their guests change its photos (7).
+- A guest never removes a photo, or changes a correction or another household's vote (7).
+- A photo is added under the hash of its file, and that file is never replaced (5).
 - No key moment is saved that overlaps another (8).
+- A cover is saved only for a photo of its party, which is never removed while it's the cover (15).
+- Setting or clearing a cover changes no picks of a household that remains (14).
 
-**Proved of secrets,** for the nine GETs in src/privacy.stet, and not for writes or how long a reply
-takes:
-- No reply or refusal depends on another party's data (7).
-- What a guest is told doesn't depend on another household's `count`, `own_pictures` or picks (12).
+A party's limits are checked on every change, but aren't proved.
+
+### Privacy and access
+
+It's proved, of the GETs in src/privacy.stet, that:
+- No reply depends on another party's data (7).
+- What a guest is told doesn't depend on another household's `count`, `own_pictures` or picks.
 - A selection that's asked for by itself doesn't depend on another household's picks (12).
+- A guest is refused the list of photos, picks, the cover and others' selections (7), and is told no
+  unmet wish.
 
-For `GET /selections`, just the first of these is proved, and just when the parents ask.
+For `GET /selections`, just the first of these is proved, and just when the parents ask. None of them
+covers how long a reply takes.
 
-**Checked on every change, and not proved:** that a party keeps within its limits.
+It's only tested that guests can't use `GET /selections` or `GET /settings`, that a write's reply
+gives nothing away, that no reply to a guest mentions a veto (11), that a key stops working when it
+should, and that a wrong password deletes nothing (16).
 
-**Only tested:**
-- That each handler signs its caller in, hands what was sent to the proved functions, and sends back
-  what they return. src/model.tests compares the whole server with a plain record of what was sent.
-- That guests can't use `GET /settings` or `GET /selections`, which has every household's pictures
-  and unmet wishes. That `GET /selections` agrees with each selection asked for by itself.
-- That a key stops working when it's replaced, or its household or party is removed.
-- That a wrong password deletes nothing (16).
-- That a write's reply gives nothing away.
-- That an unknown query field is refused, and that a refused upload changes nothing (10).
-- That a file stays hidden when the parents delete its photo, and that only showing it again ends
-  that (4).
-- That picks stay when a photo is hidden, deleted or uploaded again, or the household is edited or
-  gets a new key (11). That neither an upload's reply nor a download's 404 mentions a veto (11).
-- That `DELETE /cover` clears the cover, and that it outlasts new settings, hiding, vetoes and the
-  deletion of other photos.
-- That no allowed selection meets the wishes better, pins and cover included, and that ratings
-  choose as described above, against a full search on 100,000 small parties, with and without picks
-  and a cover.
-- That new photos displace a kept picture only as rule 13 allows, on 15,000 kept selections.
-- The average rating and the number of senders, a selection's `name`, the order of its pictures and
-  unmet wishes, the wording of the explanations, and the type that a file is served as.
-- That no acknowledged photo or vote is lost in a crash or a race.
-- That the largest party can be read. test/run.stet runs one through the built server, with one vote
-  on each photo and one reader, and then gives every household the longest lists of picks, and the
-  party a cover. src/pool.tests checks that more votes take a read no more memory.
+### Running the checks
+
+`stet prove --thorough` runs the proofs, and `stet test --thorough --scripts` runs the tests. Among
+those, src/model.tests compares the whole server with a plain record of what was sent, and
+test/run.stet takes the largest party through the built server, with one reader at a time.
