@@ -1,6 +1,6 @@
 // A drop box for a first birthday's photos, which builds a thank-you selection for each household.
-// state.stet has the data, and access.stet says who may see what. NOTES.md lists the rules that
-// must always hold, and README.md says what checks them.
+// state.stet has the data, state_rules.stet says how it may change, and access.stet says who may
+// see what. NOTES.md lists the rules that must always hold, and README.md says what checks them.
 
 import cores
 import settings

@@ -1,5 +1,5 @@
-// The steps that tests of the routes share. Use these for a scene that sets up its own party. For
-// one about picks, keeping or the cover, start from the party in lettered.tests instead.
+// The steps that any scene may take, on a party of its own. lettered.tests builds a ready-made
+// party on these, which scenes of picks, keeping and the cover start from.
 import codec
 import json { Json }
 import sha256
